@@ -1,0 +1,47 @@
+// The animals, and the rhythm in which each puts down its feet.
+import json { Json }
+
+// A stride runs from one footfall to the next of the same foot. `shortest` and `longest` are its
+// limits, and `hip` is the height of the animal's hip, all in centimeters.
+pub table Animal | title: Str    | shortest: F64 | longest: F64 | hip: F64 | gait: Str {
+  allosaur       | "Allosaur"    | 150.0         | 210.0        | 150.0    | "Long steps, nearly in a line"
+  iguanodon      | "Iguanodon"   | 105.0         | 145.0        | 130.0    | "A short, even zigzag"
+  hopper         | "Hopper"      | 90.0          | 140.0        | 45.0     | "Both feet side by side"
+  sauropod       | "Sauropod"    | 180.0         | 240.0        | 220.0    | "Wide pairs, big foot behind small"
+  raptor         | "Lame raptor" | 125.0         | 175.0        | 90.0     | "A short step, then a long one"
+  crocodile      | "Crocodile"   | 150.0         | 200.0        | 95.0     | "A sprawl, hands inside feet"
+}
+
+pub Animal is Json
+
+pub type Side = left | right
+pub type Limb = hind | fore
+
+// `along` is a share of the stride, counted from its middle. `out` is how far the foot lands from
+// the line of travel, which doesn't change as the stride is stretched.
+pub data Footfall { side: Side, limb: Limb = :hind, along: F64, out: F64 }
+
+pub fn Side.sign(self) -> F64 {
+  if self == :left { -1.0 } else { 1.0 }
+}
+
+pub fn Animal.usual_stride(self) -> F64 { (@shortest + @longest) / 2.0 }
+
+// The footfalls of one stride. The first two are always the left and the right hind foot.
+pub fn Animal.rhythm(self) -> List<Footfall> {
+  match self {
+    :allosaur => pair(:hind, -0.25, 0.25, out: 11.0)
+    :iguanodon => pair(:hind, -0.25, 0.25, out: 25.0)
+    :hopper => pair(:hind, 0.0, 0.0, out: 14.0)
+    :sauropod => pair(:hind, -0.25, 0.25, out: 38.0) + pair(:fore, -0.04, 0.46, out: 38.0)
+    :raptor => pair(:hind, -0.13, 0.13, out: 13.0)
+    :crocodile => pair(:hind, -0.25, 0.25, out: 48.0) + pair(:fore, -0.12, 0.38, out: 25.0)
+  }
+}
+
+fn pair(limb: Limb, left: F64, right: F64, out: F64) -> List<Footfall> {
+  [
+    Footfall { side: :left, limb, along: left, out },
+    Footfall { side: :right, limb, along: right, out },
+  ]
+}
