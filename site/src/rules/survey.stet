@@ -1,0 +1,116 @@
+// Judges a set of trails against a slab. Nothing here knows how the slab was made, so any set that
+// explains it is as good as any other.
+import ./slab { Print, Slab }
+import ./trail { Foot, Trail }
+
+// A foot sits on a print if their middles are within this many centimeters.
+pub const reach = 11.0
+
+pub fn sits_on(foot: Foot, print: Print) -> Bool { foot.at.distance_to(print.at) <= reach }
+
+// These four say what the brief asks of an answer.
+spec fn claims(trail: Trail, print: Print) -> Bool {
+  any foot in trail.feet() { sits_on(foot, print) }
+}
+
+spec fn is_accounted_for(foot: Foot, slab: Slab) -> Bool {
+  (any print in slab.prints { sits_on(foot, print) }) or not slab.rock.is_bare(foot.at)
+}
+
+spec fn lacks_no_print(trail: Trail, slab: Slab) -> Bool {
+  every foot in trail.feet() { is_accounted_for(foot, slab) }
+}
+
+pub spec fn explains(trails: [Trail], slab: Slab) -> Bool {
+  (every print in slab.prints { trails.count(trail => claims(trail, print)) == 1 })
+    and (every trail in trails { lacks_no_print(trail, slab) })
+}
+
+// What a foot has come down on. It's `missing` if that is bare rock with no print.
+pub type Landing = on_print | hidden | missing
+
+pub data Step { foot: Foot, landing: Landing }
+
+// How one trail lies. `covers` says, for each of the slab's prints, whether the trail claims it.
+pub data Fit { trail: Trail, steps: List<Step>, covers: List<Bool> }
+
+fn landing_of(foot: Foot, slab: Slab) -> Landing {
+  if slab.prints.any(print => sits_on(foot, print)) { return :on_print }
+  if slab.rock.is_bare(foot.at) { :missing } else { :hidden }
+}
+
+pub fn fit(trail: Trail, slab: Slab) -> Fit {
+  claim identical(result.trail, trail)
+  claim result.covers.size == slab.prints.size
+  claim every i, print in slab.prints { result.covers[i] == claims(trail, print) }
+  claim (result.missing() == 0) == lacks_no_print(trail, slab)
+
+  feet = trail.feet()
+  Fit {
+    trail,
+    steps: feet.map(foot => Step { foot, landing: landing_of(foot, slab) }),
+    covers: slab.prints.map(print => feet.any(foot => sits_on(foot, print))),
+  }
+}
+
+pub fn Fit.missing(self) -> Int { @steps.count(step => step.landing == :missing) }
+pub fn Fit.claimed(self) -> Int { @covers.count(is_covered => is_covered) }
+
+// A trail fits if it lacks no print, and isn't just lying in the river.
+pub fn Fit.fits(self) -> Bool { @missing() == 0 and @claimed() > 0 }
+
+// `claimants` has the number of trails that claim each print.
+pub data Survey { fits: List<Fit>, claimants: List<Int> }
+
+pub fn survey(trails: [Trail], slab: Slab) -> Survey {
+  claim result.is_solved() == explains(trails, slab)
+
+  fits = trails.map(trail => fit(trail, slab))
+  claimants = List.filled_by(slab.prints.size, i => fits.count(each_fit => each_fit.covers[i]))
+  Survey { fits, claimants }
+}
+
+pub fn Survey.is_solved(self) -> Bool {
+  @claimants.all(count => count == 1) and @fits.all(each_fit => each_fit.missing() == 0)
+}
+
+// A print is explained once it has a single claimant, and that trail lacks no print.
+pub fn Survey.explainer(self, print: Int) -> read Fit? {
+  if @claimants[print] != 1 { return none }
+  @fits.first_where(each_fit => each_fit.covers[print] and each_fit.missing() == 0)
+}
+
+pub fn Survey.explained(self) -> Int {
+  var count = 0
+  for print in 0..@claimants.size {
+    if @explainer(print) is not none { count += 1 }
+  }
+
+  count
+}
+
+// The number of a trail's prints that another trail claims too.
+pub fn Survey.contested(self, one: Fit) -> Int {
+  var count = 0
+  for print, claimants in @claimants {
+    if one.covers[print] and claimants > 1 { count += 1 }
+  }
+
+  count
+}
+
+// Nobody is told that they've finished while a print is left over, or while two trails share one.
+pub proof fn nothing_is_left_or_shared(trails: [Trail], slab: Slab, at: Int, a: Int, b: Int) {
+  require survey(trails, slab).is_solved() and 0 <= at < slab.prints.size
+
+  spec print = slab.prints[at]
+  claim any trail in trails { claims(trail, print) }
+  claim if 0 <= a < b < trails.size { not (claims(trails[a], print) and claims(trails[b], print)) }
+
+  prove explains(trails, slab)
+  prove trails.count(trail => claims(trail, print)) == 1
+
+  if 0 <= a < b < trails.size {
+    count_join(trails[..b], trails[b..], trail => claims(trail, print))
+  }
+}
