@@ -45,3 +45,15 @@ fn pair(limb: Limb, left: F64, right: F64, out: F64) -> List<Footfall> {
     Footfall { side: :right, limb, along: right, out },
   ]
 }
+
+// Half the length of a print, in centimeters.
+pub table foot_size(animal: Animal, limb: Limb) -> F64 {
+  :allosaur  | _     => 18.0
+  :iguanodon | _     => 16.0
+  :hopper    | _     => 12.0
+  :sauropod  | :hind => 22.0
+  :sauropod  | :fore => 14.0
+  :raptor    | _     => 14.0
+  :crocodile | :hind => 15.0
+  :crocodile | :fore => 11.0
+}

@@ -1,0 +1,94 @@
+// Makes a slab by walking animals over the rock. A slab's number is its seed, so everyone gets the
+// same one.
+import random { Rng }
+import ./animals { Animal, foot_size }
+import ./geometry { Point, scene_middle, toward }
+import ./recipes { Recipe, SlabNumber, recipe }
+import ./slab { Print, Slab, Wear }
+import ./survey { explains, reach, survey }
+import ./terrain { make_rock, spread }
+import ./trail { Foot, Trail }
+
+const fewest_prints = 7
+
+// No foot falls this near a waterline or a break, so a trail that's a little off still agrees about
+// which feet are hidden.
+const edge_margin = 8.0
+
+// Real feet don't land exactly in rhythm.
+const stumble = 2.5
+
+pub type Puzzle { pub readonly slab: Slab, pub readonly answer: List<Trail> }
+  // Every slab that is shown can be solved.
+  claim explains(@answer, @slab)
+
+pub fn Puzzle.new(number: SlabNumber) -> Puzzle {
+  var rng = random.new(number)
+  wanted = recipe(number)
+  for _ in 0..500 {
+    (slab, answer) = propose(edit rng, wanted) else continue
+    if survey(answer, slab).is_solved() { return Puzzle { slab, answer } }
+  }
+
+  panic("the animals of slab {number} found no room")
+}
+
+// This is none if the first animals leave no room for the rest.
+fn propose(edit rng: Rng, wanted: Recipe) -> (Slab, List<Trail>)? {
+  var slab = Slab { rock: make_rock(edit rng, wanted.pools, wanted.breaks), prints: [] }
+  var answer = List<Trail>()
+  for animal in wanted.animals {
+    trail = try find_room(edit rng, animal, wanted.bend, slab)
+    for foot in trail.feet() {
+      if slab.rock.is_bare(foot.at) { slab.prints.push(tread(edit rng, animal, foot, wanted.wear)) }
+    }
+
+    answer.push(trail)
+  }
+
+  (slab, answer)
+}
+
+fn find_room(edit rng: Rng, animal: Animal, bend: F64, slab: Slab) -> Trail? {
+  for _ in 0..600 {
+    trail = Trail(
+      animal,
+      scene_middle + Point { x: spread(edit rng, 260.0), y: spread(edit rng, 170.0) },
+      rng.float() * 360.0,
+      animal.usual_stride() + spread(edit rng, (animal.longest - animal.shortest) * 0.42),
+      spread(edit rng, bend),
+    )
+    if has_room(trail, slab) { return trail }
+  }
+
+  none
+}
+
+fn has_room(trail: Trail, slab: Slab) -> Bool {
+  feet = trail.feet()
+  not feet.any(foot => slab.prints.any(print => crowds(trail.animal, foot, print)))
+    and not feet.any(foot => slab.rock.has_edge_near(foot.at, edge_margin))
+    and feet.count(foot => slab.rock.is_bare(foot.at)) >= fewest_prints
+}
+
+// Prints may touch, but each can be seen, and no foot can reach two of them.
+fn crowds(animal: Animal, foot: Foot, print: Print) -> Bool {
+  sizes = foot_size(animal, foot.footfall.limb) + foot_size(print.maker, print.limb)
+  foot.at.distance_to(print.at) <= max(2.0 * reach + stumble, 0.85 * sizes)
+}
+
+fn tread(edit rng: Rng, animal: Animal, foot: Foot, wear: F64) -> Print {
+  Print {
+    at: foot.at + toward(rng.float() * 360.0) * (rng.float() * stumble),
+    heading: foot.heading + spread(edit rng, 7.0),
+    maker: animal,
+    side: foot.footfall.side,
+    limb: foot.footfall.limb,
+    wear: weather(edit rng, wear),
+  }
+}
+
+// A print gets two chances to be worn down.
+fn weather(edit rng: Rng, wear: F64) -> Wear {
+  if not rng.chance(wear) { :clear } else if not rng.chance(wear) { :worn } else { :hollow }
+}
