@@ -37,8 +37,9 @@ pub fn Puzzle.new(number: SlabNumber) -> Puzzle {
 fn propose(edit rng: Rng, wanted: Recipe) -> (Slab, List<Trail>)? {
   var slab = Slab { rock: make_rock(edit rng, wanted.pools, wanted.breaks), prints: [] }
   var answer = List<Trail>()
-  for animal in wanted.animals {
-    trail = try find_room(edit rng, animal, wanted.bend, slab)
+  courses = fan_of_courses(edit rng, wanted.animals.size)
+  for i, animal in wanted.animals {
+    trail = try find_room(edit rng, animal, courses[i], wanted.bend, slab)
     for foot in trail.feet() {
       if slab.rock.is_bare(foot.at) { slab.prints.push(tread(edit rng, animal, foot, wanted.wear)) }
     }
@@ -49,12 +50,25 @@ fn propose(edit rng: Rng, wanted: Recipe) -> (Slab, List<Trail>)? {
   (slab, answer)
 }
 
-fn find_room(edit rng: Rng, animal: Animal, bend: F64, slab: Slab) -> Trail? {
+// Left to chance, most trails would take the short way over, where it's easiest to find room. So
+// each gets its own share of the bearings around east or west.
+fn fan_of_courses(edit rng: Rng, count: Size) -> List<F64> {
+  var courses = List<F64>()
+  for i in 0..count {
+    along = if rng.chance(0.5) { 90.0 } else { 270.0 }
+    courses.push(along + 120.0 * ((F64(i) + 0.5) / F64(count) - 0.5))
+  }
+
+  rng.shuffle(edit courses)
+  courses
+}
+
+fn find_room(edit rng: Rng, animal: Animal, course: F64, bend: F64, slab: Slab) -> Trail? {
   for _ in 0..600 {
     trail = Trail(
       animal,
-      scene_middle + Point { x: spread(edit rng, 260.0), y: spread(edit rng, 170.0) },
-      rng.float() * 360.0,
+      scene_middle + Point { x: spread(edit rng, 220.0), y: spread(edit rng, 170.0) },
+      course + spread(edit rng, 12.0),
       animal.usual_stride() + spread(edit rng, (animal.longest - animal.shortest) * 0.42),
       spread(edit rng, bend),
     )

@@ -20,12 +20,13 @@ pub fn make_rock(edit rng: Rng, pools: Size, breaks: Size) -> Rock {
   rock
 }
 
-// The shore is a rounded box, with bays cut into it.
+// The shore is a rounded box, with bays and chips cut out of it.
 fn shore(edit rng: Rng) -> Outline {
   var corners = List<Point>()
   for i, swell in swells(edit rng, 120, waves: 11) {
     ray = toward(F64(i) * 3.0)
-    to_box = (ray.x.powi(4) + ray.y.powi(4)).pow(-0.25) * (0.95 + 0.04 * swell)
+    to_box =
+      (ray.x.powi(4) + ray.y.powi(4)).pow(-0.25) * (0.97 + 0.035 * swell + spread(edit rng, 0.009))
     corners.push(scene_middle + Point { x: ray.x * 560.0, y: ray.y * 370.0 } * to_box)
   }
 
