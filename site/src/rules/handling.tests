@@ -1,0 +1,47 @@
+import ./helpers { AnyTrail, allosaur, is_at, point }
+
+// The middle stops at the edge of the scene, which would drag the pinned ring along.
+fn centered(any_trail: AnyTrail) -> Trail { AnyTrail { ..any_trail, x: 128, y: 128 }.trail() }
+
+fn ring_moved(before: Trail, after: Trail, ring: Ring) -> F64 {
+  ring_foot(before, ring).at.distance_to(ring_foot(after, ring).at)
+}
+
+test "a ring follows the pointer, and swings the template about the other" {
+  expect is_at(ring_foot(allosaur(), :back).at, 350.0, 389.0)
+  trail = pulled(allosaur(), :front, point(328.0, 789.0))
+  expect is_at(ring_foot(trail, :front).at, 328.0, 789.0)
+  expect is_at(ring_foot(trail, :back).at, 350.0, 389.0)
+  expect trail.heading.is_near(180.0, 0.01) and trail.stride.is_near(160.0, 0.01)
+}
+
+test "a pull stops at the stride's limits" {
+  expect pulled(allosaur(), :front, point(1190.0, 400.0)).stride == 210.0
+  expect pulled(allosaur(), :front, point(350.0, 389.0)).stride == 150.0
+}
+
+test "the other ring stays put, wherever one is pulled" (
+  any_trail: AnyTrail,
+  ring: Ring,
+  x: i8,
+  y: i8,
+) {
+  trail = centered(any_trail)
+  after = pulled(trail, ring, ring_foot(trail, ring).at + point(F64(x), F64(y)))
+  expect ring_moved(trail, after, if ring == :back { :front } else { :back }) < 0.01
+  expect after.bend == trail.bend
+}
+
+test "the middle follows a push, between rings that stay put" {
+  trail = bowed(allosaur(), point(40.0, -20.0))
+  expect trail.middle.y.is_near(380.0, 0.5) and trail.bend > 0.0
+  expect ring_moved(allosaur(), trail, :back) < 0.01
+    and ring_moved(allosaur(), trail, :front) < 0.01
+  expect bowed(allosaur(), point(0.0, 300.0)).bend == -8.0
+}
+
+test "turning around swaps the rings" (any_trail: AnyTrail) {
+  trail = any_trail.trail()
+  back = ring_foot(trail, :back).at
+  expect is_at(ring_foot(turned_around(trail), :front).at, back.x, back.y)
+}

@@ -1,0 +1,112 @@
+// Eases a template that is nearly right onto its prints, so that the puzzle is in seeing a trail
+// and not in having a steady hand. This only proposes a place, and the survey decides.
+import ./geometry { Point }
+import ./handling { Change, Ring, changed, ring_foot }
+import ./slab { Slab }
+import ./survey { fit, reach }
+import ./trail { Foot, Trail }
+
+// A template never slips further than this by itself, as measured at its rings.
+const farthest_slip = 40.0
+
+// Fewer prints than this will fit almost anything.
+const fewest_prints = 4
+
+// Each round pairs the feet that are within some distance of the middle with the prints that are
+// within some distance of them. The ends are furthest out of place, so they join in last.
+const rounds = [
+  (300.0, 26.0), (300.0, 16.0), (420.0, 18.0), (560.0, 18.0), (2000.0, 18.0), (2000.0, 11.0),
+]
+
+// A foot may be paired with a stranger's print, so there are tries at several bends.
+const trial_bends = [0.0, 2.0, -2.0]
+
+const knobs = [
+  Change { shift: Point { x: 0.1 } },
+  Change { shift: Point { y: 0.1 } },
+  Change { turn: 0.01 },
+  Change { stretch: 0.01 },
+  Change { bend: 0.01 },
+]
+
+data Pairing { foot: Foot, print: Point }
+
+// `free` has the prints that no other trail has explained. This is none if there's no fit nearby.
+pub fn settled(trail: Trail, slab: Slab, free: [Point]) -> Trail? {
+  claim if result is some(found) {
+    found.animal == trail.animal and fit(found, slab).missing() == 0
+  }
+
+  for bend in trial_bends {
+    found = drawn_to(changed(trail, Change { bend }), free)
+    if is_good(found, slab, free) and has_stayed_near(trail, found) { return found }
+  }
+
+  none
+}
+
+fn is_good(trail: Trail, slab: Slab, free: [Point]) -> Bool {
+  found = fit(trail, slab)
+  for i, print in slab.prints {
+    if found.covers[i] and not free.has(print.at) { return false }
+  }
+
+  found.missing() == 0 and found.claimed() >= fewest_prints
+}
+
+fn has_stayed_near(before: Trail, after: Trail) -> Bool {
+  before.animal == after.animal
+    and Ring.all.all(
+      ring => ring_foot(before, ring).at.distance_to(ring_foot(after, ring).at) <= farthest_slip
+    )
+}
+
+fn drawn_to(start: Trail, prints: [Point]) -> Trail {
+  var trail = start
+  for (extent, pull) in rounds {
+    feet = trail.feet().filter(foot => foot.at.distance_to(trail.middle) <= extent)
+    pairings =
+      feet.filter_map(foot => Pairing { foot, print: try nearest(prints, foot.at, within: pull) })
+    trail = changed(trail, best_change(trail, pairings))
+  }
+
+  trail
+}
+
+pub fn nearest(points: [Point], to: Point, within: F64 = reach) -> Point? {
+  points.filter(point => point.distance_to(to) <= within).min_by(point => point.distance_to(to))
+}
+
+// Finds the change that brings the feet closest to their prints, by least squares. Each knob in
+// turn takes up as much as it can of the gaps that are left.
+fn best_change(trail: Trail, pairings: [Pairing]) -> Change {
+  effects = knobs.map(knob => effect_of(knob, trail, pairings))
+  var gaps = pairings.map(pairing => pairing.print - pairing.foot.at)
+  var change = Change {}
+  for _ in 0..20 {
+    for k, effect in effects {
+      strength = dot(effect, effect)
+      if strength == 0.0 { continue }
+      amount = dot(effect, gaps) / strength
+      change += knobs[k] * amount
+      for i, step in effect { gaps[i] -= step * amount }
+    }
+  }
+
+  change
+}
+
+// How far each foot moves when a knob is turned.
+fn effect_of(knob: Change, trail: Trail, pairings: [Pairing]) -> List<Point> {
+  (more, less) = (changed(trail, knob * 0.5), changed(trail, knob * -0.5))
+  pairings.map(pairing => {
+    Foot { cycle, footfall, .. } = pairing.foot
+    more.foot(cycle, footfall).at - less.foot(cycle, footfall).at
+  })
+}
+
+fn dot(a: [Point], b: [Point]) -> F64 {
+  var total = 0.0
+  for i, point in a { total += point.dot(b[i]) }
+  total
+}

@@ -1,0 +1,39 @@
+import random
+import ./handling { bowed, pulled }
+import ./helpers { allosaur, point, small_slab }
+import ./puzzle { Puzzle }
+import ./terrain { spread }
+
+fn all_prints(slab: Slab) -> List<Point> { slab.prints.map(print => print.at) }
+
+test "a template that is nearly right settles exactly" {
+  rough = allosaur(x: 612.0, y: 386.0, heading: 92.0, stride: 194.0)
+  expect fit(rough, small_slab()).missing() > 0
+  found = settled(rough, small_slab(), all_prints(small_slab())) else panic("it didn't settle")
+  expect found.middle.distance_to(point(600.0, 400.0)) < 0.5 and found.stride.is_near(200.0, 0.5)
+}
+
+test "a template doesn't find a trail that is far away, or that is taken" {
+  expect settled(allosaur(y: 470.0), small_slab(), all_prints(small_slab())) is none
+  expect settled(allosaur(y: 402.0), small_slab(), []) is none
+}
+
+test "on crowded slabs, at least 19 in 20 rough placings settle on their own prints" {
+  var rng = random.new(1), tries = 0, successes = 0
+  for number in 1..=40 {
+    puzzle = Puzzle(number)
+    for trail in puzzle.answer {
+      var rough = bowed(trail, point(spread(edit rng, 12.0), spread(edit rng, 12.0)))
+      for ring in Ring.all {
+        slip = point(spread(edit rng, 10.0), spread(edit rng, 10.0))
+        rough = pulled(rough, ring, ring_foot(rough, ring).at + slip)
+      }
+
+      tries += 1
+      found = settled(rough, puzzle.slab, all_prints(puzzle.slab)) else continue
+      if fit(found, puzzle.slab).covers == fit(trail, puzzle.slab).covers { successes += 1 }
+    }
+  }
+
+  expect successes * 20 >= tries * 19
+}
