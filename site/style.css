@@ -2,8 +2,37 @@
 
 @palette { color: #e9b667; gray: cool }
 
-:root {
-  --river: #173c43;
+html.dark {
+  --font-heading: "Iowan Old Style", "Palatino Linotype", Palatino, Georgia, "Liberation Serif", serif;
+  --background: #12333a;
+  --foreground: #f4ecdc;
+  --card: #0d262c;
+  --popover: #0d262c;
+  --muted: #1c434a;
+  --muted-foreground: #aec5c2;
+  --border: #2a5057;
 }
 
-body { background: var(--river); }
+/* Each animal has an ink that shows on the rock, and a tint that shows on the water. */
+.allosaur { --ink: #c92a24; --tint: #ff9484; }
+.iguanodon { --ink: #13783c; --tint: #8fe09a; }
+.hopper { --ink: #bd1f86; --tint: #ff9fd8; }
+.sauropod { --ink: #1f56c9; --tint: #92bcff; }
+.raptor { --ink: #6d32c9; --tint: #c9a8ff; }
+.crocodile { --ink: #04788a; --tint: #6fe3e6; }
+
+.page {
+  display: grid;
+  grid-template: auto minmax(0, 1fr) / minmax(0, 1fr);
+  height: 100dvh;
+  background: radial-gradient(ellipse at 38% 45%, #1d4d53, var(--background) 70%);
+}
+
+.masthead { display: flex; align-items: center; gap: 0.5rem; padding: 0.6rem 1rem; }
+.masthead h1 { margin-inline-end: auto; font-size: 1.5rem; font-weight: 500; letter-spacing: 0; }
+
+main {
+  display: grid;
+  grid-template: minmax(0, 1fr) auto / minmax(0, 1fr) 20rem;
+}
+main > .tray { grid-area: 2 / 1; }

@@ -1,9 +1,12 @@
-import ./game
-import ./views/scenery { Scenery }
+import ./views/stage { Stage }
+import ./views/tray { Tray }
 
 view Page() {
-  <main class="dark">
-    <h1>"Who Crossed the Riverbed"</h1>
-    <Scenery slab={game.puzzle.slab} seed={game.number}/>
-  </main>
+  <div class="page">
+    <header class="masthead"><h1>"Who Crossed the Riverbed"</h1></header>
+    <main>
+      <Stage/>
+      <Tray/>
+    </main>
+  </div>
 }

@@ -1,7 +1,85 @@
-import test_tabs { css, open_tab }
+import test_tabs { css, open_tab, wait }
+import ./player { board, drag, hold, is_drawn_at, place_of, slide_to, trace_trail }
+import ./rules/helpers { point }
 import ./rules/puzzle { Puzzle }
 
-test "every print of the slab is drawn" with test_tabs {
+with test_tabs
+
+test "every print is drawn where the rules have it" {
   tab = open_tab("/")
-  expect tab.count(css(".print")) == Puzzle(7).slab.prints.size
+  prints = Puzzle(1).slab.prints
+  expect tab.count(css(".print")) == prints.size
+  for i, print in prints {
+    expect is_drawn_at(tab, ".print:nth-child({i + 1})", print.at.x, print.at.y)
+  }
+}
+
+test "a template is slid by its film, swung by a ring and bent by its middle" {
+  tab = open_tab("/")
+  tab.click("Lay Allosaur template")
+  expect is_drawn_at(tab, ".ring.back", 375.0, 389.0)
+    and is_drawn_at(tab, ".ring.front", 825.0, 411.0)
+
+  drag(tab, point(500.0, 400.0), point(480.0, 200.0))
+  expect is_drawn_at(tab, ".ring.back", 355.0, 189.0)
+    and is_drawn_at(tab, ".ring.front", 805.0, 211.0)
+
+  drag(tab, point(805.0, 211.0), point(855.0, 189.0))
+  expect is_drawn_at(tab, ".ring.back", 355.0, 189.0)
+    and is_drawn_at(tab, ".ring.front", 855.0, 189.0)
+
+  drag(tab, point(605.0, 189.0), point(605.0, 169.0))
+  expect is_drawn_at(tab, ".bow", 604.0, 169.0)
+  expect is_drawn_at(tab, ".ring.back", 355.0, 189.0)
+    and is_drawn_at(tab, ".ring.front", 855.0, 189.0)
+}
+
+test "a template that is brought near a trail settles on all of its prints" {
+  tab = open_tab("/")
+  trace_trail(tab, Puzzle(1).answer[0])
+  expect tab.count(css(".foot.on_print"))
+    == Puzzle(1).slab.prints.count(print => print.maker == :allosaur)
+  expect tab.count(css(".foot.missing")) == 0 and tab.count(css(".template.fits")) == 1
+}
+
+test "a touch that is interrupted puts the template back" {
+  tab = open_tab("/")
+  tab.click("Lay Allosaur template")
+  tab.finger_down(board(), 500.0, 400.0)
+  tab.finger_move(board(), 500.0, 200.0)
+  expect is_drawn_at(tab, ".bow", 600.0, 200.0)
+  tab.cancel_touch()
+  expect is_drawn_at(tab, ".bow", 600.0, 400.0)
+}
+
+test "a second finger doesn't take the template from the first" {
+  tab = open_tab("/")
+  tab.click("Lay Allosaur template")
+  tab.finger_down(board(), 500.0, 400.0)
+  tab.finger_down(board(), 700.0, 400.0, finger: 2)
+  tab.finger_move(board(), 700.0, 600.0, finger: 2)
+  tab.finger_up(finger: 2)
+  tab.finger_move(board(), 500.0, 200.0)
+  tab.finger_up()
+  expect is_drawn_at(tab, ".bow", 600.0, 200.0)
+}
+
+test "a template follows the pointer when the slab is zoomed" {
+  tab = open_tab("/")
+  tab.click("Lay Allosaur template")
+  tab.click("Zoom in")
+  wait(1s)
+  drag(tab, point(500.0, 400.0), point(520.0, 300.0))
+  expect is_drawn_at(tab, ".bow", 620.0, 300.0)
+}
+
+test "a press picks a template up, and a press on the rock lets it go" {
+  tab = open_tab("/")
+  tab.click("Lay Allosaur template")
+  tab.click("Lay Hopper template")
+  expect is_drawn_at(tab, ".hopper .bow", 600.0, 490.0)
+  drag(tab, point(500.0, 400.0), point(500.0, 200.0))
+  expect is_drawn_at(tab, ".allosaur .bow", 600.0, 200.0)
+  drag(tab, point(300.0, 650.0), point(300.0, 650.0))
+  expect tab.count(css(".handle")) == 0 and tab.count(css(".template")) == 2
 }

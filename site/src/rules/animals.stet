@@ -4,12 +4,12 @@ import json { Json }
 // A stride runs from one footfall to the next of the same foot. `shortest` and `longest` are its
 // limits, and `hip` is the height of the animal's hip, all in centimeters.
 pub table Animal | title: Str    | shortest: F64 | longest: F64 | hip: F64 | gait: Str {
-  allosaur       | "Allosaur"    | 150.0         | 210.0        | 150.0    | "Long steps, nearly in a line"
+  allosaur       | "Allosaur"    | 150.0         | 210.0        | 150.0    | "Long steps in a line"
   iguanodon      | "Iguanodon"   | 105.0         | 145.0        | 130.0    | "A short, even zigzag"
-  hopper         | "Hopper"      | 90.0          | 140.0        | 45.0     | "Both feet side by side"
-  sauropod       | "Sauropod"    | 180.0         | 240.0        | 220.0    | "Wide pairs, big foot behind small"
-  raptor         | "Lame raptor" | 125.0         | 175.0        | 90.0     | "A short step, then a long one"
-  crocodile      | "Crocodile"   | 150.0         | 200.0        | 95.0     | "A sprawl, hands inside feet"
+  hopper         | "Hopper"      | 90.0          | 140.0        | 45.0     | "Feet side by side"
+  sauropod       | "Sauropod"    | 180.0         | 240.0        | 220.0    | "Wide, big and small"
+  raptor         | "Lame raptor" | 125.0         | 175.0        | 90.0     | "Short step, long step"
+  crocodile      | "Crocodile"   | 150.0         | 200.0        | 95.0     | "A wide sprawl"
 }
 
 pub Animal is Json
@@ -57,3 +57,6 @@ pub table foot_size(animal: Animal, limb: Limb) -> F64 {
   :crocodile | :hind => 15.0
   :crocodile | :fore => 11.0
 }
+
+// How far its prints reach from its line of travel.
+pub fn Animal.half_width(self) -> F64 { @rhythm()[0].out + foot_size(self, :hind) }

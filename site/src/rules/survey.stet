@@ -1,5 +1,6 @@
 // Judges a set of trails against a slab. Nothing here knows how the slab was made, so any set that
 // explains it is as good as any other.
+import ./geometry { Point }
 import ./slab { Print, Slab }
 import ./trail { Foot, Trail }
 
@@ -87,6 +88,16 @@ pub fn Survey.explained(self) -> Int {
   }
 
   count
+}
+
+// Where the prints are that no trail has explained.
+pub fn Survey.unexplained(self, slab: Slab) -> List<Point> {
+  var places = List<Point>()
+  for i, print in slab.prints {
+    if @explainer(i) is none { places.push(print.at) }
+  }
+
+  places
 }
 
 // The number of a trail's prints that another trail claims too.

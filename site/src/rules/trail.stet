@@ -93,3 +93,9 @@ pub fn Trail.span(self) -> (F64, F64) {
   cycles = @cycles()
   (F64(cycles.first() else 0) * @stride - @stride, F64(cycles.last() else 0) * @stride + @stride)
 }
+
+// Points from one end of the trail to the other, at this distance to the right of its line.
+pub fn Trail.line(self, across: F64) -> List<Point> {
+  (from, to) = @span()
+  List.filled_by(41, i => @point_at(from + (to - from) * F64(i) / 40.0, across: across))
+}

@@ -1,0 +1,47 @@
+// A template in someone's hand. Each place is worked out from where the drag began, so a template
+// that has run into a limit comes back with the pointer.
+import ./game
+import ./rules/geometry { Point }
+import ./rules/handling { Change, Ring, bowed, changed, pulled, ring_foot }
+import ./rules/settling { nearest }
+import ./rules/trail { Trail }
+
+pub type Grip = sheet | ring(Ring) | bow
+
+data Drag { pointer: Int, grip: Grip, start: Trail, from: Point }
+
+var drag: Drag? = none
+
+pub live is_dragging = @drag is not none
+
+// A second finger is ignored.
+pub fn grab(index: Int, grip: Grip, pointer: Int, at: Point) {
+  if @is_dragging { return }
+  game.choose(index)
+  @drag = Drag { pointer, grip, start: game.chosen_trail else return, from: at }
+}
+
+pub fn move(pointer: Int, to: Point) {
+  held = @drag else return
+  if held.pointer != pointer { return }
+  shift = to - held.from
+  game.move_to(match held.grip {
+    :sheet => changed(held.start, Change { shift })
+    :bow => bowed(held.start, shift)
+    :ring(ring) => {
+      place = ring_foot(held.start, ring).at + shift
+      pulled(held.start, ring, nearest(game.free_prints, place) else place)
+    }
+  })
+}
+
+pub fn release(pointer: Int) {
+  if @drag?.pointer != pointer { return }
+  @drag = none
+  game.put_down()
+}
+
+pub fn cancel() {
+  @drag = none
+  game.put_back()
+}

@@ -1,0 +1,70 @@
+// The slab with everything that lies on it, in a frame that can be zoomed.
+import extra/zoomable { Zoom, Zoomable }
+import ../dragging { Grip }
+import ../game
+import ../rules/geometry { Point, scene_height, scene_width }
+import ./scenery { Scenery }
+import ./template { Template }
+
+var zoom = Zoom.new()
+
+pub live middle_of_view = Point { x: @zoom.x * scene_width, y: @zoom.y * scene_height }
+
+pub view Stage() {
+  <div class="stage">
+    <Zoomable label="The slab" zoom={edit @zoom} most={4.0} fills={true}>
+      <div class="layers">
+        <Scenery slab={game.puzzle.slab} seed={game.number}/>
+        <Templates/>
+      </div>
+    </Zoomable>
+  </div>
+}
+
+fn scene_point(event: PointerEvent) -> Point {
+  Point { x: event.x, y: event.y } * (scene_width / event.width)
+}
+
+view Templates() {
+  // A template says which part of it was pressed, and the press then bubbles up to the <svg>.
+  var pressed: (Int, Grip)? = none
+
+  fn press(event: PointerEvent) {
+    part = @pressed.take()
+    if event.button != 0 { return }
+    if part is some((index, grip)) { dragging.grab(index, grip, event.id, scene_point(event)) }
+
+    // A press on the rock is left to the frame, which pans.
+    if dragging.is_dragging { event.stop_propagation() } else { game.choose(none) }
+  }
+
+  <svg
+    id="templates"
+    class.dragging={dragging.is_dragging}
+    viewBox="0 0 {scene_width} {scene_height}"
+    role="img"
+    aria-label="A slab with {game.puzzle.slab.prints.size} footprints"
+    on.pointerdown={press(event)}
+    on.pointermove={dragging.move(event.id, scene_point(event))}
+    on.pointerup={dragging.release(event.id)}
+    on.pointercancel={dragging.cancel()}
+  >
+    for index, fit in game.surveyed.fits key index {
+      if game.chosen != index {
+        <Template fit={fit} is_chosen={false} on.grab={@pressed = (index, value)}/>
+      }
+    }
+    if game.chosen is some(index) {
+      <Template
+        fit={game.surveyed.fits[index]}
+        is_chosen={true}
+        on.grab={@pressed = (index, value)}
+      />
+    }
+    for i, print in game.puzzle.slab.prints key i {
+      if game.surveyed.claimants[i] > 1 {
+        <circle class="contested" cx={print.at.x} cy={print.at.y} r="21"/>
+      }
+    }
+  </svg>
+}

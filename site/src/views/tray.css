@@ -1,0 +1,20 @@
+.tray { display: grid; grid-template-columns: repeat(6, 1fr); gap: 0.5rem; padding: 0 1rem 0.9rem; }
+
+.pattern {
+  display: grid;
+  align-content: start;
+  justify-items: center;
+  min-width: 0;
+  padding: 0.3rem 0.3rem 0.5rem;
+  border: 1px solid color-mix(in srgb, var(--tint) 35%, transparent);
+  border-radius: 0.6rem;
+  background: color-mix(in srgb, var(--tint) 9%, transparent);
+  text-align: center;
+  line-height: 1.25;
+  transition: translate 120ms, background-color 120ms;
+}
+.pattern:hover { translate: 0 -3px; background: color-mix(in srgb, var(--tint) 20%, transparent); }
+
+svg { width: 100%; max-height: 3.6rem; fill: var(--tint); }
+strong { font: 600 0.98rem var(--font-heading); }
+small { color: var(--muted-foreground); font-size: 0.72rem; }
