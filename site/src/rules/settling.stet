@@ -1,7 +1,7 @@
 // Eases a template that is nearly right onto its prints, so that the puzzle is in seeing a trail
 // and not in having a steady hand. This only proposes a place, and the survey decides.
-import ./geometry { Point }
-import ./handling { Change, Ring, changed, ring_foot }
+import ./geometry { Point, toward }
+import ./handling { Change, Ring, changed, ring_foot, turned_around }
 import ./slab { Slab }
 import ./survey { fit, reach }
 import ./trail { Foot, Trail }
@@ -37,6 +37,27 @@ pub fn settled(trail: Trail, slab: Slab, free: [Point]) -> Trail? {
     found.animal == trail.animal and fit(found, slab).missing() == 0
   }
 
+  ahead = fit_nearby(trail, slab, free)
+  if ahead is some(found) and not walks_against_toes(found, slab) { return ahead }
+
+  // It's easy to lay a template back to front, so that is put right too.
+  turned = fit_nearby(turned_around(trail), slab, free)
+  if turned is some(found) and not walks_against_toes(found, slab) { turned } else { ahead }
+}
+
+fn walks_against_toes(trail: Trail, slab: Slab) -> Bool {
+  var agreement = 0.0
+  for i, is_covered in fit(trail, slab).covers {
+    print = slab.prints[i]
+    if is_covered and print.wear != :hollow {
+      agreement += toward(print.heading).dot(toward(trail.heading))
+    }
+  }
+
+  agreement < 0.0
+}
+
+fn fit_nearby(trail: Trail, slab: Slab, free: [Point]) -> Trail? {
   for bend in trial_bends {
     found = drawn_to(changed(trail, Change { bend }), free)
     if is_good(found, slab, free) and has_stayed_near(trail, found) { return found }

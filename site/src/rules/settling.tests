@@ -18,6 +18,19 @@ test "a template doesn't find a trail that is far away, or that is taken" {
   expect settled(allosaur(y: 402.0), small_slab(), []) is none
 }
 
+test "a template that is laid back to front turns to follow the toes" {
+  puzzle = Puzzle(2)
+  for trail in puzzle.answer {
+    found = settled(turned_around(trail), puzzle.slab, all_prints(puzzle.slab))
+    expect found?.heading.is_near(trail.heading, 1.0) == true
+  }
+}
+
+test "hollows have no toes, so they leave a template facing as it was" {
+  found = settled(allosaur(heading: 271.0), small_slab(), all_prints(small_slab()))
+  expect found?.heading.is_near(270.0, 0.1) == true
+}
+
 test "on crowded slabs, at least 19 in 20 rough placings settle on their own prints" {
   var rng = random.new(1), tries = 0, successes = 0
   for number in 1..=40 {
