@@ -10,6 +10,8 @@ html.dark {
   --popover: #0d262c;
   --muted: #1c434a;
   --muted-foreground: #aec5c2;
+  --secondary: #1c434a;
+  --accent: #25545c;
   --border: #2a5057;
 }
 
@@ -20,6 +22,8 @@ html.dark {
 .sauropod { --ink: #1f56c9; --tint: #92bcff; }
 .raptor { --ink: #6d32c9; --tint: #c9a8ff; }
 .crocodile { --ink: #04788a; --tint: #6fe3e6; }
+
+h2 { font-family: var(--font-heading); }
 
 .page {
   display: grid;
@@ -36,3 +40,4 @@ main {
   grid-template: minmax(0, 1fr) auto / minmax(0, 1fr) 20rem;
 }
 main > .tray { grid-area: 2 / 1; }
+main > .notebook { grid-area: 1 / 2 / 3; }

@@ -1,3 +1,5 @@
+import widgets/tooltips { Tooltips }
+import ./views/notebook { Notebook }
 import ./views/stage { Stage }
 import ./views/tray { Tray }
 
@@ -7,6 +9,8 @@ view Page() {
     <main>
       <Stage/>
       <Tray/>
+      <Notebook/>
     </main>
+    <Tooltips/>
   </div>
 }

@@ -18,12 +18,14 @@ pub live is_dragging = @drag is not none
 pub fn grab(index: Int, grip: Grip, pointer: Int, at: Point) {
   if @is_dragging { return }
   game.choose(index)
-  @drag = Drag { pointer, grip, start: game.chosen_trail else return, from: at }
+  @drag = Drag { pointer, grip, start: game.resting_trail else return, from: at }
 }
 
 pub fn move(pointer: Int, to: Point) {
   held = @drag else return
-  if held.pointer != pointer { return }
+
+  // The template may have been lifted, or another chosen, while the pointer was down.
+  if held.pointer != pointer or game.resting_trail != held.start { return }
   shift = to - held.from
   game.move_to(match held.grip {
     :sheet => changed(held.start, Change { shift })

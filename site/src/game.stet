@@ -1,9 +1,10 @@
 // The slab that is being played, and the templates that lie on it.
 import ./rules/animals { Animal }
 import ./rules/geometry { Point }
+import ./rules/handling { turned_around }
 import ./rules/puzzle { Puzzle }
 import ./rules/recipes { SlabNumber }
-import ./rules/settling { settled }
+import ./rules/settling { gap_between, settled }
 import ./rules/survey { survey }
 import ./rules/trail { Trail }
 
@@ -20,6 +21,7 @@ var draft: Trail? = none
 
 pub live surveyed = survey(with_draft(@trails, @chosen, @draft), @puzzle.slab)
 pub live is_solved = @draft is none and @surveyed.is_solved()
+pub live resting_trail = @chosen.map(index => @trails[index])
 pub live chosen_trail = @chosen.map(index => @surveyed.fits[index].trail)
 
 // The prints that the chosen template may settle on.
@@ -59,8 +61,21 @@ pub fn move_to(trail: Trail) { @draft = trail }
 
 pub fn put_down() {
   trail = @draft else return
-  placed = settled(trail, @puzzle.slab, @free_prints) else trail
-  @trails = with_draft(@trails, @chosen, placed)
+  place(settled(trail, @puzzle.slab, @free_prints) else trail)
+}
+
+// A small step only settles if it went toward the fit. Otherwise no step could ever leave one.
+pub fn end_adjustment() {
+  trail = @draft else return
+  before = @resting_trail else return
+  found = settled(trail, @puzzle.slab, @free_prints) else trail
+  place(if gap_between(trail, found) < gap_between(before, found) { found } else { trail })
+}
+
+pub fn turn_around() { place(turned_around(@chosen_trail else return)) }
+
+fn place(trail: Trail) {
+  @trails = with_draft(@trails, @chosen, trail)
   @draft = none
 }
 

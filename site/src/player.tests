@@ -37,14 +37,14 @@ pub fn slide_to(tab: BrowserTab, back_ring: Point) {
 }
 
 // Lays a new template, and brings it roughly onto a trail by its film, a ring and its middle.
-pub fn trace_trail(tab: BrowserTab, trail: Trail) {
+pub fn trace_trail(tab: BrowserTab, trail: Trail, slip: Point = Point { x: 3.0, y: -4.0 }) {
   tab.click("Lay {trail.animal.title} template")
   (one, other) = (ring_foot(trail, :back).at, ring_foot(trail, :front).at)
 
   // A new template heads east, and the player doesn't trouble to turn it.
   (west, east) = if one.x < other.x { (one, other) } else { (other, one) }
-  slide_to(tab, west + Point { x: 3.0, y: -4.0 })
-  drag(tab, place_of(tab, ".ring.front"), east + Point { x: -4.0, y: 3.0 })
+  slide_to(tab, west + slip)
+  drag(tab, place_of(tab, ".ring.front"), east - slip)
   drag(tab, place_of(tab, ".bow"), trail.middle)
 }
 

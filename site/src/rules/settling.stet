@@ -131,3 +131,9 @@ fn dot(a: [Point], b: [Point]) -> F64 {
   for i, point in a { total += point.dot(b[i]) }
   total
 }
+
+// How far apart two places of a template are, going by its handles.
+pub fn gap_between(one: Trail, other: Trail) -> F64 {
+  at_rings = Ring.all.sum(ring => ring_foot(one, ring).at.distance_to(ring_foot(other, ring).at))
+  at_rings + one.middle.distance_to(other.middle)
+}

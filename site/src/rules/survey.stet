@@ -75,40 +75,27 @@ pub fn Survey.is_solved(self) -> Bool {
   @claimants.all(count => count == 1) and @fits.all(each_fit => each_fit.missing() == 0)
 }
 
-// A print is explained once it has a single claimant, and that trail lacks no print.
-pub fn Survey.explainer(self, print: Int) -> read Fit? {
-  if @claimants[print] != 1 { return none }
-  @fits.first_where(each_fit => each_fit.covers[print] and each_fit.missing() == 0)
+// The number of trails that claim a print, and lack none. A template that's only passing over the
+// print doesn't count, so it doesn't undo the work that lies under it.
+fn Survey.makers(self, print: Int) -> Int {
+  @fits.count(each_fit => each_fit.covers[print] and each_fit.missing() == 0)
 }
 
-pub fn Survey.explained(self) -> Int {
-  var count = 0
-  for print in 0..@claimants.size {
-    if @explainer(print) is not none { count += 1 }
-  }
+pub fn Survey.is_explained(self, print: Int) -> Bool { @makers(print) == 1 }
 
-  count
-}
+pub fn Survey.explained(self) -> Int { @prints().count(print => @is_explained(print)) }
 
 // Where the prints are that no trail has explained.
 pub fn Survey.unexplained(self, slab: Slab) -> List<Point> {
-  var places = List<Point>()
-  for i, print in slab.prints {
-    if @explainer(i) is none { places.push(print.at) }
-  }
-
-  places
+  @prints().filter(print => not @is_explained(print)).map(print => slab.prints[print].at)
 }
 
-// The number of a trail's prints that another trail claims too.
-pub fn Survey.contested(self, one: Fit) -> Int {
-  var count = 0
-  for print, claimants in @claimants {
-    if one.covers[print] and claimants > 1 { count += 1 }
-  }
-
-  count
+// The number of a fitting trail's prints that another fitting trail claims too.
+pub fn Survey.shared(self, one: Fit) -> Int {
+  @prints().count(print => one.covers[print] and @makers(print) > 1)
 }
+
+fn Survey.prints(self) -> List<Int> { List.filled_by(@claimants.size, print => print) }
 
 // Nobody is told that they've finished while a print is left over, or while two trails share one.
 pub proof fn nothing_is_left_or_shared(trails: [Trail], slab: Slab, at: Int, a: Int, b: Int) {

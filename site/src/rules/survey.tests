@@ -16,7 +16,13 @@ test "a print that is left over keeps the slab unsolved" {
 test "two trails can't share a print" {
   found = survey([allosaur(), allosaur(y: 402.0)], small_slab())
   expect not found.is_solved()
-  expect found.explained() == 0 and found.contested(found.fits[1]) == 6
+  expect found.explained() == 0 and found.shared(found.fits[1]) == 6
+}
+
+test "a template that is passing over a trail spoils the answer, but not the tally" {
+  found = survey([allosaur(), allosaur(stride: 180.0)], small_slab())
+  expect found.claimants == [1, 2, 1, 1, 2, 1] and not found.is_solved()
+  expect found.explained() == 6 and found.shared(found.fits[0]) == 0
 }
 
 test "a print may be lacking under a pool or in a break, but not on bare rock" {

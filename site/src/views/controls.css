@@ -1,0 +1,6 @@
+.controls { display: grid; gap: 0.35rem; padding-top: 0.8rem; border-top: 1px solid var(--border); }
+.controls > button { justify-self: start; margin-top: 0.3rem; }
+
+.slider { grid-template-columns: auto 1fr; gap: 0; font-size: 0.85rem; }
+.reading { justify-self: end; color: var(--muted-foreground); font-weight: 400; font-variant-numeric: tabular-nums; }
+input { grid-column: 1 / -1; width: 100%; accent-color: var(--tint); }

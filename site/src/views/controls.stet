@@ -1,0 +1,63 @@
+// Sliders for the chosen template. The stride's slider runs between the animal's limits.
+import icons { Icon }
+import ../game
+import ../rules/handling { Change, changed }
+import ../rules/trail { Trail, sharpest_bend }
+import ../words
+
+pub view Controls(trail: Trail) {
+  <div class="controls {trail.animal.name}" role="group" aria-label="{trail.animal.title} template">
+    <Slider
+      label="Heading"
+      reading="{trail.heading.to_fixed(0)}° {words.compass(trail.heading)}"
+      low={0.0}
+      high={359.5}
+      step={0.5}
+      now={trail.heading}
+      on.slide={game.move_to(changed(trail, Change { turn: value }))}
+    />
+    <Slider
+      label="Stride"
+      reading={words.meters(trail.stride)}
+      low={trail.animal.shortest}
+      high={trail.animal.longest}
+      step={1.0}
+      now={trail.stride}
+      on.slide={game.move_to(changed(trail, Change { stretch: value }))}
+    />
+    <Slider
+      label="Bend"
+      reading={words.bend(trail.bend)}
+      low={-sharpest_bend}
+      high={sharpest_bend}
+      step={0.2}
+      now={trail.bend}
+      on.slide={game.move_to(changed(trail, Change { bend: value }))}
+    />
+    <button class="small" on.click={game.turn_around()}>
+      <Icon name={icons.arrow_left_right}/>"Turn around"
+    </button>
+  </div>
+}
+
+// `on.slide` is given the amount by which the value has changed.
+view Slider(label: Str, reading: Str, low: F64, high: F64, step: F64, now: F64, on.slide: F64) {
+  <label class="slider">
+    <span>{label}</span>
+    <span class="reading">{reading}</span>
+    <input
+      type="range"
+      aria-label={label}
+      aria-valuetext={reading}
+      min={low}
+      max={high}
+      step={step}
+      value={now}
+      on.input={on.slide(value - now)}
+      on.change={game.end_adjustment()}
+      // A slider that's let go where it began sends no change.
+      on.pointerup={game.end_adjustment()}
+      on.pointercancel={game.put_back()}
+    />
+  </label>
+}

@@ -1,0 +1,33 @@
+.notebook {
+  display: flex;
+  flex-direction: column;
+  gap: 0.8rem;
+  margin: 0 1rem 0.9rem 0;
+  padding: 1.1rem;
+  overflow-y: auto;
+  border: 1px solid var(--border);
+  border-radius: 0.8rem;
+  background: var(--card);
+}
+
+hgroup { display: grid; gap: 0.15rem; }
+hgroup p { font-size: 0.9rem; line-height: 1.4; }
+.eyebrow { color: var(--primary-text); font-size: 0.72rem; letter-spacing: 0.14em; text-transform: uppercase; }
+h2 { font-size: 1.65rem; font-weight: 500; letter-spacing: 0; }
+
+.tally { display: grid; gap: 0.3rem; color: var(--muted-foreground); font-size: 0.9rem; }
+.tally strong { color: var(--foreground); font-size: 1.3rem; font-variant-numeric: tabular-nums; }
+progress { width: 100%; }
+
+/* The least height keeps the list still while the words change. */
+.advice { flex: none; min-height: 4.4rem; font: italic 1rem/1.35 var(--font-heading); }
+
+.laid { display: grid; align-content: start; gap: 0.1rem; flex: 1; margin: 0 -0.4rem; padding: 0; list-style: none; outline: none; }
+li { display: flex; align-items: center; margin: 0; border-radius: 0.5rem; }
+li:has([aria-pressed="true"]) { background: color-mix(in srgb, var(--tint) 16%, transparent); }
+li > .plain { display: flex; flex: 1; align-items: center; gap: 0.45rem; padding: 0.35rem 0 0.35rem 0.4rem; background: none; white-space: nowrap; }
+li strong { font-size: 0.88rem; font-weight: 500; }
+li small { margin-inline-start: auto; color: var(--muted-foreground); font-size: 0.74rem; }
+
+.mark { display: grid; place-items: center; flex: none; width: 1rem; height: 1rem; border: 1.5px solid var(--tint); border-radius: 50%; color: var(--card); font-size: 0.65rem; }
+.sound .mark { background: var(--tint); }

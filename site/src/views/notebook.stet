@@ -1,0 +1,57 @@
+// The column beside the slab: how far along it is, and how each template lies.
+import icons { Icon }
+import ../game
+import ../rules/recipes { recipe }
+import ../rules/survey { Fit }
+import ../words
+import ./controls { Controls }
+
+pub view Notebook() {
+  live about = recipe(game.number)
+  live total = game.puzzle.slab.prints.size
+  live explained = game.surveyed.explained()
+
+  <aside class="notebook" aria-label="Notebook">
+    <hgroup>
+      <p class="eyebrow">"Slab {game.number}"</p>
+      <h2>{@about.title}</h2>
+      <p>{@about.blurb}</p>
+    </hgroup>
+    <div class="tally">
+      <p id="tally"><strong>"{@explained}"</strong>" of {@total} prints explained"</p>
+      <progress aria-labelledby="tally" max={@total} value={@explained}></progress>
+    </div>
+    <p class="advice" role="status">{words.advice(game.surveyed, game.chosen)}</p>
+    <ul class="laid" aria-label="Templates on the slab" tabindex="-1">
+      for index, fit in game.surveyed.fits key index { <Entry index={index} fit={fit}/> }
+    </ul>
+    if game.chosen_trail is some(trail) { <Controls trail={trail}/> }
+  </aside>
+}
+
+view Entry(index: Int, fit: Fit) {
+  live is_chosen = game.chosen == index
+  live is_sound = fit.fits() and game.surveyed.shared(fit) == 0
+
+  <li class={fit.trail.animal.name} class.sound={@is_sound}>
+    <button
+      class="plain"
+      aria-pressed={@is_chosen}
+      on.click={game.choose(if @is_chosen { none } else { index })}
+    >
+      <span class="mark">
+        if @is_sound { <Icon name={icons.check}/> }
+      </span>
+      <strong>{fit.trail.animal.title}</strong>
+      <small>{words.standing(fit, game.surveyed)}</small>
+    </button>
+    <button
+      class="ghost icon small"
+      aria-label="Lift template {index + 1}"
+      data-tip="Lift it off"
+      on.click={game.lift(index)}
+    >
+      <Icon name={icons.x}/>
+    </button>
+  </li>
+}

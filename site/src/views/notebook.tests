@@ -1,0 +1,69 @@
+import test_tabs { css, open_tab }
+import ../player { drag, hold, is_drawn_at, solve, trace_trail }
+import ../rules/helpers { point }
+import ../rules/puzzle { Puzzle }
+
+with test_tabs
+
+// The first slab has 12 prints of an allosaur, and 19 of an iguanodon.
+test "the tally, the list and the advice follow the work" {
+  tab = open_tab("/")
+  expect tab.texts(css("#tally")) == ["0 of 31 prints explained"]
+  expect tab.has_text(css(".advice"), "Pick a template")
+
+  trace_trail(tab, Puzzle(1).answer[0])
+  expect tab.texts(css("#tally")) == ["12 of 31 prints explained"]
+  expect tab.texts(css(".laid small")) == ["Fits 12 prints"]
+  expect tab.texts(css(".reading")) == ["290° west", "1.84 m", "straight"]
+  expect tab.has_text(css(".advice"), "Who left the rest?")
+
+  tab.click("Lift template 1")
+  expect tab.texts(css("#tally")) == ["0 of 31 prints explained"]
+    and tab.count(css(".template")) == 0
+}
+
+test "a template that misses says by how many feet, and explains nothing" {
+  tab = open_tab("/")
+  tab.click("Lay Allosaur template")
+  drag(tab, point(500.0, 400.0), point(500.0, 150.0))
+  expect tab.texts(css(".laid small")) == ["On 0 prints, 11 missing"]
+  expect tab.count(css(".foot.missing")) == 11
+  expect tab.has_text(css(".advice"), "Slide the film")
+  drag(tab, point(500.0, 150.0), point(500.0, 0.0))
+  expect tab.texts(css(".laid small")) == ["Not on the rock"]
+}
+
+test "two templates on one trail share its prints, and neither explains them" {
+  tab = open_tab("/")
+  trace_trail(tab, Puzzle(1).answer[0])
+
+  // A template doesn't settle on prints that are taken, so this one has to be put there exactly.
+  trace_trail(tab, Puzzle(1).answer[0], slip: point(0.0, 0.0))
+  expect tab.texts(css(".laid small")) == ["On 12 prints, 12 shared", "On 12 prints, 12 shared"]
+  expect tab.texts(css("#tally")) == ["0 of 31 prints explained"]
+  expect tab.count(css(".contested")) == 12 and tab.has_text(css(".advice"), "circled prints")
+}
+
+test "the sliders turn, stretch and bend the template, within the animal's limits" {
+  tab = open_tab("/")
+  tab.click("Lay Allosaur template")
+  expect tab.attribute("Stride", "min") == "150" and tab.attribute("Stride", "max") == "210"
+  tab.type("Heading", "180")
+  tab.type("Stride", "200")
+  expect is_drawn_at(tab, ".ring.front", 589.0, 650.0)
+  tab.type("Bend", "-4")
+  expect tab.texts(css(".reading")) == ["180° south", "2.00 m", "4.0°/m left"]
+  tab.click("Turn around")
+  expect tab.texts(css(".reading")) == ["0° north", "2.00 m", "4.0°/m right"]
+}
+
+test "a template that is laid during a drag isn't taken over by it" {
+  tab = open_tab("/")
+  tab.click("Lay Allosaur template")
+  hold(tab, point(500.0, 400.0), point(500.0, 200.0))
+  tab.press_in("Lay Hopper template", "enter")
+  tab.point_at(css("#templates"), 500.0, 150.0)
+  tab.pointer_up()
+  expect tab.texts(css(".laid strong")) == ["Allosaur", "Hopper"]
+  expect is_drawn_at(tab, ".hopper .bow", 600.0, 490.0)
+}

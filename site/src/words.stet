@@ -1,0 +1,45 @@
+// What the page says about the templates.
+import ./rules/survey { Fit, Survey }
+
+const winds = ["north", "northeast", "east", "southeast", "south", "southwest", "west", "northwest"]
+
+pub fn compass(bearing: F64) -> Str {
+  winds[(bearing / 45.0).round().to_int_clamped().floor_mod(8)]
+}
+
+pub fn meters(centimeters: F64) -> Text { "{(centimeters / 100.0).to_fixed(2)} m" }
+
+pub fn bend(degrees: F64) -> Text {
+  if degrees.abs() < 0.15 { return "straight" }
+  "{degrees.abs().to_fixed(1)}°/m {if degrees < 0.0 { "left" } else { "right" }}"
+}
+
+pub fn standing(fit: Fit, survey: Survey) -> Text {
+  prints = fit.claimed().with_noun("print", "prints")
+  if fit.missing() > 0 { return "On {prints}, {fit.missing()} missing" }
+  if fit.claimed() == 0 { return "Not on the rock" }
+  shared = survey.shared(fit)
+  if shared > 0 { "On {prints}, {shared} shared" } else { "Fits {prints}" }
+}
+
+// Says what to do next.
+pub fn advice(survey: Survey, chosen: Int?) -> Str {
+  if survey.fits.is_empty() {
+    return "Pick a template that looks like some of the prints, to lay it on the slab."
+  }
+
+  if survey.is_solved() { return "Every print belongs to one trail." }
+  if chosen is some(index) and not survey.fits[index].fits() {
+    return "Slide the film until one ring is on a print. Pull the other ring onto the same trail, and bend it by the diamond."
+  }
+
+  if survey.claimants.any(count => count > 1) {
+    "The circled prints are under two templates, but each print has only one maker."
+  } else if survey.explained() == survey.claimants.size {
+    "Every print is explained, but a spare template has feet on bare rock. Lift it off."
+  } else if survey.fits.any(fit => fit.missing() > 0) {
+    "A template still has feet on bare rock. Press it to pick it up again."
+  } else {
+    "Who left the rest? Pick another template."
+  }
+}
