@@ -29,8 +29,10 @@ h2 { font-family: var(--font-heading); }
   display: grid;
   grid-template: auto minmax(0, 1fr) / minmax(0, 1fr);
   height: 100dvh;
-  background: radial-gradient(ellipse at 38% 45%, #1d4d53, var(--background) 70%);
+  background: radial-gradient(ellipse at 38% 45%, #5fd0c61f, transparent 70%) var(--background);
+  transition: background-color 1.6s;
 }
+.page.night { background-color: #07131f; }
 
 .masthead { display: flex; align-items: center; gap: 0.5rem; padding: 0.6rem 1rem; }
 .masthead h1 { margin-inline-end: auto; font-size: 1.5rem; font-weight: 500; letter-spacing: 0; }

@@ -1,5 +1,5 @@
 import test_tabs { css, open_tab, wait }
-import ./player { board, drag, hold, is_drawn_at, place_of, slide_to, trace_trail }
+import ./player { board, drag, hold, is_drawn_at, press_at, solve, trace_trail }
 import ./rules/helpers { point }
 import ./rules/puzzle { Puzzle }
 
@@ -80,6 +80,6 @@ test "a press picks a template up, and a press on the rock lets it go" {
   expect is_drawn_at(tab, ".hopper .bow", 600.0, 490.0)
   drag(tab, point(500.0, 400.0), point(500.0, 200.0))
   expect is_drawn_at(tab, ".allosaur .bow", 600.0, 200.0)
-  drag(tab, point(300.0, 650.0), point(300.0, 650.0))
+  press_at(tab, point(300.0, 650.0))
   expect tab.count(css(".handle")) == 0 and tab.count(css(".template")) == 2
 }

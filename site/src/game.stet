@@ -21,6 +21,11 @@ var draft: Trail? = none
 
 pub live surveyed = survey(with_draft(@trails, @chosen, @draft), @puzzle.slab)
 pub live is_solved = @draft is none and @surveyed.is_solved()
+
+// The animals walk whenever the slab is solved and no template is in hand.
+pub live is_parading = @is_solved and @chosen is none
+pub live animals_found = @surveyed.fits.filter(fit => fit.fits())
+
 pub live resting_trail = @chosen.map(index => @trails[index])
 pub live chosen_trail = @chosen.map(index => @surveyed.fits[index].trail)
 
@@ -75,8 +80,10 @@ pub fn end_adjustment() {
 pub fn turn_around() { place(turned_around(@chosen_trail else return)) }
 
 fn place(trail: Trail) {
+  was_solved = survey(@trails, @puzzle.slab).is_solved()
   @trails = with_draft(@trails, @chosen, trail)
   @draft = none
+  if @is_solved and not was_solved { choose(none) }
 }
 
 pub fn put_back() { @draft = none }

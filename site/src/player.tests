@@ -29,6 +29,12 @@ pub fn drag(tab: BrowserTab, from: Point, to: Point) {
   tab.pointer_up()
 }
 
+pub fn press_at(tab: BrowserTab, place: Point) {
+  tab.point_at(board(), place.x, place.y)
+  tab.pointer_down()
+  tab.pointer_up()
+}
+
 // Slides the chosen template by its film, until the back ring is here.
 pub fn slide_to(tab: BrowserTab, back_ring: Point) {
   back = place_of(tab, ".ring.back")
@@ -44,9 +50,11 @@ pub fn trace_trail(tab: BrowserTab, trail: Trail, slip: Point = Point { x: 3.0, 
   // A new template heads east, and the player doesn't trouble to turn it.
   (west, east) = if one.x < other.x { (one, other) } else { (other, one) }
   slide_to(tab, west + slip)
-  drag(tab, place_of(tab, ".ring.front"), east - slip)
-  drag(tab, place_of(tab, ".bow"), trail.middle)
+  if is_loose(tab) { drag(tab, place_of(tab, ".ring.front"), east - slip) }
+  if is_loose(tab) { drag(tab, place_of(tab, ".bow"), trail.middle) }
 }
+
+fn is_loose(tab: BrowserTab) -> Bool { tab.count(css(".template.chosen:not(.fits)")) > 0 }
 
 pub fn solve(tab: BrowserTab, number: Int) {
   for trail in Puzzle(number).answer { trace_trail(tab, trail) }

@@ -1,5 +1,7 @@
 // What the page says about the templates.
+import ./ghosts/walker { speed }
 import ./rules/survey { Fit, Survey }
+import ./rules/trail { Trail }
 
 const winds = ["north", "northeast", "east", "southeast", "south", "southwest", "west", "northwest"]
 
@@ -12,6 +14,11 @@ pub fn meters(centimeters: F64) -> Text { "{(centimeters / 100.0).to_fixed(2)} m
 pub fn bend(degrees: F64) -> Text {
   if degrees.abs() < 0.15 { return "straight" }
   "{degrees.abs().to_fixed(1)}°/m {if degrees < 0.0 { "left" } else { "right" }}"
+}
+
+pub fn journey(trail: Trail) -> Text {
+  kilometers_an_hour = speed(trail) * 0.036
+  "{trail.animal.moved} {compass(trail.heading)} at about {kilometers_an_hour.to_fixed(0)} km/h, with a stride of {meters(trail.stride)}."
 }
 
 pub fn standing(fit: Fit, survey: Survey) -> Text {
@@ -28,7 +35,10 @@ pub fn advice(survey: Survey, chosen: Int?) -> Str {
     return "Pick a template that looks like some of the prints, to lay it on the slab."
   }
 
-  if survey.is_solved() { return "Every print belongs to one trail." }
+  if survey.is_solved() {
+    return "Every print belongs to one trail. Press the rock to see the animals walk."
+  }
+
   if chosen is some(index) and not survey.fits[index].fits() {
     return "Slide the film until one ring is on a print. Pull the other ring onto the same trail, and bend it by the diamond."
   }

@@ -3,13 +3,13 @@ import json { Json }
 
 // A stride runs from one footfall to the next of the same foot. `shortest` and `longest` are its
 // limits, and `hip` is the height of the animal's hip, all in centimeters.
-pub table Animal | title: Str    | shortest: F64 | longest: F64 | hip: F64 | gait: Str {
-  allosaur       | "Allosaur"    | 150.0         | 210.0        | 150.0    | "Long steps in a line"
-  iguanodon      | "Iguanodon"   | 105.0         | 145.0        | 130.0    | "A short, even zigzag"
-  hopper         | "Hopper"      | 90.0          | 140.0        | 45.0     | "Feet side by side"
-  sauropod       | "Sauropod"    | 180.0         | 240.0        | 220.0    | "Wide, big and small"
-  raptor         | "Lame raptor" | 125.0         | 175.0        | 90.0     | "Short step, long step"
-  crocodile      | "Crocodile"   | 150.0         | 200.0        | 95.0     | "A wide sprawl"
+pub table Animal | title: Str    | moved: Str | shortest: F64 | longest: F64 | hip: F64 | gait: Str {
+  allosaur       | "Allosaur"    | "Strode"   | 150.0         | 210.0        | 150.0    | "Long steps in a line"
+  iguanodon      | "Iguanodon"   | "Ambled"   | 105.0         | 145.0        | 130.0    | "A short, even zigzag"
+  hopper         | "Hopper"      | "Bounded"  | 90.0          | 140.0        | 45.0     | "Feet side by side"
+  sauropod       | "Sauropod"    | "Plodded"  | 180.0         | 240.0        | 220.0    | "Wide, big and small"
+  raptor         | "Lame raptor" | "Limped"   | 125.0         | 175.0        | 90.0     | "Short step, long step"
+  crocodile      | "Crocodile"   | "Waddled"  | 150.0         | 200.0        | 130.0    | "A wide sprawl"
 }
 
 pub Animal is Json

@@ -63,13 +63,13 @@ pub fn Trail.point_at(self, distance: F64, across: F64 = 0.0) -> Point {
   on_line + toward(@heading_at(distance) + 90.0) * across
 }
 
-// One foot of a trail. `cycle` counts whole strides from the middle.
-pub data Foot { cycle: Int, footfall: Footfall, at: Point, heading: F64 }
+// One foot of a trail. `cycle` counts whole strides from the middle, and `distance` centimeters.
+pub data Foot { cycle: Int, footfall: Footfall, distance: F64, at: Point, heading: F64 }
 
 pub fn Trail.foot(self, cycle: Int, footfall: Footfall) -> Foot {
   distance = (F64(cycle) + footfall.along) * @stride
   at = @point_at(distance, across: footfall.side.sign() * footfall.out)
-  Foot { cycle, footfall, at, heading: @heading_at(distance) }
+  Foot { cycle, footfall, distance, at, heading: @heading_at(distance) }
 }
 
 // The strides that are in or near the scene, in the order in which they're walked.

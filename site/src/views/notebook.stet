@@ -5,6 +5,7 @@ import ../rules/recipes { recipe }
 import ../rules/survey { Fit }
 import ../words
 import ./controls { Controls }
+import ./findings { Findings }
 
 pub view Notebook() {
   live about = recipe(game.number)
@@ -21,12 +22,16 @@ pub view Notebook() {
       <p id="tally"><strong>"{@explained}"</strong>" of {@total} prints explained"</p>
       <progress aria-labelledby="tally" max={@total} value={@explained}></progress>
     </div>
-    <p class="advice" role="status">{words.advice(game.surveyed, game.chosen)}</p>
-    <ul class="laid" aria-label="Templates on the slab" tabindex="-1">
-      for index, fit in game.surveyed.fits key index { <Entry index={index} fit={fit}/> }
-    </ul>
-    if game.chosen_trail is some(trail) { <Controls trail={trail}/> }
+    if game.is_parading { <Findings/> } else { <Work/> }
   </aside>
+}
+
+view Work() {
+  <p class="advice" role="status">{words.advice(game.surveyed, game.chosen)}</p>
+  <ul class="laid" aria-label="Templates on the slab" tabindex="-1">
+    for index, fit in game.surveyed.fits key index { <Entry index={index} fit={fit}/> }
+  </ul>
+  if game.chosen_trail is some(trail) { <Controls trail={trail}/> }
 }
 
 view Entry(index: Int, fit: Fit) {

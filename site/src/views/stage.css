@@ -2,7 +2,7 @@
 .layers { position: relative; width: min(100cqw, 150cqh); user-select: none; -webkit-user-select: none; }
 
 /* What lies on the slab fades out as it runs into the river. */
-.layers > svg {
+.layers > :global(svg:not(.scenery)) {
   position: absolute;
   inset: 0;
   width: 100%;
@@ -13,6 +13,9 @@
   mask-composite: intersect;
   will-change: transform;
 }
+
+.layers > :global(.scenery) { filter: brightness(1) sepia(0) hue-rotate(0deg) saturate(1); transition: filter 1.6s; will-change: transform; }
+.dusk > :global(.scenery) { filter: brightness(0.3) sepia(1) hue-rotate(172deg) saturate(1.7); }
 
 #templates { touch-action: none; }
 .dragging, .dragging :global(*) { cursor: grabbing; }

@@ -3,6 +3,7 @@ import extra/zoomable { Zoom, Zoomable }
 import ../dragging { Grip }
 import ../game
 import ../rules/geometry { Point, scene_height, scene_width }
+import ./parade { Parade }
 import ./scenery { Scenery }
 import ./template { Template }
 
@@ -13,9 +14,9 @@ pub live middle_of_view = Point { x: @zoom.x * scene_width, y: @zoom.y * scene_h
 pub view Stage() {
   <div class="stage">
     <Zoomable label="The slab" zoom={edit @zoom} most={4.0} fills={true}>
-      <div class="layers">
+      <div class="layers" class.dusk={game.is_parading}>
         <Scenery slab={game.puzzle.slab} seed={game.number}/>
-        <Templates/>
+        if game.is_parading { <Parade fits={game.animals_found}/> } else { <Templates/> }
       </div>
     </Zoomable>
   </div>

@@ -1,0 +1,10 @@
+.findings { display: flex; flex: 1; flex-direction: column; gap: 0.7rem; animation: appear 0.8s ease-out; }
+@keyframes appear { from { opacity: 0; } }
+
+h3 { font: italic 1.15rem var(--font-heading); }
+ul { display: grid; gap: 0.55rem; margin: 0 0 auto; padding: 0; list-style: none; }
+li { display: grid; margin: 0; line-height: 1.3; }
+strong { color: var(--tint); font: 600 1rem var(--font-heading); }
+small { color: var(--muted-foreground); font-size: 0.8rem; }
+
+.buttons { display: grid; grid-template-columns: 2fr 3fr; gap: 0.5rem; }

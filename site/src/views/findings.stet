@@ -1,0 +1,33 @@
+// Who crossed, according to the player's own trails.
+import icons { Icon }
+import ../game
+import ../words
+import ./parade
+
+pub view Findings() {
+  <div class="findings">
+    <h3 role="alert">
+      "{game.animals_found.size.with_noun("animal", "animals")} crossed the riverbed"
+    </h3>
+    <ul>
+      for i, fit in game.animals_found key i {
+        <li class={fit.trail.animal.name}>
+          <strong>{fit.trail.animal.title}</strong>
+          <small>{words.journey(fit.trail)}</small>
+        </li>
+      }
+    </ul>
+    <div class="buttons">
+      <button class="small" on.click={parade.toggle_pause()}>
+        if parade.is_paused {
+          <Icon name={icons.play}/>"Walk on"
+        } else {
+          <Icon name={icons.pause}/>"Pause"
+        }
+      </button>
+      <button class="small" on.click={game.choose(0)}>
+        <Icon name={icons.layers}/>"Show templates"
+      </button>
+    </div>
+  </div>
+}

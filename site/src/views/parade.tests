@@ -1,0 +1,70 @@
+import test_tabs { css, open_blank_tab, open_tab, wait }
+import ../player { drag, place_of, press_at, solve, trace_trail }
+import ../rules/helpers { point }
+import ../rules/puzzle { Puzzle }
+
+with test_tabs
+
+test "the animals walk only once the last trail is found, and the notebook says who they were" {
+  tab = open_tab("/")
+  trace_trail(tab, Puzzle(1).answer[0])
+  expect tab.count(css(".ghost-animal")) == 0
+  trace_trail(tab, Puzzle(1).answer[1])
+  expect tab.count(css(".allosaur .ghost-animal")) == 1
+    and tab.count(css(".iguanodon .ghost-animal")) == 1
+  expect tab.count(css(".glow")) == 31 and tab.texts(css("#tally")) == ["31 of 31 prints explained"]
+  expect tab.is_visible("2 animals crossed the riverbed")
+  expect tab.texts(css(".findings small")) == [
+    "Strode west at about 5 km/h, with a stride of 1.84 m.",
+    "Ambled northeast at about 3 km/h, with a stride of 1.15 m.",
+  ]
+}
+
+test "an animal walks the way that its toes point, lighting its prints, until it's paused" {
+  tab = open_tab("/")
+  tab.set_frame_rate(10)
+  solve(tab, 1)
+  paw = ".allosaur .paw:nth-child(2)"
+  start = place_of(tab, paw)
+  expect tab.count(css(".allosaur .lit")) == 0
+  wait(4s)
+  tab.click("Pause")
+  later = place_of(tab, paw)
+  expect later.x < start.x - 350.0 and later.y < start.y - 120.0
+  expect tab.count(css(".allosaur .lit")) == 5
+  wait(2s)
+  expect place_of(tab, paw) == later
+  tab.click("Walk on")
+  wait(2s)
+  expect place_of(tab, paw).x < later.x
+}
+
+test "the templates can be looked at again, and the rock brings the animals back" {
+  tab = open_tab("/")
+  solve(tab, 1)
+  tab.click("Show templates")
+  expect tab.count(css(".template")) == 2 and tab.count(css(".ghost-animal")) == 0
+  expect tab.has_text(css(".advice"), "Press the rock")
+  press_at(tab, point(600.0, 150.0))
+  expect tab.count(css(".ghost-animal")) == 2
+}
+
+test "a spare template holds the animals back until it's lifted" {
+  tab = open_tab("/")
+  tab.click("Lay Hopper template")
+  drag(tab, point(500.0, 400.0), point(500.0, 150.0))
+  solve(tab, 1)
+  expect tab.count(css(".ghost-animal")) == 0 and tab.has_text(css(".advice"), "a spare template")
+  tab.click("Lift template 1")
+  expect tab.count(css(".ghost-animal")) == 2
+}
+
+test "the animals stand still for someone who has asked for less motion" {
+  tab = open_blank_tab()
+  tab.set_reduced_motion(true)
+  tab.visit("/")
+  solve(tab, 1)
+  start = place_of(tab, ".allosaur .paw:nth-child(2)")
+  wait(1s)
+  expect tab.is_visible("Walk on") and place_of(tab, ".allosaur .paw:nth-child(2)") == start
+}
