@@ -34,8 +34,6 @@ h2 { font-family: var(--font-heading); }
 }
 .page.night { background-color: #07131f; }
 
-.masthead { display: flex; align-items: center; gap: 0.5rem; padding: 0.6rem 1rem; }
-.masthead h1 { margin-inline-end: auto; font-size: 1.5rem; font-weight: 500; letter-spacing: 0; }
 
 main {
   display: grid;

@@ -1,12 +1,13 @@
 import widgets/tooltips { Tooltips }
 import ./game
+import ./views/masthead { Masthead }
 import ./views/notebook { Notebook }
 import ./views/stage { Stage }
 import ./views/tray { Tray }
 
 view Page() {
   <div class="page" class.night={game.is_parading}>
-    <header class="masthead"><h1>"Who Crossed the Riverbed"</h1></header>
+    <Masthead/>
     <main>
       <Stage/>
       <Tray/>

@@ -1,4 +1,7 @@
 // The slab that is being played, and the templates that lie on it.
+import router
+import extra/undo { History }
+import ./progress
 import ./rules/animals { Animal }
 import ./rules/geometry { Point }
 import ./rules/handling { turned_around }
@@ -8,31 +11,41 @@ import ./rules/settling { gap_between, settled }
 import ./rules/survey { survey }
 import ./rules/trail { Trail }
 
-pub var number: SlabNumber = 1
+// An address that names no slab goes on with the one that was last worked on.
+var resumed = progress.latest
+pub live number: SlabNumber = SlabNumber.of(router.query("slab")?.to_int() else 0) else @resumed
 pub live puzzle = Puzzle(@number)
 
-var trails: List<Trail> = []
+live trails = progress.trails_on(@number)
+pub var history = History<List<Trail>>.new()
 
-// The place in `trails` of the template that has handles.
-pub var chosen: Int? = none
+// `chosen` is the place in `trails` of the template that has handles.
+var choice: Int? = none
+pub live chosen = if @choice is some(index) and index < @trails.size { some(index) } else { none }
 
 // Where the chosen template is while it's being moved. It doesn't count until it's put down.
 var draft: Trail? = none
 
-pub live surveyed = survey(with_draft(@trails, @chosen, @draft), @puzzle.slab)
-pub live is_solved = @draft is none and @surveyed.is_solved()
-
-// The animals walk whenever the slab is solved and no template is in hand.
-pub live is_parading = @is_solved and @chosen is none
-pub live animals_found = @surveyed.fits.filter(fit => fit.fits())
-
+pub live surveyed = survey(replaced(@trails, @chosen, @draft), @puzzle.slab)
 pub live resting_trail = @chosen.map(index => @trails[index])
 pub live chosen_trail = @chosen.map(index => @surveyed.fits[index].trail)
 
 // The prints that the chosen template may settle on.
 pub live free_prints = survey(without(@trails, @chosen), @puzzle.slab).unexplained(@puzzle.slab)
 
-fn with_draft(laid: [Trail], index: Int?, moved: Trail?) -> List<Trail> {
+// The animals walk whenever the slab is solved and no template is in hand.
+pub live is_parading = @chosen is none and @surveyed.is_solved()
+pub live animals_found = @surveyed.fits.filter(fit => fit.fits())
+
+// Undo mustn't bring back another slab's templates, or erase what another tab has done.
+task forget_steps {
+  restart on @number, progress.outside_changes
+
+  choose(none)
+  @history.clear()
+}
+
+fn replaced(laid: [Trail], index: Int?, moved: Trail?) -> List<Trail> {
   var shown: List<Trail> = laid
   if index is some(at) and moved is some(trail) { shown[at] = trail }
   shown
@@ -46,23 +59,29 @@ fn without(laid: [Trail], index: Int?) -> List<Trail> {
 
 pub fn choose(index: Int?) {
   @draft = none
-  @chosen = index
+  @choice = index
 }
 
 // A new template is set aside from any that it would hide.
 pub fn lay(animal: Animal, near: Point) {
   spots = [0.0, 90.0, -90.0, 180.0, -180.0].map(y => near + Point { y })
   spot = spots.first_where(spot => @trails.all(trail => trail.middle != spot)) else near
-  @trails.push(Trail(animal, spot, 90.0, animal.usual_stride(), 0.0))
-  choose(@trails.size - 1)
+  choose(@trails.size)
+  take_step(@trails + [Trail(animal, spot, 90.0, animal.usual_stride(), 0.0)])
 }
 
 pub fn lift(index: Int) {
   choose(none)
-  _ = @trails.remove(index)
+  take_step(without(@trails, index))
+}
+
+pub fn lift_all() {
+  choose(none)
+  take_step([])
 }
 
 pub fn move_to(trail: Trail) { @draft = trail }
+pub fn put_back() { @draft = none }
 
 pub fn put_down() {
   trail = @draft else return
@@ -80,10 +99,30 @@ pub fn end_adjustment() {
 pub fn turn_around() { place(turned_around(@chosen_trail else return)) }
 
 fn place(trail: Trail) {
-  was_solved = survey(@trails, @puzzle.slab).is_solved()
-  @trails = with_draft(@trails, @chosen, trail)
   @draft = none
-  if @is_solved and not was_solved { choose(none) }
+  take_step(replaced(@trails, @chosen, trail))
 }
 
-pub fn put_back() { @draft = none }
+pub fn undo() {
+  var earlier = copy @trails
+  if @history.undo(edit earlier) { keep(earlier) }
+}
+
+pub fn redo() {
+  var later = copy @trails
+  if @history.redo(edit later) { keep(later) }
+}
+
+fn take_step(laid: List<Trail>) {
+  if laid == @trails { return }
+  @history.record(@trails)
+  keep(laid)
+}
+
+// The move that solves the slab lets go of its template, so that the animals set off at once.
+fn keep(laid: [Trail]) {
+  is_solved = survey(laid, @puzzle.slab).is_solved()
+  is_last_move = is_solved and not survey(@trails, @puzzle.slab).is_solved()
+  progress.save(@number, laid, is_solved)
+  choose(if is_last_move { none } else { @chosen })
+}

@@ -1,0 +1,75 @@
+import test_tabs { css, open_blank_tab, open_tab }
+import ./player { drag, hold, is_drawn_at, press_at, solve }
+import ./rules/helpers { point }
+
+with test_tabs
+
+test "a whole drag is one step to undo, and a mere press is none" {
+  tab = open_tab("/")
+  expect tab.is_disabled("Undo") and tab.is_disabled("Redo")
+  tab.click("Lay Allosaur template")
+  hold(tab, point(500.0, 400.0), point(500.0, 300.0))
+  tab.point_at(css("#templates"), 500.0, 200.0)
+  tab.pointer_up()
+  press_at(tab, point(500.0, 200.0))
+  tab.click("Undo")
+  expect is_drawn_at(tab, ".bow", 600.0, 400.0)
+  tab.click("Redo")
+  expect is_drawn_at(tab, ".bow", 600.0, 200.0)
+  tab.click("Undo")
+  tab.click("Undo")
+  expect tab.count(css(".template")) == 0 and tab.is_disabled("Undo")
+}
+
+test "a solved slab survives a reload, and lifting everything can be undone" {
+  tab = open_tab("/")
+  solve(tab, 1)
+  tab.reload()
+  expect tab.count(css(".ghost-animal")) == 2
+  tab.click("Lift all templates")
+  expect tab.texts(css("#tally")) == ["0 of 31 prints explained"]
+  tab.click("Undo")
+  expect tab.count(css(".ghost-animal")) == 2
+}
+
+test "each slab has its own templates, and the page opens at the last that was worked on" {
+  tab = open_tab("/?slab=3")
+  tab.click("Lay Hopper template")
+  tab.visit("/?slab=1")
+  expect tab.is_visible("Low Water") and tab.count(css(".template")) == 0
+  tab.visit("/")
+  expect tab.is_visible("Standing Pools") and tab.texts(css(".laid strong")) == ["Hopper"]
+}
+
+test "an address with no such slab opens the first" {
+  expect open_tab("/?slab={each("0", "1000", "-3", "mud", "")}").is_visible("Low Water")
+}
+
+test "two tabs share their work, and neither can undo the other's" {
+  (one, other) = (open_tab("/"), open_tab("/"))
+  one.click("Lay Hopper template")
+  other.click("Lay Sauropod template")
+  expect one.texts(css(".laid strong")) == ["Hopper", "Sauropod"] and one.is_disabled("Undo")
+  one.click("Lift all templates")
+  expect other.count(css(".template")) == 0 and other.count(css(".controls")) == 0
+}
+
+test "a template that another tab lifts in the middle of a drag stays lifted" {
+  (one, other) = (open_tab("/"), open_tab("/"))
+  one.click("Lay Allosaur template")
+  hold(one, point(500.0, 400.0), point(500.0, 300.0))
+  other.click("Lift template 1")
+  one.point_at(css("#templates"), 500.0, 200.0)
+  one.pointer_up()
+  expect one.count(css(".template")) == 0
+}
+
+test "the game can be played when what was saved is damaged, or nothing can be saved" {
+  tab = open_blank_tab()
+  tab.store(:local, "riverbed", `{"slabs": 7`)
+  tab.visit("/")
+  tab.set_storage_full(true)
+  tab.click("Lay Hopper template")
+  tab.click("Lay Sauropod template")
+  expect tab.texts(css(".laid strong")) == ["Hopper", "Sauropod"]
+}

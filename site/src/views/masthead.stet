@@ -1,0 +1,36 @@
+// The title, and the buttons that concern the whole slab.
+import icons { Icon }
+import ../game
+
+pub view Masthead() {
+  <header class="masthead">
+    <h1>"Who Crossed the Riverbed"</h1>
+    <button
+      class="ghost icon"
+      aria-label="Undo"
+      data-tip="Undo"
+      disabled={not game.history.can_undo()}
+      on.click={game.undo()}
+    >
+      <Icon name={icons.undo_2}/>
+    </button>
+    <button
+      class="ghost icon"
+      aria-label="Redo"
+      data-tip="Redo"
+      disabled={not game.history.can_redo()}
+      on.click={game.redo()}
+    >
+      <Icon name={icons.redo_2}/>
+    </button>
+    <button
+      class="ghost icon"
+      aria-label="Lift all templates"
+      data-tip="Lift all templates"
+      disabled={game.surveyed.fits.is_empty()}
+      on.click={game.lift_all()}
+    >
+      <Icon name={icons.eraser}/>
+    </button>
+  </header>
+}
