@@ -42,6 +42,16 @@ test "a template that is brought near a trail settles on all of its prints" {
   expect tab.count(css(".foot.missing")) == 0 and tab.count(css(".template.fits")) == 1
 }
 
+test "a ring that has been slid out of sight can be pulled back from the edge" {
+  tab = open_tab("/")
+  tab.click("Lay Allosaur template")
+  drag(tab, point(500.0, 400.0), point(1000.0, 200.0))
+  expect is_drawn_at(tab, ".ring.front", 1170.0, 211.0)
+  drag(tab, point(1170.0, 211.0), point(875.0, 689.0))
+  expect is_drawn_at(tab, ".ring.back", 875.0, 189.0)
+    and is_drawn_at(tab, ".ring.front", 875.0, 689.0)
+}
+
 test "a touch that is interrupted puts the template back" {
   tab = open_tab("/")
   tab.click("Lay Allosaur template")

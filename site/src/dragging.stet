@@ -2,7 +2,7 @@
 // that has run into a limit comes back with the pointer.
 import ./game
 import ./rules/geometry { Point }
-import ./rules/handling { Change, Ring, bowed, changed, pulled, ring_foot }
+import ./rules/handling { Change, Ring, bowed, changed, pulled, ring_handle }
 import ./rules/settling { nearest }
 import ./rules/trail { Trail }
 
@@ -31,7 +31,7 @@ pub fn move(pointer: Int, to: Point) {
     :sheet => changed(held.start, Change { shift })
     :bow => bowed(held.start, shift)
     :ring(ring) => {
-      place = ring_foot(held.start, ring).at + shift
+      place = ring_handle(held.start, ring) + shift
       pulled(held.start, ring, nearest(game.free_prints, place) else place)
     }
   })

@@ -16,6 +16,11 @@ var resumed = progress.latest
 pub live number: SlabNumber = SlabNumber.of(router.query("slab")?.to_int() else 0) else @resumed
 pub live puzzle = Puzzle(@number)
 
+// The address is what someone would send to a friend, so it has to say which slab this is.
+task name_resumed_slab {
+  if router.query("slab") is none and @resumed > 1 { router.replace("?slab={@resumed}") }
+}
+
 live trails = progress.trails_on(@number)
 pub var history = History<List<Trail>>.new()
 

@@ -39,6 +39,7 @@ test "each slab has its own templates, and the page opens at the last that was w
   expect tab.is_visible("Low Water") and tab.count(css(".template")) == 0
   tab.visit("/")
   expect tab.is_visible("Standing Pools") and tab.texts(css(".laid strong")) == ["Hopper"]
+  expect tab.address() == "/?slab=3"
 }
 
 test "an address with no such slab opens the first" {

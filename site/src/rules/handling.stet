@@ -1,5 +1,5 @@
 // The ways to move a template. Each goes through `Trail.new`, so each stops at the limits.
-import ./geometry { Point, toward, turn_between }
+import ./geometry { Point, scene_height, scene_width, toward, turn_between }
 import ./trail { Foot, Trail }
 
 // A template has a ring on two of its feet. Pulling one swings and stretches it about the other.
@@ -14,6 +14,15 @@ pub fn ring_foot(trail: Trail, ring: Ring) -> Foot {
   match ring {
     :back => trail.foot(-cycles, rhythm[0])
     :front => trail.foot(cycles, rhythm[1])
+  }
+}
+
+// A ring whose foot is out of sight waits at the edge of the scene, where it can still be reached.
+pub fn ring_handle(trail: Trail, ring: Ring) -> Point {
+  (foot, inset) = (ring_foot(trail, ring).at, 30.0)
+  Point {
+    x: foot.x.clamp(inset, scene_width - inset),
+    y: foot.y.clamp(inset, scene_height - inset),
   }
 }
 

@@ -16,6 +16,12 @@ test "every slab can be made, and has its animals and prints that can be told ap
   for number in 1..=last_slab { check_slab(number) }
 }
 
+// Saved templates and shared addresses both rely on a slab's number always giving the same slab.
+test "the slabs haven't changed" {
+  expect [1, 2, 7, 8, 12].map(number => Puzzle(number).slab.prints.size) == [31, 48, 97, 63, 74]
+  expect Puzzle(1).answer[0].heading.is_near(290.161, 0.001)
+}
+
 test "the first slab is all clear, and the last named one is all hollows" {
   expect Puzzle(1).slab.prints.all(print => print.wear == :clear)
   expect Puzzle(named_slabs).slab.prints.all(print => print.wear == :hollow)

@@ -8,3 +8,4 @@ strong { color: var(--tint); font: 600 1rem var(--font-heading); }
 small { color: var(--muted-foreground); font-size: 0.8rem; }
 
 .buttons { display: grid; grid-template-columns: 2fr 3fr; gap: 0.5rem; }
+.buttons > a { grid-column: 1 / -1; }

@@ -1,6 +1,7 @@
 // Who crossed, according to the player's own trails.
 import icons { Icon }
 import ../game
+import ../rules/recipes { last_slab }
 import ../words
 import ./parade
 
@@ -28,6 +29,9 @@ pub view Findings() {
       <button class="small" on.click={game.choose(0)}>
         <Icon name={icons.layers}/>"Show templates"
       </button>
+      <a class="button primary" href="?slab={game.number % last_slab + 1}">
+        "Next slab"<Icon name={icons.arrow_right}/>
+      </a>
     </div>
   </div>
 }

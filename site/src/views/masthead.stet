@@ -1,8 +1,11 @@
 // The title, and the buttons that concern the whole slab.
 import icons { Icon }
 import ../game
+import ./shelf { Shelf }
 
 pub view Masthead() {
+  var shows_shelf = false
+
   <header class="masthead">
     <h1>"Who Crossed the Riverbed"</h1>
     <button
@@ -32,5 +35,9 @@ pub view Masthead() {
     >
       <Icon name={icons.eraser}/>
     </button>
+    <button on.click={@shows_shelf = true}>
+      <Icon name={icons.map}/><span class="word">"Slabs"</span>
+    </button>
   </header>
+  if @shows_shelf { <Shelf on.close={@shows_shelf = false}/> }
 }

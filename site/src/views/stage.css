@@ -8,7 +8,7 @@
   width: 100%;
   height: 100%;
   mask-image:
-    linear-gradient(to right, transparent, #000 3%, #000 97%, transparent),
+    linear-gradient(to right, transparent, #000 2%, #000 98%, transparent),
     linear-gradient(transparent, #000 3%, #000 97%, transparent);
   mask-composite: intersect;
   will-change: transform;

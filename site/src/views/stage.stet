@@ -9,6 +9,12 @@ import ./template { Template }
 
 var zoom = Zoom.new()
 
+task zoom_out {
+  restart on game.number, game.is_parading
+
+  @zoom = Zoom.new()
+}
+
 pub live middle_of_view = Point { x: @zoom.x * scene_width, y: @zoom.y * scene_height }
 
 pub view Stage() {
@@ -16,7 +22,11 @@ pub view Stage() {
     <Zoomable label="The slab" zoom={edit @zoom} most={4.0} fills={true}>
       <div class="layers" class.dusk={game.is_parading}>
         <Scenery slab={game.puzzle.slab} seed={game.number}/>
-        if game.is_parading { <Parade fits={game.animals_found}/> } else { <Templates/> }
+        if game.is_parading {
+          <Parade key={game.number} fits={game.animals_found}/>
+        } else {
+          <Templates/>
+        }
       </div>
     </Zoomable>
   </div>

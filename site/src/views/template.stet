@@ -1,6 +1,6 @@
 // A template on the slab: a strip of clear film, with the animal's feet drawn on it.
 import ../dragging { Grip }
-import ../rules/handling { Ring, ring_foot }
+import ../rules/handling { Ring, ring_foot, ring_handle }
 import ../rules/survey { Fit }
 import ../rules/trail { Foot, Trail }
 import ./paths { line_through, loop_through, placement }
@@ -42,10 +42,9 @@ view Handles(trail: Trail, on.grab: Grip) {
     <path class="arrows" d="M-12 0H12M-7-4L-12 0L-7 4M7-4L12 0L7 4"/>
   </g>
   for ring in Ring.all {
-    foot = ring_foot(trail, ring)
     <g
       class="handle ring {ring.name}"
-      transform={placement(foot.at, foot.heading)}
+      transform={placement(ring_handle(trail, ring), ring_foot(trail, ring).heading)}
       on.pointerdown={on.grab(:ring(ring))}
     >
       <circle class="target" r="20"/>

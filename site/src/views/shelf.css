@@ -1,0 +1,21 @@
+.shelf { width: min(54rem, 94vw); max-width: none; }
+.heading { display: flex; flex-wrap: wrap; align-items: center; justify-content: space-between; gap: 0.6rem; }
+
+.heading > * { margin: 0; }
+h2 { font-size: 1.4rem; font-weight: 500; }
+
+ul { display: grid; grid-template-columns: repeat(auto-fill, minmax(min(10.5rem, 45%), 1fr)); gap: 0.5rem; margin: 0.8rem 0; padding: 0; list-style: none; }
+li { margin: 0; }
+
+a { display: grid; justify-items: center; height: 100%; padding: 0.5rem; border: 1px solid transparent; border-radius: 0.6rem; background: var(--background); color: inherit; text-align: center; text-decoration: none; }
+a:hover { background: var(--muted); }
+a[aria-current] { border-color: var(--primary); }
+strong { font: 600 1rem var(--font-heading); }
+small { color: var(--muted-foreground); }
+.solved { display: flex; align-items: center; gap: 0.25rem; color: var(--primary-text); }
+
+svg { width: 100%; }
+.rock { fill: #c4a97f; }
+.dots { stroke: #5e432a; stroke-width: 24; stroke-linecap: round; }
+.water { fill: #2f6a6e; }
+.gap { fill: #7a726a; }

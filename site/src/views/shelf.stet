@@ -1,0 +1,54 @@
+// The dialog in which a slab is chosen.
+import icons { Icon }
+import router
+import widgets/dialog { Dialog }
+import ../game
+import ../progress
+import ../rules/geometry { scene_height, scene_width }
+import ../rules/puzzle { Puzzle }
+import ../rules/recipes { SlabNumber, last_slab, named_slabs, recipe }
+import ./paths { coordinates, loop_through }
+
+pub view Shelf(on.close) {
+  fn go_downriver() {
+    router.push("?slab={named_slabs + 1 + Random.below(last_slab - named_slabs)}")
+    on.close()
+  }
+
+  <Dialog class="shelf" aria-label="Slabs" on.close={on.close()}>
+    <div class="heading">
+      <h2>"Choose a slab"</h2>
+      <button class="ghost icon" aria-label="Close" on.click={on.close()}>
+        <Icon name={icons.x}/>
+      </button>
+    </div>
+    <ul>
+      for number in 1..=named_slabs { <li><Card number={number} on.open={on.close()}/></li> }
+    </ul>
+    <div class="heading">
+      <p class="muted">
+        "There are {last_slab - named_slabs} more. Send a slab's address to a friend, and they'll get the same one."
+      </p>
+      <button on.click={go_downriver()}><Icon name={icons.shuffle}/>"Somewhere downriver"</button>
+    </div>
+  </Dialog>
+}
+
+view Card(number: SlabNumber, on.open) {
+  live slab = Puzzle(number).slab
+
+  <a href="?slab={number}" aria-current={if number == game.number { "page" }} on.click={on.open()}>
+    <svg viewBox="0 0 {scene_width} {scene_height}" aria-hidden="true">
+      <path class="rock" d={loop_through(@slab.rock.shore.corners)}/>
+      <path class="dots" d={@slab.prints.map(print => "M {coordinates(print.at)} h 0").join(" ")}/>
+      for i, pool in @slab.rock.pools key i { <path class="water" d={loop_through(pool.corners)}/> }
+      for i, gap in @slab.rock.breaks key i { <path class="gap" d={loop_through(gap.corners)}/> }
+    </svg>
+    <strong>"{number}. {recipe(number).title}"</strong>
+    if progress.was_solved(number) {
+      <small class="solved"><Icon name={icons.check}/>"Solved"</small>
+    } else {
+      <small>{@slab.prints.size.with_noun("print", "prints")}</small>
+    }
+  </a>
+}

@@ -1,0 +1,48 @@
+import test_tabs { css, open_tab }
+import ../player { solve }
+import ../rules/recipes { named_slabs }
+
+with test_tabs
+
+test "the shelf opens a slab, and Back returns to the work that was left" {
+  tab = open_tab("/")
+  tab.click("Lay Hopper template")
+  tab.click("Slabs")
+  expect tab.texts(css(".shelf small"))[..3] == ["31 prints", "48 prints", "44 prints"]
+  tab.click(css(".shelf li:nth-child(4) a"))
+  expect tab.is_visible("Frost Damage") and tab.count(css("dialog")) == 0
+  expect tab.count(css(".template")) == 0 and tab.is_disabled("Undo")
+  tab.click("Lay Sauropod template")
+  tab.back()
+  expect tab.texts(css(".laid strong")) == ["Hopper"] and tab.is_disabled("Undo")
+}
+
+test "a solved slab leads to the next, and stays marked after it's cleared" {
+  tab = open_tab("/")
+  solve(tab, 1)
+  tab.click("Next slab")
+  expect tab.is_visible("The Long Bend") and tab.count(css(".ghost-animal")) == 0
+  tab.back()
+  tab.click("Lift all templates")
+  tab.click("Slabs")
+  expect tab.texts(css(".shelf small"))[..2] == ["Solved", "48 prints"]
+}
+
+test "a slab downriver has an address that brings it back" {
+  tab = open_tab("/")
+  tab.click("Slabs")
+  tab.click("Somewhere downriver")
+  expect tab.is_visible("Downriver")
+  friend = open_tab(tab.address(), browser: "friend")
+  expect friend.attribute(css(".rock"), "d") == tab.attribute(css(".rock"), "d")
+}
+
+test "every named slab can be solved by hand" {
+  set_time_limit(300s)
+  number = each(2..=named_slabs)
+  tab = open_tab("/?slab={number}")
+  tab.set_frame_rate(4)
+  solve(tab, number)
+  expect tab.texts(css(".findings strong"))
+    == recipe(number).animals.map(animal => "{animal.title}")
+}
