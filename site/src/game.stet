@@ -75,6 +75,13 @@ pub fn lay(animal: Animal, near: Point) {
   take_step(@trails + [Trail(animal, spot, 90.0, animal.usual_stride(), 0.0)])
 }
 
+// This takes the place of a loose template of the same animal, if there is one.
+pub fn lay_answer(trail: Trail) {
+  loose = @surveyed.fits.find_where(fit => fit.trail.animal == trail.animal and not fit.fits())
+  choose(none)
+  take_step(without(@trails, loose) + [trail])
+}
+
 pub fn lift(index: Int) {
   choose(none)
   take_step(without(@trails, index))

@@ -29,6 +29,10 @@ pub fn standing(fit: Fit, survey: Survey) -> Text {
   if shared > 0 { "On {prints}, {shared} shared" } else { "Fits {prints}" }
 }
 
+pub fn clue(trail: Trail) -> Text {
+  "The marked prints are one {trail.animal.title.lower_ascii()}'s. It was heading {compass(trail.heading)}."
+}
+
 // Says what to do next.
 pub fn advice(survey: Survey, chosen: Int?) -> Str {
   if survey.fits.is_empty() {

@@ -77,7 +77,7 @@ pub fn Survey.is_solved(self) -> Bool {
 
 // The number of trails that claim a print, and lack none. A template that's only passing over the
 // print doesn't count, so it doesn't undo the work that lies under it.
-fn Survey.makers(self, print: Int) -> Int {
+pub fn Survey.makers(self, print: Int) -> Int {
   @fits.count(each_fit => each_fit.covers[print] and each_fit.missing() == 0)
 }
 

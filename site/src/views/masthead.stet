@@ -1,6 +1,7 @@
 // The title, and the buttons that concern the whole slab.
 import icons { Icon }
 import ../game
+import ../hints
 import ./shelf { Shelf }
 
 pub view Masthead() {
@@ -34,6 +35,9 @@ pub view Masthead() {
       on.click={game.lift_all()}
     >
       <Icon name={icons.eraser}/>
+    </button>
+    <button disabled={not hints.can_help} on.click={hints.help()}>
+      <Icon name={icons.lightbulb}/><span class="word">if hints.clue is none { "Hint" } else { "Lay it for me" }</span>
     </button>
     <button on.click={@shows_shelf = true}>
       <Icon name={icons.map}/><span class="word">"Slabs"</span>

@@ -1,6 +1,7 @@
 // The column beside the slab: how far along it is, and how each template lies.
 import icons { Icon }
 import ../game
+import ../hints
 import ../rules/recipes { recipe }
 import ../rules/survey { Fit }
 import ../words
@@ -27,7 +28,7 @@ pub view Notebook() {
 }
 
 view Work() {
-  <p class="advice" role="status">{words.advice(game.surveyed, game.chosen)}</p>
+  <p class="advice" role="status">if hints.clue is some(clue) { {words.clue(clue.trail)} } else { {words.advice(game.surveyed, game.chosen)} }</p>
   <ul class="laid" aria-label="Templates on the slab" tabindex="-1">
     for index, fit in game.surveyed.fits key index { <Entry index={index} fit={fit}/> }
   </ul>

@@ -2,8 +2,10 @@
 import extra/zoomable { Zoom, Zoomable }
 import ../dragging { Grip }
 import ../game
+import ../hints
 import ../rules/geometry { Point, scene_height, scene_width }
 import ./parade { Parade }
+import ./paths { placement }
 import ./scenery { Scenery }
 import ./template { Template }
 
@@ -72,10 +74,20 @@ view Templates() {
         on.grab={@pressed = (index, value)}
       />
     }
+    <Marks/>
+  </svg>
+}
+
+// These circle the prints that two templates claim, and those that a hint is about.
+view Marks() {
+  <g class="marks">
+    for i, place in (hints.clue?.prints else []) key i {
+      <circle class="clue" r="25" transform={placement(place, 0.0)}/>
+    }
     for i, print in game.puzzle.slab.prints key i {
       if game.surveyed.claimants[i] > 1 {
         <circle class="contested" cx={print.at.x} cy={print.at.y} r="21"/>
       }
     }
-  </svg>
+  </g>
 }

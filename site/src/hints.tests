@@ -1,0 +1,52 @@
+import test_tabs { css, open_tab }
+import ./player { place_of, trace_trail }
+import ./rules/puzzle { Puzzle }
+
+with test_tabs
+
+test "a hint marks four of an animal's prints, and goes once they're explained" {
+  tab = open_tab("/")
+  tab.click("Hint")
+  expect tab.texts(css(".advice")) == ["The marked prints are one allosaur's. It was heading west."]
+  expect tab.count(css(".clue")) == 4
+  for n in 1..=4 {
+    mark = place_of(tab, ".clue:nth-child({n})")
+    expect Puzzle(1).slab.prints
+      .any(print => print.maker == :allosaur and print.at.distance_to(mark) < 0.2)
+  }
+
+  trace_trail(tab, Puzzle(1).answer[0])
+  expect tab.count(css(".clue")) == 0 and tab.is_enabled("Hint")
+  tab.click("Lift template 1")
+  expect tab.count(css(".clue")) == 0
+}
+
+test "a hint is about the template in hand, and its second step puts that template in place" {
+  tab = open_tab("/")
+  tab.click("Lay Iguanodon template")
+  tab.click("Hint")
+  expect tab.has_text(css(".advice"), "iguanodon's. It was heading northeast.")
+  tab.click("Lay it for me")
+  expect tab.texts(css(".laid small")) == ["Fits 19 prints"]
+  tab.click("Undo")
+  expect tab.has_text(css(".laid small"), "missing")
+}
+
+test "hints alone solve a slab that has two of a kind" {
+  tab = open_tab("/?slab=3")
+  for _ in 0..3 {
+    tab.click("Hint")
+    tab.click("Lay it for me")
+  }
+
+  expect tab.texts(css(".findings strong")) == ["Iguanodon", "Iguanodon", "Lame raptor"]
+  expect tab.is_disabled("Hint")
+}
+
+test "a hint stays behind with its slab" {
+  tab = open_tab("/")
+  tab.click("Hint")
+  tab.click("Slabs")
+  tab.click(css(".shelf li:nth-child(7) a"))
+  expect tab.count(css(".clue")) == 0 and tab.is_enabled("Hint")
+}

@@ -1,0 +1,31 @@
+// Picks a trail to give away. It comes from the animals that made the slab, but the player's own
+// trails count, whatever they are.
+import ./animals { Animal }
+import ./geometry { Point }
+import ./puzzle { Puzzle }
+import ./survey { Survey, fit }
+import ./trail { Trail }
+
+const prints_in_a_clue = 4
+
+// `prints` are a few of the trail's that nobody has found a maker for.
+pub data Clue { trail: Trail, prints: List<Point> }
+
+// This is none once all of the trail's prints have a maker.
+pub fn clue_to(trail: Trail, puzzle: Puzzle, survey: Survey) -> Clue? {
+  var prints = List<Point>()
+  for i, is_covered in fit(trail, puzzle.slab).covers {
+    if is_covered and survey.makers(i) == 0 { prints.push(puzzle.slab.prints[i].at) }
+  }
+
+  if prints.is_empty() { return none }
+  prints.sort_by(print => print.distance_to(trail.middle))
+  prints.truncate(prints_in_a_clue)
+  Clue { trail, prints }
+}
+
+// Someone who is struggling with one animal's template is helped with that animal, if it was here.
+pub fn next_clue(puzzle: Puzzle, survey: Survey, in_hand: Animal?) -> Clue? {
+  clues = puzzle.answer.filter_map(trail => clue_to(trail, puzzle, survey))
+  clues.first_where(clue => clue.trail.animal == in_hand) else try clues.first()
+}
