@@ -41,3 +41,7 @@ main {
 }
 main > .tray { grid-area: 2 / 1; }
 main > .notebook { grid-area: 1 / 2 / 3; }
+
+dialog .heading { display: flex; flex-wrap: wrap; align-items: center; justify-content: space-between; gap: 0.6rem; }
+dialog .heading > * { margin: 0; }
+dialog h2 { font-size: 1.4rem; font-weight: 500; }

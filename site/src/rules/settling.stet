@@ -132,8 +132,12 @@ fn dot(a: [Point], b: [Point]) -> F64 {
   total
 }
 
-// How far apart two places of a template are, going by its handles.
+// How far apart two places of a template are, going by its handles, whichever way it faces.
 pub fn gap_between(one: Trail, other: Trail) -> F64 {
+  min(gap_at_handles(one, other), gap_at_handles(one, turned_around(other)))
+}
+
+fn gap_at_handles(one: Trail, other: Trail) -> F64 {
   at_rings = Ring.all.sum(ring => ring_foot(one, ring).at.distance_to(ring_foot(other, ring).at))
   at_rings + one.middle.distance_to(other.middle)
 }

@@ -57,6 +57,7 @@ view Slider(label: Str, reading: Str, low: F64, high: F64, step: F64, now: F64, 
       on.change={game.end_adjustment()}
       // A slider that's let go where it began sends no change.
       on.pointerup={game.end_adjustment()}
+      on.keydown={if event.key.starts_with("Arrow") { event.stop_propagation() }}
       on.pointercancel={game.put_back()}
     />
   </label>

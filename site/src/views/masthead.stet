@@ -2,10 +2,12 @@
 import icons { Icon }
 import ../game
 import ../hints
+import ./help { Help }
 import ./shelf { Shelf }
 
 pub view Masthead() {
   var shows_shelf = false
+  var shows_help = false
 
   <header class="masthead">
     <h1>"Who Crossed the Riverbed"</h1>
@@ -42,6 +44,8 @@ pub view Masthead() {
     <button on.click={@shows_shelf = true}>
       <Icon name={icons.map}/><span class="word">"Slabs"</span>
     </button>
+    <button class="ghost icon" aria-label="How to play" data-tip="How to play" on.click={@shows_help = true}><Icon name={icons.circle_question_mark}/></button>
   </header>
+  if @shows_help { <Help on.close={@shows_help = false}/> }
   if @shows_shelf { <Shelf on.close={@shows_shelf = false}/> }
 }

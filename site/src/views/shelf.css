@@ -1,8 +1,4 @@
 .shelf { width: min(54rem, 94vw); max-width: none; }
-.heading { display: flex; flex-wrap: wrap; align-items: center; justify-content: space-between; gap: 0.6rem; }
-
-.heading > * { margin: 0; }
-h2 { font-size: 1.4rem; font-weight: 500; }
 
 ul { display: grid; grid-template-columns: repeat(auto-fill, minmax(min(10.5rem, 45%), 1fr)); gap: 0.5rem; margin: 0.8rem 0; padding: 0; list-style: none; }
 li { margin: 0; }

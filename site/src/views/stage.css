@@ -17,7 +17,7 @@
 .layers > :global(.scenery) { filter: brightness(1) sepia(0) hue-rotate(0deg) saturate(1); transition: filter 1.6s; will-change: transform; }
 .dusk > :global(.scenery) { filter: brightness(0.3) sepia(1) hue-rotate(172deg) saturate(1.7); }
 
-#templates { touch-action: none; }
+#templates { touch-action: none; outline: none; }
 .dragging, .dragging :global(*) { cursor: grabbing; }
 
 .marks { pointer-events: none; }

@@ -53,6 +53,8 @@ view Templates() {
 
   <svg
     id="templates"
+    // With the focus here, the frame leaves the arrow keys to the template.
+    tabindex="-1"
     class.dragging={dragging.is_dragging}
     viewBox="0 0 {scene_width} {scene_height}"
     role="img"

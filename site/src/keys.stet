@@ -1,0 +1,87 @@
+// The keyboard can do all that the pointer can.
+import widgets/shortcuts { Command, Listener }
+import ./dragging
+import ./game
+import ./hints
+import ./rules/geometry { toward }
+import ./rules/handling { Change, changed }
+
+pub type Action =
+  | slide(bearing: F64)
+  | adjust(Change)
+  | turn_around
+  | next
+  | lift
+  | let_go
+  | undo
+  | redo
+  | hint
+
+pub const commands: List<Command<Action>> = [
+  Command { id: :slide(270.0), label: "Slide left", keys: "left" },
+  Command { id: :slide(90.0), label: "Slide right", keys: "right" },
+  Command { id: :slide(0.0), label: "Slide up", keys: "up" },
+  Command { id: :slide(180.0), label: "Slide down", keys: "down" },
+  Command { id: :adjust(Change { turn: -1.5 }), label: "Turn left", keys: "q" },
+  Command { id: :adjust(Change { turn: 1.5 }), label: "Turn right", keys: "e" },
+  Command { id: :adjust(Change { stretch: 2.0 }), label: "Longer stride", keys: "w" },
+  Command { id: :adjust(Change { stretch: -2.0 }), label: "Shorter stride", keys: "s" },
+  Command { id: :adjust(Change { bend: -0.5 }), label: "Bend left", keys: "a" },
+  Command { id: :adjust(Change { bend: 0.5 }), label: "Bend right", keys: "d" },
+  Command { id: :turn_around, label: "Turn around", keys: "t" },
+  Command { id: :next, label: "Next template", keys: "n" },
+  Command { id: :lift, label: "Lift it off", keys: "x" },
+  Command { id: :let_go, label: "Let go", keys: "escape" },
+  Command { id: :hint, label: "Hint", keys: "h" },
+  Command { id: :undo, label: "Undo", keys: "mod+z" },
+  Command { id: :redo, label: "Redo", keys: "mod+shift+z" },
+]
+
+// People will try these, but the help needn't list them.
+const synonyms: List<Command<Action>> = [
+  Command { id: :lift, label: "Lift it off", keys: "delete" },
+  Command { id: :lift, label: "Lift it off", keys: "backspace" },
+  Command { id: :redo, label: "Redo", keys: "mod+y" },
+]
+
+const slide_step = 6.0
+
+var listener = Listener()
+
+pub fn press(event: KeyEvent) {
+  action =
+    @listener.press(event, (commands + synonyms).filter(command => applies(command.id))) else return
+
+  // A hint that was repeated would give the whole slab away.
+  if not (event.repeat and action == :hint) { run(action) }
+}
+
+// With no template in hand, the arrows are left to scroll the page.
+fn applies(action: Action) -> Bool {
+  if dragging.is_dragging { return action == :let_go }
+  action is :next | :undo | :redo | :hint or game.chosen is not none
+}
+
+fn run(action: Action) {
+  match action {
+    :slide(bearing) => adjust(Change { shift: toward(bearing) * slide_step })
+    :adjust(change) => adjust(change)
+    :turn_around => game.turn_around()
+    :next => choose_next()
+    :lift => game.lift(game.chosen else return)
+    :let_go => if dragging.is_dragging { dragging.cancel() } else { game.choose(none) }
+    :undo => game.undo()
+    :redo => game.redo()
+    :hint => hints.help()
+  }
+}
+
+fn adjust(change: Change) {
+  game.move_to(changed(game.chosen_trail else return, change))
+  game.end_adjustment()
+}
+
+fn choose_next() {
+  count = game.surveyed.fits.size
+  if count > 0 { game.choose(((game.chosen else -1) + 1) % count) }
+}
