@@ -37,10 +37,15 @@ h2 { font-family: var(--font-heading); }
 
 main {
   display: grid;
-  grid-template: minmax(0, 1fr) auto / minmax(0, 1fr) 20rem;
+  grid-template: minmax(0, 1fr) auto / minmax(0, 1fr) clamp(16rem, 26vw, 21rem);
 }
 main > .tray { grid-area: 2 / 1; }
 main > .notebook { grid-area: 1 / 2 / 3; }
+
+@media (max-aspect-ratio: 4/5) {
+  .page { height: auto; min-height: 100dvh; }
+  main { display: block; }
+}
 
 dialog .heading { display: flex; flex-wrap: wrap; align-items: center; justify-content: space-between; gap: 0.6rem; }
 dialog .heading > * { margin: 0; }

@@ -5,9 +5,10 @@ import ./game
 import ./hints
 import ./rules/geometry { toward }
 import ./rules/handling { Change, changed }
+import ./viewpoint { bearing_of }
 
 pub type Action =
-  | slide(bearing: F64)
+  | slide(direction: F64)
   | adjust(Change)
   | turn_around
   | next
@@ -64,7 +65,7 @@ fn applies(action: Action) -> Bool {
 
 fn run(action: Action) {
   match action {
-    :slide(bearing) => adjust(Change { shift: toward(bearing) * slide_step })
+    :slide(direction) => adjust(Change { shift: toward(bearing_of(direction)) * slide_step })
     :adjust(change) => adjust(change)
     :turn_around => game.turn_around()
     :next => choose_next()

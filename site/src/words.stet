@@ -30,7 +30,8 @@ pub fn standing(fit: Fit, survey: Survey) -> Text {
 }
 
 pub fn clue(trail: Trail) -> Text {
-  "The marked prints are one {trail.animal.title.lower_ascii()}'s. It was heading {compass(trail.heading)}."
+  maker = trail.animal.title.lower_ascii()
+  "The marked prints are one {maker}'s. It was heading {compass(trail.heading)}. Ask again to have its trail laid."
 }
 
 // Says what to do next.

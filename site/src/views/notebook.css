@@ -31,3 +31,9 @@ li small { margin-inline-start: auto; color: var(--muted-foreground); font-size:
 
 .mark { display: grid; place-items: center; flex: none; width: 1rem; height: 1rem; border: 1.5px solid var(--tint); border-radius: 50%; color: var(--card); font-size: 0.65rem; }
 .sound .mark { background: var(--tint); }
+
+/* Under the slab, only the top of the notebook shows, so the slab's name goes to the bottom. */
+@media (max-aspect-ratio: 4/5) {
+  .notebook { gap: 0.5rem; margin: 0 0.5rem 0.5rem; padding: 0.6rem 0.9rem 1rem; }
+  hgroup { order: 1; margin-top: 0.6rem; }
+}

@@ -4,6 +4,7 @@ path { stroke-linejoin: round; }
 .shallows { fill: #3d7471; stroke: #3d7471; stroke-width: 56; opacity: 0.55; }
 .lapping { fill: none; stroke: #a9d6cf; stroke-width: 26; opacity: 0.1; }
 .thickness { fill: #4a3a29; stroke: #23302d; stroke-width: 3; }
+.north { fill: #a9d6cf; opacity: 0.7; font: 20px var(--font-heading); text-anchor: middle; }
 .rock { fill: #d9bd92; }
 .rim { fill: none; stroke: #6e5638; stroke-width: 2; }
 .damp { fill: #8d7550; stroke: #8d7550; stroke-width: 20; opacity: 0.6; }

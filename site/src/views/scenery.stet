@@ -31,6 +31,10 @@ pub view Scenery(slab: Slab, seed: Int) {
     </g>
     for i, gap in slab.rock.breaks key i { <BrokenPlace outline={gap}/> }
     for i, pool in slab.rock.pools key i { <Pool outline={pool}/> }
+    <g class="north" transform="translate(40 56)">
+      <path d="M0-8L9 24L0 17L-9 24Z"/>
+      <text y="-15">"N"</text>
+    </g>
   </svg>
 }
 

@@ -1,5 +1,6 @@
 .stage { position: relative; min-width: 0; min-height: 0; container-type: size; }
-.layers { position: relative; width: min(100cqw, 150cqh); user-select: none; -webkit-user-select: none; }
+.picture { position: relative; width: min(100cqw, 150cqh); aspect-ratio: 3 / 2; }
+.layers { position: absolute; inset: 0; user-select: none; -webkit-user-select: none; }
 
 /* What lies on the slab fades out as it runs into the river. */
 .layers > :global(svg:not(.scenery)) {
@@ -24,3 +25,10 @@
 .clue { fill: #fff; fill-opacity: 0.22; stroke: #fff; stroke-width: 3.5; animation: beckon 0.6s 6 alternate; }
 @keyframes beckon { to { stroke-width: 10; stroke-opacity: 0.5; } }
 .contested { fill: none; stroke: #1a1208; stroke-width: 3; stroke-dasharray: 5 4; }
+
+/* viewpoint.stet has to agree with this query, and with the turn. */
+@media (max-aspect-ratio: 4/5) {
+  .stage { height: min(150vw, 100svh - 11.5rem); }
+  .picture { width: min(100cqw, 100cqh / 1.5); aspect-ratio: 2 / 3; }
+  .layers { inset: 50% auto auto 50%; width: 150%; aspect-ratio: 3 / 2; translate: -50% -50%; rotate: 90deg; }
+}

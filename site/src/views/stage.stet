@@ -4,6 +4,7 @@ import ../dragging { Grip }
 import ../game
 import ../hints
 import ../rules/geometry { Point, scene_height, scene_width }
+import ../viewpoint { middle_of, point_under }
 import ./parade { Parade }
 import ./paths { placement }
 import ./scenery { Scenery }
@@ -17,25 +18,23 @@ task zoom_out {
   @zoom = Zoom.new()
 }
 
-pub live middle_of_view = Point { x: @zoom.x * scene_width, y: @zoom.y * scene_height }
+pub fn middle_of_view() -> Point { middle_of(@zoom) }
 
 pub view Stage() {
   <div class="stage">
     <Zoomable label="The slab" zoom={edit @zoom} most={4.0} fills={true}>
-      <div class="layers" class.dusk={game.is_parading}>
-        <Scenery slab={game.puzzle.slab} seed={game.number}/>
-        if game.is_parading {
-          <Parade key={game.number} fits={game.animals_found}/>
-        } else {
-          <Templates/>
-        }
+      <div class="picture">
+        <div class="layers" class.dusk={game.is_parading}>
+          <Scenery slab={game.puzzle.slab} seed={game.number}/>
+          if game.is_parading {
+            <Parade key={game.number} fits={game.animals_found}/>
+          } else {
+            <Templates/>
+          }
+        </div>
       </div>
     </Zoomable>
   </div>
-}
-
-fn scene_point(event: PointerEvent) -> Point {
-  Point { x: event.x, y: event.y } * (scene_width / event.width)
 }
 
 view Templates() {
@@ -45,7 +44,7 @@ view Templates() {
   fn press(event: PointerEvent) {
     part = @pressed.take()
     if event.button != 0 { return }
-    if part is some((index, grip)) { dragging.grab(index, grip, event.id, scene_point(event)) }
+    if part is some((index, grip)) { dragging.grab(index, grip, event.id, point_under(event)) }
 
     // A press on the rock is left to the frame, which pans.
     if dragging.is_dragging { event.stop_propagation() } else { game.choose(none) }
@@ -60,7 +59,7 @@ view Templates() {
     role="img"
     aria-label="A slab with {game.puzzle.slab.prints.size} footprints"
     on.pointerdown={press(event)}
-    on.pointermove={dragging.move(event.id, scene_point(event))}
+    on.pointermove={dragging.move(event.id, point_under(event))}
     on.pointerup={dragging.release(event.id)}
     on.pointercancel={dragging.cancel()}
   >

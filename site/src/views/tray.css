@@ -18,3 +18,11 @@
 svg { width: 100%; max-height: 3.6rem; fill: var(--tint); }
 strong { font: 600 0.98rem var(--font-heading); }
 small { color: var(--muted-foreground); font-size: 0.72rem; }
+
+@media (max-width: 62rem), (max-height: 34rem) {
+  .tray { gap: 0.25rem; padding: 0 0.5rem 0.5rem; }
+  .pattern { padding: 0.25rem 0; }
+  svg { max-height: 2.4rem; }
+  strong { font-size: clamp(0.66rem, 1.6vw, 0.9rem); white-space: nowrap; }
+  small { display: none; }
+}

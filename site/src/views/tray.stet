@@ -12,7 +12,7 @@ pub view Tray() {
       <button
         class="plain pattern {animal.name}"
         aria-label="Lay {animal.title} template"
-        on.click={game.lay(animal, stage.middle_of_view)}
+        on.click={game.lay(animal, stage.middle_of_view())}
       >
         <Rhythm animal={animal}/>
         <strong>{animal.title}</strong>

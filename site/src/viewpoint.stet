@@ -1,0 +1,23 @@
+// How the slab is being looked at: how far it's zoomed, and which way up it is.
+import extra/zoomable { Zoom }
+import ./rules/geometry { Point, scene_height, scene_width }
+
+// On a tall screen the styles give the slab a quarter turn to the right, under this same query.
+fn is_turned() -> Bool { Window.matches_media("(max-aspect-ratio: 4/5)") }
+
+// The point of the scene that is this share of the way across its picture, and this share down.
+fn scene_point(across: F64, down: F64) -> Point {
+  (x, y) = if is_turned() { (down, 1.0 - across) } else { (across, down) }
+  Point { x: x * scene_width, y: y * scene_height }
+}
+
+pub fn point_under(event: PointerEvent) -> Point {
+  scene_point(event.x / event.width, event.y / event.height)
+}
+
+pub fn middle_of(zoom: Zoom) -> Point { scene_point(zoom.x, zoom.y) }
+
+// The bearing of a direction on the screen, where 0 is up.
+pub fn bearing_of(direction: F64) -> F64 {
+  if is_turned() { direction - 90.0 } else { direction }
+}

@@ -1,0 +1,39 @@
+import test_tabs { BrowserTab, css, open_blank_tab }
+import ./player { solve }
+
+with test_tabs
+
+fn open_at_size(width: Int, height: Int) -> BrowserTab {
+  tab = open_blank_tab()
+  tab.add_touch_screen()
+  tab.resize(width, height)
+  tab.visit("/")
+  tab
+}
+
+test "the slab and the whole tray show at once, on any screen" {
+  (width, height) = each((360, 640), (390, 800), (820, 1180), (844, 390), (1024, 768), (1920, 1080))
+  tab = open_at_size(width, height)
+  tab.click("Lay Allosaur template")
+  expect not tab.overflows_horizontally(css("html"))
+  (slab, tray) = (tab.bounding_box(css(".scenery")), tab.bounding_box(css(".tray")))
+  expect slab.y >= 0.0
+    and slab.y + slab.height <= tray.y + 1.0
+    and tray.y + tray.height <= F64(height) + 1.0
+}
+
+test "on a phone the slab stands on end, and the pointer and the arrows still agree with it" {
+  tab = open_at_size(390, 800)
+  slab = tab.bounding_box(css(".scenery"))
+  expect slab.height > slab.width
+
+  tab.click("Lay Allosaur template")
+  before = tab.bounding_box(css(".bow"))
+  tab.press("down")
+  after = tab.bounding_box(css(".bow"))
+  expect after.y > before.y + 2.0 and after.x.is_near(before.x, 0.1)
+  tab.press("x")
+
+  solve(tab, 1)
+  expect tab.is_visible("2 animals crossed the riverbed")
+}
