@@ -52,6 +52,18 @@ test "a ring that has been slid out of sight can be pulled back from the edge" {
     and is_drawn_at(tab, ".ring.front", 875.0, 689.0)
 }
 
+test "a card that is dragged onto the slab lays one template, where it's dropped" {
+  tab = open_tab("/")
+  tab.hover("Lay Hopper template")
+  tab.pointer_down()
+  tab.point_at(board(), 400.0, 700.0)
+  tab.point_at(board(), 500.0, 180.0)
+  tab.pointer_up()
+  expect tab.count(css(".template")) == 1 and is_drawn_at(tab, ".hopper .bow", 500.0, 180.0)
+  tab.click("Lay Hopper template")
+  expect tab.count(css(".template")) == 2 and is_drawn_at(tab, ".bow", 600.0, 400.0)
+}
+
 test "a touch that is interrupted puts the template back" {
   tab = open_tab("/")
   tab.click("Lay Allosaur template")

@@ -1,5 +1,6 @@
 // How the slab is being looked at: how far it's zoomed, and which way up it is.
 import extra/zoomable { Zoom }
+import page
 import ./rules/geometry { Point, scene_height, scene_width }
 
 // On a tall screen the styles give the slab a quarter turn to the right, under this same query.
@@ -13,6 +14,12 @@ fn scene_point(across: F64, down: F64) -> Point {
 
 pub fn point_under(event: PointerEvent) -> Point {
   scene_point(event.x / event.width, event.y / event.height)
+}
+
+// This is for an event of some element other than the slab.
+pub fn point_in_window(event: PointerEvent) -> Point? {
+  box = try page.rect(".scenery")
+  scene_point((event.client_x - box.x) / box.width, (event.client_y - box.y) / box.height)
 }
 
 pub fn middle_of(zoom: Zoom) -> Point { scene_point(zoom.x, zoom.y) }

@@ -1,25 +1,64 @@
 // The templates to choose from. Each card shows a stretch of its animal's rhythm.
+import ../dragging
 import ../game
 import ../rules/animals { Animal }
 import ../rules/geometry { Point }
 import ../rules/trail { Foot, Trail }
+import ../viewpoint { point_in_window }
 import ./soles { sole, sole_placement }
 import ./stage
 
+type Carry = idle | pressed | on_slab | dropped
+
 pub view Tray() {
   <div class="tray" role="group" aria-label="Templates">
-    for animal in Animal.all {
-      <button
-        class="plain pattern {animal.name}"
-        aria-label="Lay {animal.title} template"
-        on.click={game.lay(animal, stage.middle_of_view())}
-      >
-        <Rhythm animal={animal}/>
-        <strong>{animal.title}</strong>
-        <small>{animal.gait}</small>
-      </button>
-    }
+    for animal in Animal.all { <Card animal={animal}/> }
   </div>
+}
+
+// A card is clicked, or dragged onto the slab with a mouse. A finger on it scrolls the page.
+view Card(animal: Animal) {
+  var carry = Carry.idle
+
+  fn move(event: PointerEvent) {
+    if @carry is :idle | :dropped { return }
+    place = point_in_window(event) else return
+
+    // A slab that is zoomed runs on under the tray, so the pointer also has to be above the card.
+    if @carry == :pressed and place.is_in_scene() and event.y < 0.0 {
+      @carry = :on_slab
+      game.lay(animal, place)
+      dragging.grab(game.chosen else return, :sheet, event.id, place)
+    }
+
+    dragging.move(event.id, place)
+  }
+
+  // The browser sends a click at the end of a drag too. One from the keyboard has a count of 0.
+  fn click(event: PointerEvent) {
+    if @carry != :dropped or event.click_count == 0 { game.lay(animal, stage.middle_of_view()) }
+    @carry = :idle
+  }
+
+  <button
+    class="plain pattern {animal.name}"
+    aria-label="Lay {animal.title} template"
+    on.pointerdown={@carry = if event.touch or event.button != 0 { :idle } else { :pressed }}
+    on.pointermove={move(event)}
+    on.pointerup={
+      @carry = if @carry == :on_slab { :dropped } else { :idle }
+      dragging.release(event.id)
+    }
+    on.pointercancel={
+      if @carry == :on_slab { dragging.cancel() }
+      @carry = :idle
+    }
+    on.click={click(event)}
+  >
+    <Rhythm animal={animal}/>
+    <strong>{animal.title}</strong>
+    <small>{animal.gait}</small>
+  </button>
 }
 
 view Rhythm(animal: Animal) {
