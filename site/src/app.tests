@@ -20,6 +20,8 @@ test "a template is slid by its film, swung by a ring and bent by its middle" {
   expect is_drawn_at(tab, ".ring.back", 375.0, 389.0)
     and is_drawn_at(tab, ".ring.front", 825.0, 411.0)
 
+  expect tab.texts(css(".ring.back text")) == ["L"] and tab.texts(css(".ring.front text")) == ["R"]
+
   drag(tab, point(500.0, 400.0), point(480.0, 200.0))
   expect is_drawn_at(tab, ".ring.back", 355.0, 189.0)
     and is_drawn_at(tab, ".ring.front", 805.0, 211.0)

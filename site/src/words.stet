@@ -45,7 +45,7 @@ pub fn advice(survey: Survey, chosen: Int?) -> Str {
   }
 
   if chosen is some(index) and not survey.fits[index].fits() {
-    return "Slide the film until one ring is on a print. Pull the other ring onto the same trail, and bend it by the diamond."
+    return "Slide the film until the L ring is on a left foot. Pull the R ring onto a right foot of that trail. The diamond bends it."
   }
 
   if survey.claimants.any(count => count > 1) {

@@ -20,7 +20,7 @@ pub view Help(on.close) {
     </div>
     <p>"Each animal crossed from water to water, in its own rhythm. Lay templates until every print belongs to exactly one trail. Any set of trails that explains the slab will do."</p>
     <ol>
-      <li><strong>"Slide"</strong>" a template by its film, until one of its rings is on a print."</li>
+      <li><strong>"Slide"</strong>" a template by its film, until one of its rings is on a print. L is a left foot, and R a right."</li>
       <li><strong>"Pull"</strong>" the other ring to turn it and change its stride, as far as that animal could step."</li>
       <li><strong>"Bend"</strong>" it by the diamond. When it's nearly right, it settles into place."</li>
     </ol>

@@ -22,3 +22,8 @@ path { stroke-linejoin: round; stroke-linecap: round; }
 .arrows { fill: none; stroke: #fff; stroke-width: 1.6; }
 .handle:hover .halo { stroke-width: 11; }
 .handle:hover .knob { stroke-width: 4; }
+
+text { fill: #fff; font-size: 15px; font-weight: 700; text-anchor: middle; dominant-baseline: central; }
+
+/* This undoes the quarter turn that the slab has on a tall screen. */
+@media (max-aspect-ratio: 4/5) { text { rotate: -90deg; } }

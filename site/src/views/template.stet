@@ -1,5 +1,6 @@
 // A template on the slab: a strip of clear film, with the animal's feet drawn on it.
 import ../dragging { Grip }
+import ../rules/geometry { Point }
 import ../rules/handling { Ring, ring_foot, ring_handle }
 import ../rules/survey { Fit }
 import ../rules/trail { Foot, Trail }
@@ -41,16 +42,25 @@ view Handles(trail: Trail, on.grab: Grip) {
     <path class="knob" d="M-22 0L0-15L22 0L0 15Z"/>
     <path class="arrows" d="M-12 0H12M-7-4L-12 0L-7 4M7-4L12 0L7 4"/>
   </g>
-  for ring in Ring.all {
-    <g
-      class="handle ring {ring.name}"
-      transform={placement(ring_handle(trail, ring), ring_foot(trail, ring).heading)}
-      on.pointerdown={on.grab(:ring(ring))}
-    >
-      <circle class="target" r="20"/>
-      <circle class="halo" r="28"/>
-      <circle class="band" r="28"/>
-      if ring == :front { <path class="knob" d="M-9-34L0-47L9-34Z"/> }
+  for ring in Ring.all { <RingHandle trail={trail} ring={ring} on.grab={on.grab(:ring(ring))}/> }
+}
+
+// A ring on the wrong foot's print puts every other foot out of step, so each says which it is.
+view RingHandle(trail: Trail, ring: Ring, on.grab) {
+  live foot = ring_foot(trail, ring)
+
+  <g
+    class="handle ring {ring.name}"
+    transform={placement(ring_handle(trail, ring), @foot.heading)}
+    on.pointerdown={on.grab()}
+  >
+    <circle class="target" r="20"/>
+    <circle class="halo" r="28"/>
+    <circle class="band" r="28"/>
+    if ring == :front { <path class="knob" d="M-9-34L0-47L9-34Z"/> }
+    <g transform={placement(Point { x: 39.0 * @foot.footfall.side.sign() }, -@foot.heading)}>
+      <circle class="knob" r="12"/>
+      <text>if @foot.footfall.side == :left { "L" } else { "R" }</text>
     </g>
-  }
+  </g>
 }
