@@ -97,6 +97,42 @@ test "a template follows the pointer when the slab is zoomed" {
   expect is_drawn_at(tab, ".bow", 620.0, 300.0)
 }
 
+test "panning the slab doesn't let go of the template, and a double click on it doesn't zoom" {
+  tab = open_tab("/")
+  tab.click("Lay Allosaur template")
+  tab.point_at(board(), 500.0, 400.0)
+  tab.double_click(board())
+  wait(1s)
+  expect tab.is_disabled("Zoom out")
+
+  tab.click("Zoom in")
+  wait(1s)
+  before = tab.bounding_box(css(".bow"))
+  drag(tab, point(600.0, 280.0), point(700.0, 280.0))
+  expect tab.bounding_box(css(".bow")).x > before.x + 100.0
+    and is_drawn_at(tab, ".bow", 600.0, 400.0)
+}
+
+test "a drag that the animals interrupt doesn't block the next one" {
+  tab = open_tab("/")
+  tab.click("Hint")
+  tab.click("Lay it for me")
+  tab.click("Lay Iguanodon template")
+  tab.click("Hint")
+  tab.finger_down(board(), 500.0, 400.0)
+  tab.press_in("Lay it for me", "enter")
+  expect tab.count(css(".ghost-animal")) == 2
+  tab.finger_up()
+  tab.click("Lay Hopper template")
+  drag(tab, point(500.0, 400.0), point(500.0, 150.0))
+  expect is_drawn_at(tab, ".bow", 600.0, 150.0)
+}
+
+test "nothing that is pressed at random breaks the page" {
+  set_time_limit(120s)
+  open_tab("/").run_random_steps(80)
+}
+
 test "a press picks a template up, and a press on the rock lets it go" {
   tab = open_tab("/")
   tab.click("Lay Allosaur template")

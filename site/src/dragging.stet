@@ -14,6 +14,13 @@ var drag: Drag? = none
 
 pub live is_dragging = @drag is not none
 
+// The templates leave the page when the animals walk, so the end of a drag would never be heard.
+task drop_for_parade {
+  run while game.is_parading
+
+  @drag = none
+}
+
 // A second finger is ignored.
 pub fn grab(index: Int, grip: Grip, pointer: Int, at: Point) {
   if @is_dragging { return }

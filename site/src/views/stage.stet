@@ -10,6 +10,9 @@ import ./paths { placement }
 import ./scenery { Scenery }
 import ./template { Template }
 
+// A press that moves by fewer pixels than this is a tap.
+const tap_slack = 6.0
+
 var zoom = Zoom.new()
 
 task zoom_out {
@@ -21,7 +24,16 @@ task zoom_out {
 pub fn middle_of_view() -> Point { middle_of(@zoom) }
 
 pub view Stage() {
-  <div class="stage">
+  // Where in the window the rock was pressed. That becomes a pan or a tap, and a tap lets go of the
+  // template. The frame takes the pointer, so the end of the press is heard out here.
+  var rock_press: Point? = none
+
+  fn release(event: PointerEvent) {
+    start = @rock_press.take() else return
+    if start.distance_to(window_point(event)) < tap_slack { game.choose(none) }
+  }
+
+  <div class="stage" on.pointerup={release(event)} on.pointercancel={@rock_press = none}>
     <Zoomable label="The slab" zoom={edit @zoom} most={4.0} fills={true}>
       <div class="picture">
         <div class="layers" class.dusk={game.is_parading}>
@@ -29,7 +41,7 @@ pub view Stage() {
           if game.is_parading {
             <Parade key={game.number} fits={game.animals_found}/>
           } else {
-            <Templates/>
+            <Templates on.press_rock={@rock_press = value}/>
           }
         </div>
       </div>
@@ -37,7 +49,9 @@ pub view Stage() {
   </div>
 }
 
-view Templates() {
+fn window_point(event: PointerEvent) -> Point { Point { x: event.client_x, y: event.client_y } }
+
+view Templates(on.press_rock: Point) {
   // A template says which part of it was pressed, and the press then bubbles up to the <svg>.
   var pressed: (Int, Grip)? = none
 
@@ -47,7 +61,7 @@ view Templates() {
     if part is some((index, grip)) { dragging.grab(index, grip, event.id, point_under(event)) }
 
     // A press on the rock is left to the frame, which pans.
-    if dragging.is_dragging { event.stop_propagation() } else { game.choose(none) }
+    if dragging.is_dragging { event.stop_propagation() } else { on.press_rock(window_point(event)) }
   }
 
   <svg
