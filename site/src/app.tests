@@ -1,6 +1,7 @@
-import test_tabs { css, open_tab, wait }
+import test_tabs { BrowserTab, css, open_tab, wait }
 import ./player { board, drag, hold, is_drawn_at, press_at, solve, trace_trail }
-import ./rules/helpers { point }
+import ./rules/geometry { Point }
+import ./rules/helpers { is_at, point }
 import ./rules/puzzle { Puzzle }
 
 with test_tabs
@@ -11,6 +12,41 @@ test "every print is drawn where the rules have it" {
   expect tab.count(css(".print")) == prints.size
   for i, print in prints {
     expect is_drawn_at(tab, ".print:nth-child({i + 1})", print.at.x, print.at.y)
+  }
+}
+
+fn corners_drawn(tab: BrowserTab, selector: Str) -> List<Point> {
+  numbers =
+    (tab.attribute(css(selector), "d") else "").words().list().filter_map(word => word.to_float())
+  List.filled_by(numbers.size / 2, i => point(numbers[2 * i], numbers[2 * i + 1]))
+}
+
+test "the shore, a pool and a break are drawn just where the rules excuse a print" {
+  tab = open_tab("/?slab=2")
+  rock = Puzzle(2).slab.rock
+  (selector, outline) =
+    each((".rock", rock.shore), (".pool", rock.pools[0]), (".broken", rock.breaks[0]))
+  drawn = corners_drawn(tab, selector)
+  expect drawn.size == outline.corners.size
+  for i, corner in drawn {
+    expect is_at(corner, outline.corners[i].x, outline.corners[i].y)
+  }
+}
+
+test "a template's feet are drawn in its animal's rhythm, and are dotted in the river" {
+  tab = open_tab("/")
+  tab.click("Lay Sauropod template")
+  drag(tab, point(500.0, 400.0), point(500.0, 60.0))
+  feet = List.filled_by(tab.count(css(".foot")), i => ".foot:nth-of-type({i + 3})")
+
+  // At a stride of 210, these are the four feet of the middle stride. The left ones are in the
+  // water.
+  for (x, y, landing) in [
+    (547.5, 22.0, "hidden"), (652.5, 98.0, "missing"), (591.6, 22.0, "hidden"),
+    (696.6, 98.0, "missing"),
+  ] {
+    foot = feet.first_where(foot => is_drawn_at(tab, foot, x, y)) else panic("no foot at {x}, {y}")
+    expect tab.count(css("{foot}.{landing}")) == 1
   }
 }
 

@@ -7,7 +7,9 @@ with test_tabs
 test "a hint marks four of an animal's prints, and goes once they're explained" {
   tab = open_tab("/")
   tab.click("Hint")
-  expect tab.texts(css(".advice")) == ["The marked prints are one allosaur's. It was heading west. Ask again to have its trail laid."]
+  expect tab.texts(css(".advice")) == [
+    "The marked prints are one allosaur's. It was heading west. Ask again to have its trail laid.",
+  ]
   expect tab.count(css(".clue")) == 4
   for n in 1..=4 {
     mark = place_of(tab, ".clue:nth-child({n})")

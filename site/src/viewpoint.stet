@@ -1,6 +1,6 @@
 // How the slab is being looked at: how far it's zoomed, and which way up it is.
-import extra/zoomable { Zoom }
 import page
+import extra/zoomable { Zoom }
 import ./rules/geometry { Point, scene_height, scene_width }
 
 // On a tall screen the styles give the slab a quarter turn to the right, under this same query.

@@ -37,6 +37,17 @@ pub fn settled(trail: Trail, slab: Slab, free: [Point]) -> Trail? {
     found.animal == trail.animal and fit(found, slab).missing() == 0
   }
 
+  // Settling never spoils an answer: a trail that lacks no print keeps just the prints that it has.
+  claim if result is some(found) and fit(trail, slab).missing() == 0 {
+    fit(found, slab).covers == fit(trail, slab).covers
+  }
+
+  found = try fit_either_way(trail, slab, free)
+  before = fit(trail, slab)
+  if before.missing() == 0 and fit(found, slab).covers != before.covers { none } else { found }
+}
+
+fn fit_either_way(trail: Trail, slab: Slab, free: [Point]) -> Trail? {
   ahead = fit_nearby(trail, slab, free)
   if ahead is some(found) and not walks_against_toes(found, slab) { return ahead }
 

@@ -1,6 +1,6 @@
 import random
 import ./handling { bowed, pulled }
-import ./helpers { allosaur, point, small_slab }
+import ./helpers { allosaur, box, point, small_slab }
 import ./puzzle { Puzzle }
 import ./terrain { spread }
 
@@ -16,6 +16,17 @@ test "a template that is nearly right settles exactly" {
 test "a template doesn't find a trail that is far away, or that is taken" {
   expect settled(allosaur(y: 470.0), small_slab(), all_prints(small_slab())) is none
   expect settled(allosaur(y: 402.0), small_slab(), []) is none
+}
+
+test "a trail that lacks no print isn't drawn onto one more" {
+  // The last foot is in a pool, just out of reach of a print that another trail might claim.
+  var slab = small_slab()
+  slab.rock.pools.push(box(840.0, 395.0, 880.0, 415.0))
+  slab.prints[5].at.y = 424.0
+  expect fit(allosaur(), slab).fits() and fit(allosaur(), slab).claimed() == 5
+  expect fit(fit_either_way(allosaur(), slab, all_prints(slab)) else allosaur(), slab).claimed()
+    == 6
+  expect settled(allosaur(), slab, all_prints(slab)) is none
 }
 
 test "a template that is laid back to front turns to follow the toes" {

@@ -8,26 +8,40 @@ import ./soles { sole }
 
 table meaning(landing: Landing) -> Str {
   :on_print => "A solid foot is on a print."
-  :missing => "An empty foot is on bare rock, where a print is missing."
-  :hidden => "A dotted foot is in water or on broken rock, and needs no print."
+  :missing  => "An empty foot is on bare rock, where a print is missing."
+  :hidden   => "A dotted foot is in water or on broken rock, and needs no print."
 }
 
 pub view Help(on.close) {
   <Dialog class="help" aria-label="How to play" on.close={on.close()}>
     <div class="heading">
       <h2>"How to play"</h2>
-      <button class="ghost icon" aria-label="Close" on.click={on.close()}><Icon name={icons.x}/></button>
+      <button class="ghost icon" aria-label="Close" on.click={on.close()}>
+        <Icon name={icons.x}/>
+      </button>
     </div>
-    <p>"Each animal crossed from water to water, in its own rhythm. Lay templates until every print belongs to exactly one trail. Any set of trails that explains the slab will do."</p>
+    <p>
+      "Each animal crossed from water to water, in its own rhythm. Lay templates until every print belongs to exactly one trail. Any set of trails that explains the slab will do."
+    </p>
     <ol>
-      <li><strong>"Slide"</strong>" a template by its film, until one of its rings is on a print. L is a left foot, and R a right."</li>
-      <li><strong>"Pull"</strong>" the other ring to turn it and change its stride, as far as that animal could step."</li>
-      <li><strong>"Bend"</strong>" it by the diamond. When it's nearly right, it settles into place."</li>
+      <li>
+        <strong>"Slide"</strong>
+        " a template by its film, until one of its rings is on a print. L is a left foot, and R a right."
+      </li>
+      <li>
+        <strong>"Pull"</strong>
+        " the other ring to turn it and change its stride, as far as that animal could step."
+      </li>
+      <li>
+        <strong>"Bend"</strong>" it by the diamond. When it's nearly right, it settles into place."
+      </li>
     </ol>
     <ul class="legend">
       for landing in Landing.all {
         <li>
-          <svg viewBox="-15 -15 30 30" aria-hidden="true"><path class={landing.name} d={sole(:allosaur, :hind)}/></svg>
+          <svg viewBox="-15 -15 30 30" aria-hidden="true">
+            <path class={landing.name} d={sole(:allosaur, :hind)}/>
+          </svg>
           {meaning(landing)}
         </li>
       }

@@ -39,12 +39,22 @@ pub view Masthead() {
       <Icon name={icons.eraser}/>
     </button>
     <button disabled={not hints.can_help} on.click={hints.help()}>
-      <Icon name={icons.lightbulb}/><span class="word">if hints.clue is none { "Hint" } else { "Lay it for me" }</span>
+      <Icon name={icons.lightbulb}/>
+      <span class="word">
+        if hints.clue is none { "Hint" } else { "Lay it for me" }
+      </span>
     </button>
     <button on.click={@shows_shelf = true}>
       <Icon name={icons.map}/><span class="word">"Slabs"</span>
     </button>
-    <button class="ghost icon" aria-label="How to play" data-tip="How to play" on.click={@shows_help = true}><Icon name={icons.circle_question_mark}/></button>
+    <button
+      class="ghost icon"
+      aria-label="How to play"
+      data-tip="How to play"
+      on.click={@shows_help = true}
+    >
+      <Icon name={icons.circle_question_mark}/>
+    </button>
   </header>
   if @shows_help { <Help on.close={@shows_help = false}/> }
   if @shows_shelf { <Shelf on.close={@shows_shelf = false}/> }

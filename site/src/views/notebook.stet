@@ -28,7 +28,13 @@ pub view Notebook() {
 }
 
 view Work() {
-  <p class="advice" role="status">if hints.clue is some(clue) { {words.clue(clue.trail)} } else { {words.advice(game.surveyed, game.chosen)} }</p>
+  <p class="advice" role="status">
+    if hints.clue is some(clue) {
+      {words.clue(clue.trail)}
+    } else {
+      {words.advice(game.surveyed, game.chosen)}
+    }
+  </p>
   <ul class="laid" aria-label="Templates on the slab" tabindex="-1">
     for index, fit in game.surveyed.fits key index { <Entry index={index} fit={fit}/> }
   </ul>

@@ -49,6 +49,15 @@ test "the templates can be looked at again, and the rock brings the animals back
   expect tab.count(css(".ghost-animal")) == 2
 }
 
+test "an answer other than the slab's own is accepted, and the animals walk it as it was given" {
+  tab = open_tab("/")
+  solve(tab, 1)
+  tab.click("Show templates")
+  tab.click("Turn around")
+  press_at(tab, point(600.0, 150.0))
+  expect tab.texts(css(".findings small"))[0].starts_with("Strode east")
+}
+
 test "a spare template holds the animals back until it's lifted" {
   tab = open_tab("/")
   tab.click("Lay Hopper template")

@@ -42,7 +42,9 @@ view Handles(trail: Trail, on.grab: Grip) {
     <path class="knob" d="M-22 0L0-15L22 0L0 15Z"/>
     <path class="arrows" d="M-12 0H12M-7-4L-12 0L-7 4M7-4L12 0L7 4"/>
   </g>
-  for ring in Ring.all { <RingHandle trail={trail} ring={ring} on.grab={on.grab(:ring(ring))}/> }
+  for ring in Ring.all {
+    <RingHandle trail={trail} ring={ring} on.grab={on.grab(:ring(ring))}/>
+  }
 }
 
 // A ring on the wrong foot's print puts every other foot out of step, so each says which it is.
@@ -60,7 +62,9 @@ view RingHandle(trail: Trail, ring: Ring, on.grab) {
     if ring == :front { <path class="knob" d="M-9-34L0-47L9-34Z"/> }
     <g transform={placement(Point { x: 39.0 * @foot.footfall.side.sign() }, -@foot.heading)}>
       <circle class="knob" r="12"/>
-      <text>if @foot.footfall.side == :left { "L" } else { "R" }</text>
+      <text>
+        if @foot.footfall.side == :left { "L" } else { "R" }
+      </text>
     </g>
   </g>
 }
