@@ -1,13 +1,4 @@
 .help { width: min(38rem, 94vw); max-width: none; line-height: 1.45; }
 ol { padding-inline-start: 1.3rem; }
 
-.legend { display: grid; gap: 0.4rem; padding: 0; list-style: none; }
-.legend li { display: flex; align-items: center; gap: 0.7rem; margin: 0; }
-svg { flex: none; width: 2.3rem; border-radius: 0.4rem; background: #c9ae84; }
-path { stroke: #c92a24; stroke-width: 1.2; stroke-linejoin: round; }
-.on_print { fill: #c92a24; stroke: #fff; }
-.missing { fill: #fff5; }
-.hidden { fill: none; stroke: #ff9484; stroke-dasharray: 1.5 1.8; }
-svg:has(.hidden) { background: #2f6a6e; }
-
 .keys { display: block; columns: 13rem; }

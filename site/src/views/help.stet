@@ -3,14 +3,7 @@ import icons { Icon }
 import widgets/dialog { Dialog }
 import widgets/shortcuts
 import ../keys
-import ../rules/survey { Landing }
-import ./soles { sole }
-
-table meaning(landing: Landing) -> Str {
-  :on_print => "A solid foot is on a print."
-  :missing  => "An empty foot is on bare rock, where a print is missing."
-  :hidden   => "A dotted foot is in water or on broken rock, and needs no print."
-}
+import ./legend { Legend }
 
 pub view Help(on.close) {
   <Dialog class="help" aria-label="How to play" on.close={on.close()}>
@@ -36,16 +29,7 @@ pub view Help(on.close) {
         <strong>"Bend"</strong>" it by the diamond. When it's nearly right, it settles into place."
       </li>
     </ol>
-    <ul class="legend">
-      for landing in Landing.all {
-        <li>
-          <svg viewBox="-15 -15 30 30" aria-hidden="true">
-            <path class={landing.name} d={sole(:allosaur, :hind)}/>
-          </svg>
-          {meaning(landing)}
-        </li>
-      }
-    </ul>
+    <Legend/>
     <details>
       <summary>"Keys"</summary>
       <shortcuts.Sheet class="keys" commands={keys.commands}/>

@@ -29,11 +29,15 @@ li > .plain { display: flex; flex: 1; align-items: center; gap: 0.45rem; padding
 li strong { font-size: 0.88rem; font-weight: 500; }
 li small { margin-inline-start: auto; color: var(--muted-foreground); font-size: 0.74rem; }
 
+.primer { display: grid; gap: 0.7rem; padding-top: 0.8rem; border-top: 1px solid var(--border); color: var(--muted-foreground); }
+.primer > p { color: var(--foreground); font-size: 0.9rem; line-height: 1.4; }
+
 .mark { display: grid; place-items: center; flex: none; width: 1rem; height: 1rem; border: 1.5px solid var(--tint); border-radius: 50%; color: var(--card); font-size: 0.65rem; }
 .sound .mark { background: var(--tint); }
 
-/* Under the slab, only the top of the notebook shows, so the slab's name goes to the bottom. */
+/* Under the slab, only the top of the notebook shows, so what to do next comes first. */
 @media (max-aspect-ratio: 4/5) {
   .notebook { gap: 0.5rem; margin: 0 0.5rem 0.5rem; padding: 0.6rem 0.9rem 1rem; }
+  .advice, .notebook > :global(.findings) { order: -1; }
   hgroup { order: 1; margin-top: 0.6rem; }
 }

@@ -7,6 +7,7 @@ import ../rules/survey { Fit }
 import ../words
 import ./controls { Controls }
 import ./findings { Findings }
+import ./legend { Legend }
 
 pub view Notebook() {
   live about = recipe(game.number)
@@ -38,7 +39,14 @@ view Work() {
   <ul class="laid" aria-label="Templates on the slab" tabindex="-1">
     for index, fit in game.surveyed.fits key index { <Entry index={index} fit={fit}/> }
   </ul>
-  if game.chosen_trail is some(trail) { <Controls trail={trail}/> }
+  if game.chosen_trail is some(trail) {
+    <Controls trail={trail}/>
+  } else if game.surveyed.fits.size <= 2 {
+    <div class="primer">
+      <p>"Give every print to exactly one trail, and the animals will walk again."</p>
+      <Legend/>
+    </div>
+  }
 }
 
 view Entry(index: Int, fit: Fit) {

@@ -13,7 +13,9 @@ pub view Scenery(slab: Slab, seed: Int) {
       <Stone seed={seed}/>
       <Carving/>
       <clipPath id="shore"><path d={@shore}/></clipPath>
-      <filter id="soft"><feGaussianBlur stdDeviation="9"/></filter>
+      <filter id="soft" x="-0.5" y="-0.5" width="2" height="2">
+        <feGaussianBlur stdDeviation="9"/>
+      </filter>
       <filter id="rubbed"><feGaussianBlur stdDeviation="1.3"/></filter>
     </defs>
     <path class="shallows" d={@shore} filter="url(#soft)"/>
