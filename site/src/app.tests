@@ -3,15 +3,22 @@ import ./player { board, drag, hold, is_drawn_at, press_at, solve, trace_trail }
 import ./rules/geometry { Point }
 import ./rules/helpers { is_at, point }
 import ./rules/puzzle { Puzzle }
+import ./views/soles { sole }
 
 with test_tabs
 
-test "every print is drawn where the rules have it" {
-  tab = open_tab("/")
-  prints = Puzzle(1).slab.prints
+test "every print is drawn in its place, and shows its maker and its way unless it's a hollow" {
+  tab = open_tab("/?slab=6")
+  prints = Puzzle(6).slab.prints
   expect tab.count(css(".print")) == prints.size
   for i, print in prints {
-    expect is_drawn_at(tab, ".print:nth-child({i + 1})", print.at.x, print.at.y)
+    drawn = ".print.{print.wear.name}:nth-child({i + 1})"
+    expect is_drawn_at(tab, drawn, print.at.x, print.at.y)
+    if print.wear == :hollow { continue }
+    expect tab.attribute(css(drawn), "d") == sole(print.maker, print.limb)
+    transform = tab.attribute(css(drawn), "transform") else ""
+    expect transform.contains("rotate({print.heading.to_fixed(1)})")
+    expect transform.contains("scale(-") == (print.side == :left)
   }
 }
 

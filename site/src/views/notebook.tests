@@ -13,7 +13,9 @@ test "the tally, the list and the advice follow the work" {
 
   trace_trail(tab, Puzzle(1).answer[0])
   expect tab.texts(css("#tally")) == ["12 of 31 prints explained"]
-  expect tab.texts(css(".laid small")) == ["Fits 12 prints"]
+  expect tab.attribute(css("progress"), "value") == "12"
+    and tab.attribute(css("progress"), "max") == "31"
+  expect tab.texts(css(".laid .sound small")) == ["Fits 12 prints"]
   expect tab.texts(css(".reading")) == ["290° west", "1.84 m", "straight"]
   expect tab.has_text(css(".advice"), "Who left the rest?")
 
@@ -41,7 +43,17 @@ test "two templates on one trail share its prints, and neither explains them" {
   trace_trail(tab, Puzzle(1).answer[0], slip: point(0.0, 0.0))
   expect tab.texts(css(".laid small")) == ["On 12 prints, 12 shared", "On 12 prints, 12 shared"]
   expect tab.texts(css("#tally")) == ["0 of 31 prints explained"]
+  expect tab.count(css(".sound")) == 0
   expect tab.count(css(".contested")) == 12 and tab.has_text(css(".advice"), "circled prints")
+}
+
+test "a row of the list picks up or lifts its own template" {
+  tab = open_tab("/")
+  for title in ["Allosaur", "Hopper", "Sauropod"] { tab.click("Lay {title} template") }
+  tab.click("Lift template 2")
+  expect tab.texts(css(".laid strong")) == ["Allosaur", "Sauropod"]
+  tab.click(css(".laid .sauropod .plain"))
+  expect is_drawn_at(tab, ".sauropod .bow", 600.0, 310.0)
 }
 
 test "the sliders turn, stretch and bend the template, within the animal's limits" {

@@ -68,6 +68,14 @@ test "a spare template holds the animals back until it's lifted" {
   expect tab.count(css(".ghost-animal")) == 2
 }
 
+test "a template that lies in the river is no obstacle, and is not counted as an animal" {
+  tab = open_tab("/")
+  tab.click("Lay Hopper template")
+  drag(tab, point(500.0, 400.0), point(500.0, 0.0))
+  solve(tab, 1)
+  expect tab.texts(css(".findings strong")) == ["Allosaur", "Iguanodon"]
+}
+
 test "the animals stand still for someone who has asked for less motion" {
   tab = open_blank_tab()
   tab.set_reduced_motion(true)
