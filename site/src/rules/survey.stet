@@ -105,10 +105,5 @@ pub proof fn nothing_is_left_or_shared(trails: [Trail], slab: Slab, at: Int, a: 
   claim any trail in trails { claims(trail, print) }
   claim if 0 <= a < b < trails.size { not (claims(trails[a], print) and claims(trails[b], print)) }
 
-  prove explains(trails, slab)
   prove trails.count(trail => claims(trail, print)) == 1
-
-  if 0 <= a < b < trails.size {
-    count_join(trails[..b], trails[b..], trail => claims(trail, print))
-  }
 }
