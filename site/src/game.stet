@@ -8,6 +8,7 @@ import ./rules/handling { turned_around }
 import ./rules/puzzle { Puzzle }
 import ./rules/recipes { SlabNumber }
 import ./rules/settling { gap_between, settled }
+import ./rules/solution { parade_of }
 import ./rules/survey { survey }
 import ./rules/trail { Trail }
 
@@ -38,9 +39,8 @@ pub live chosen_trail = @chosen.map(index => @surveyed.fits[index].trail)
 // The prints that the chosen template may settle on.
 pub live free_prints = survey(without(@trails, @chosen), @puzzle.slab).unexplained(@puzzle.slab)
 
-// The animals walk whenever the slab is solved and no template is in hand.
-pub live is_parading = @chosen is none and @surveyed.is_solved()
-pub live animals_found = @surveyed.fits.filter(fit => fit.fits())
+pub live parade = parade_of(@trails, @puzzle.slab, @chosen)
+pub live is_parading = @parade is not none
 
 // Undo mustn't bring back another slab's templates, or erase what another tab has done.
 task forget_steps {

@@ -10,7 +10,7 @@ pub const reach = 11.0
 pub fn sits_on(foot: Foot, print: Print) -> Bool { foot.at.distance_to(print.at) <= reach }
 
 // These four say what the brief asks of an answer.
-spec fn claims(trail: Trail, print: Print) -> Bool {
+pub spec fn claims(trail: Trail, print: Print) -> Bool {
   any foot in trail.feet() { sits_on(foot, print) }
 }
 
@@ -65,6 +65,11 @@ pub data Survey { fits: List<Fit>, claimants: List<Int> }
 
 pub fn survey(trails: [Trail], slab: Slab) -> Survey {
   claim result.is_solved() == explains(trails, slab)
+  claim identical(result.fits, trails.map(trail => fit(trail, slab)))
+  claim result.claimants.size == slab.prints.size
+  claim every i, print in slab.prints {
+    result.claimants[i] == trails.count(trail => claims(trail, print))
+  }
 
   fits = trails.map(trail => fit(trail, slab))
   claimants = List.filled_by(slab.prints.size, i => fits.count(each_fit => each_fit.covers[i]))

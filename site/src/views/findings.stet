@@ -2,16 +2,17 @@
 import icons { Icon }
 import ../game
 import ../rules/recipes { last_slab }
+import ../rules/solution { Solution }
 import ../words
 import ./parade
 
-pub view Findings() {
+pub view Findings(solution: Solution) {
   <div class="findings">
     <h3 role="alert">
-      "{game.animals_found.size.with_noun("animal", "animals")} crossed the riverbed"
+      "{solution.crossings.size.with_noun("animal", "animals")} crossed the riverbed"
     </h3>
     <ul>
-      for i, fit in game.animals_found key i {
+      for i, fit in solution.crossings key i {
         <li class={fit.trail.animal.name}>
           <strong>{fit.trail.animal.title}</strong>
           <small>{words.journey(fit.trail)}</small>

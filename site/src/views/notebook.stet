@@ -24,7 +24,7 @@ pub view Notebook() {
       <p id="tally"><strong>"{@explained}"</strong>" of {@total} prints explained"</p>
       <progress aria-labelledby="tally" max={@total} value={@explained}></progress>
     </div>
-    if game.is_parading { <Findings/> } else { <Work/> }
+    if game.parade is some(solution) { <Findings solution={solution}/> } else { <Work/> }
   </aside>
 }
 

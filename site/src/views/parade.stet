@@ -1,6 +1,7 @@
 // The animals walk their trails again, in outline.
 import ../ghosts/walker { Walker, walker_after }
 import ../rules/geometry { scene_height, scene_width }
+import ../rules/solution { Solution }
 import ../rules/survey { Fit }
 import ../rules/trail { Foot }
 import ./paths { arch, line_through, smooth_loop }
@@ -10,7 +11,7 @@ pub var is_paused = false
 
 pub fn toggle_pause() { @is_paused = not @is_paused }
 
-pub view Parade(fits: [Fit]) {
+pub view Parade(solution: Solution) {
   var seconds = 0.0
 
   // Someone who has asked for less motion sees the animals standing, partway across.
@@ -38,7 +39,7 @@ pub view Parade(fits: [Fit]) {
     role="img"
     aria-label="The animals cross the slab again"
   >
-    for i, fit in fits key i {
+    for i, fit in solution.crossings key i {
       walker = walker_after(fit, @seconds)
       <g class={fit.trail.animal.name}>
         <Prints fit={fit} lit={fit.steps.map(step => walker.has_trodden(step.foot))}/>

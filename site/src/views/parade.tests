@@ -1,4 +1,5 @@
 import test_tabs { css, open_blank_tab, open_tab, wait }
+import ../near_misses { Attempt, put_on_slab }
 import ../player { drag, place_of, press_at, solve, trace_trail }
 import ../rules/helpers { point }
 import ../rules/puzzle { Puzzle }
@@ -18,6 +19,31 @@ test "the animals walk only once the last trail is found, and the notebook says 
     "Strode west at about 5 km/h, with a stride of 1.84 m.",
     "Ambled northeast at about 3 km/h, with a stride of 1.15 m.",
   ]
+}
+
+test "the animals walk, and night falls, for a right answer and for no near miss" {
+  set_time_limit(120s)
+  (number, animals) = each((1, 2), (3, 3), (7, 6))
+  tab = open_tab("/?slab={number}")
+  tab.set_frame_rate(4)
+  for attempt in Attempt.all {
+    trails = attempt.trails(number)
+    put_on_slab(tab, number, trails)
+    parts = [".ghost-animal", ".findings li", ".night", ".dusk", ".template"]
+    expected = if attempt.is_right {
+      [animals, animals, 1, 1, 0]
+    } else {
+      [0, 0, 0, 0, trails.size]
+    }
+
+    expect (attempt, parts.map(part => tab.count(css(part)))) == (attempt, expected)
+
+    // With a template in hand, it's the advice that gives the verdict.
+    tab.press("n")
+    expect tab.count(css(".ghost-animal")) == 0
+    says_solved = tab.has_text(css(".advice"), "Every print belongs to one trail")
+    expect (attempt, says_solved) == (attempt, attempt.is_right)
+  }
 }
 
 test "an animal walks the way that its toes point, lighting its prints, until it's paused" {

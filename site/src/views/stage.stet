@@ -38,8 +38,8 @@ pub view Stage() {
       <div class="picture">
         <div class="layers" class.dusk={game.is_parading}>
           <Scenery slab={game.puzzle.slab} seed={game.number}/>
-          if game.is_parading {
-            <Parade key={game.number} fits={game.animals_found}/>
+          if game.parade is some(solution) {
+            <Parade key={game.number} solution={solution}/>
           } else {
             <Templates on.press_rock={@rock_press = value}/>
           }
