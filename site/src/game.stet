@@ -133,8 +133,8 @@ fn take_step(laid: List<Trail>) {
 
 // The move that solves the slab lets go of its template, so that the animals set off at once.
 fn keep(laid: [Trail]) {
-  is_solved = survey(laid, @puzzle.slab).is_solved()
-  is_last_move = is_solved and not survey(@trails, @puzzle.slab).is_solved()
-  progress.save(@number, laid, is_solved)
+  is_last_move =
+    survey(laid, @puzzle.slab).is_solved() and not survey(@trails, @puzzle.slab).is_solved()
+  progress.save(@puzzle, laid)
   choose(if is_last_move { none } else { @chosen })
 }

@@ -18,16 +18,22 @@ const edge_margin = 8.0
 // Real feet don't land exactly in rhythm.
 const stumble = 2.5
 
-pub type Puzzle { pub readonly slab: Slab, pub readonly answer: List<Trail> }
+pub type Puzzle {
+  pub readonly number: SlabNumber,
+  pub readonly slab: Slab,
+  pub readonly answer: List<Trail>,
+}
   // Every slab that is shown can be solved.
   claim explains(@answer, @slab)
 
 pub fn Puzzle.new(number: SlabNumber) -> Puzzle {
+  claim result.number == number
+
   var rng = random.new(number)
   wanted = recipe(number)
   for _ in 0..500 {
     (slab, answer) = propose(edit rng, wanted) else continue
-    if survey(answer, slab).is_solved() { return Puzzle { slab, answer } }
+    if survey(answer, slab).is_solved() { return Puzzle { number, slab, answer } }
   }
 
   panic("the animals of slab {number} found no room")

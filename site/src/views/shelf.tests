@@ -1,4 +1,5 @@
 import test_tabs { css, open_tab }
+import ../near_misses { Attempt, put_on_slab }
 import ../player { solve }
 import ../rules/recipes { named_slabs }
 
@@ -28,6 +29,25 @@ test "a solved slab leads to the next, and stays marked after it's cleared" {
   expect tab.texts(css(".shelf small"))[..2] == ["Solved", "48 prints"]
 }
 
+test "the shelf says Solved of a right answer's slab alone, and never for a near miss" {
+  set_time_limit(120s)
+  number = each(1, 3)
+  tab = open_tab("/?slab={number}")
+  tab.set_frame_rate(4)
+  for attempt in Attempt.all {
+    put_on_slab(tab, number, attempt.trails(number))
+
+    // This has the page save the attempt for itself.
+    tab.click("Lay Hopper template")
+    tab.click("Undo")
+    tab.click("Slabs")
+    marked = tab.texts(css(".shelf li:has(.solved) strong"))
+    expected: List<Text> = if attempt.is_right { ["{number}. {recipe(number).title}"] } else { [] }
+    expect (attempt, marked) == (attempt, expected)
+    tab.click("Close")
+  }
+}
+
 test "a slab downriver has an address that brings it back" {
   tab = open_tab("/")
   tab.click("Slabs")
@@ -35,6 +55,13 @@ test "a slab downriver has an address that brings it back" {
   expect tab.is_visible("Downriver")
   friend = open_tab(tab.address(), browser: "friend")
   expect friend.attribute(css(".rock"), "d") == tab.attribute(css(".rock"), "d")
+}
+
+test "the last slab leads back to the first" {
+  tab = open_tab("/?slab=999")
+  put_on_slab(tab, 999, Attempt.exact.trails(999))
+  tab.click("Next slab")
+  expect tab.address() == "/?slab=1"
 }
 
 test "every named slab can be solved by hand" {

@@ -1,0 +1,36 @@
+import test_tabs { BrowserTab, css, open_blank_tab }
+
+with test_tabs
+
+// The first version of the page saved this, with its numbers cut short. Don't bring it up to date.
+const first_save = """
+  \{"slabs":[[1,\{"trails":[
+  \{"animal":"allosaur","middle":\{"x":651.97,"y":479.27},"heading":290.16,"stride":183.94,"bend":-0.0},
+  \{"animal":"iguanodon","middle":\{"x":518.41,"y":543.33},"heading":64.56,"stride":114.67,"bend":-0.0}
+  ],"was_solved":true}]],"latest":1}
+  """
+
+fn open_with(saved: Str) -> BrowserTab {
+  tab = open_blank_tab()
+  tab.store(:local, "riverbed", saved)
+  tab.visit("/")
+  tab
+}
+
+test "what the first version saved still solves its slab, and outlasts work on another" {
+  tab = open_with(first_save)
+  expect tab.is_visible("2 animals crossed the riverbed")
+  tab.click("Next slab")
+  tab.click("Lay Hopper template")
+  tab.visit("/?slab=1")
+  expect tab.is_visible("2 animals crossed the riverbed")
+  tab.click("Slabs")
+  expect tab.texts(css(".shelf small"))[..2] == ["Solved", "48 prints"]
+}
+
+test "a saved trail that is past its limits is never laid" {
+  (within, beyond) = each(("183.94", "210.01"), ("114.67", "104.99"), ("-0.0", "8.01"))
+  tab = open_with(first_save.replace(within, beyond))
+  expect tab.count(css(".template")) == 0 and tab.count(css(".ghost-animal")) == 0
+  expect tab.texts(css("#tally")) == ["0 of 31 prints explained"]
+}

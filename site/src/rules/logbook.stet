@@ -1,0 +1,52 @@
+// What has been done on each slab. Other files can't write these fields, and nobody tells this one
+// that a slab is solved, since it judges the trails for itself.
+import json { Json }
+import ./puzzle { Puzzle }
+import ./recipes { SlabNumber }
+import ./survey { explains, survey }
+import ./trail { Trail }
+
+// `was_solved` stays true if the templates are taken off again.
+data Work { trails: List<Trail> = [], was_solved: Bool = false }
+
+pub type Progress { slabs: Map<Int, Work> = Map(), pub readonly latest: SlabNumber = 1 }
+  // Nothing ever takes a solved slab's mark away.
+  claim every method {
+    every number: SlabNumber {
+      if old @was_solved(number) { @was_solved(number) }
+    }
+  }
+
+pub Progress is Json
+
+pub fn Progress.new() -> Progress {
+  claim every number: SlabNumber { not result.was_solved(number) }
+
+  Progress {}
+}
+
+pub fn Progress.trails_on(self, number: SlabNumber) -> List<Trail> {
+  @slabs.get(number)?.trails else []
+}
+
+pub fn Progress.was_solved(self, number: SlabNumber) -> Bool {
+  @slabs.get(number)?.was_solved else false
+}
+
+pub fn Progress.record(edit self, puzzle: Puzzle, trails: [Trail]) {
+  claim identical(@trails_on(puzzle.number)[..], trails) and @latest == puzzle.number
+  claim @was_solved(puzzle.number)
+    == (old @was_solved(puzzle.number) or explains(trails, puzzle.slab))
+
+  // Work on one slab never costs the work on another, or marks another as solved.
+  claim every other: SlabNumber {
+    if other != puzzle.number {
+      identical(@trails_on(other), old @trails_on(other))
+        and @was_solved(other) == old @was_solved(other)
+    }
+  }
+
+  was_solved = @was_solved(puzzle.number) or survey(trails, puzzle.slab).is_solved()
+  @slabs[puzzle.number] = Work { trails, was_solved }
+  @latest = puzzle.number
+}
