@@ -1,6 +1,8 @@
 import test_tabs { BrowserTab, css, open_tab }
+import ./near_misses { put_on_slab }
 import ./player { hold, is_drawn_at }
 import ./rules/helpers { point }
+import ./rules/trail { Trail }
 
 with test_tabs
 
@@ -36,6 +38,15 @@ test "steps toward a trail settle on it, and steps away from it get free" {
   // From 36 centimeters off, the second step comes near enough.
   press_each(tab, "down", 2)
   expect tab.texts(css("#tally")) == ["12 of 31 prints explained"]
+}
+
+test "a backward sauropod that steps onto its trail turns to follow the toes" {
+  tab = open_tab("/?slab=2")
+  put_on_slab(tab, 2, [Trail(:sauropod, point(527.0, 462.0), 260.3, 226.0, 5.7)])
+  tab.press("n")
+  expect tab.has_text(css(".laid small"), "missing")
+  tab.press("up")
+  expect tab.has_text(css(".laid small"), "Fits") and tab.texts(css(".reading"))[0] == "83° east"
 }
 
 test "Escape abandons a drag, and other keys wait for its end" {

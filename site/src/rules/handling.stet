@@ -47,6 +47,24 @@ pub fn turned_around(trail: Trail) -> Trail {
   Trail(trail.animal, trail.middle, trail.heading + 180.0, trail.stride, -trail.bend)
 }
 
+// A sauropod's fore feet are in line with its hind ones, so walking the other way it can cover the
+// very same places, with each hind foot where a fore foot was.
+pub fn turned_hind_for_fore(trail: Trail) -> Trail? {
+  [hind, _, fore, _] = trail.animal.rhythm() else return none
+  if fore.out != hind.out { return none }
+
+  // The middle has to stay in the scene, and one stride is as good as another.
+  lead = (fore.along - hind.along) * trail.stride
+  distance = if trail.point_at(lead).is_in_scene() { lead } else { lead - trail.stride }
+  Trail(
+    trail.animal,
+    trail.point_at(distance),
+    trail.heading_at(distance) + 180.0,
+    trail.stride,
+    -trail.bend,
+  )
+}
+
 // Brings one ring as near to `to` as the stride allows, while the other stays put.
 pub fn pulled(trail: Trail, ring: Ring, to: Point) -> Trail {
   pin = if ring == :back { Ring.front } else { :back }

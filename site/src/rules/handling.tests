@@ -40,6 +40,19 @@ test "the middle follows a push, between rings that stay put" {
   expect bowed(allosaur(), point(0.0, 300.0)).bend == -8.0
 }
 
+test "only a sauropod can turn hind for fore, and then it covers the same places" (
+  any_trail: AnyTrail,
+) {
+  trail = centered(any_trail)
+  expect (turned_hind_for_fore(trail) is not none) == (trail.animal == :sauropod)
+  turned = turned_hind_for_fore(trail) else return
+  for foot in trail.feet().filter(foot => foot.at.is_in_scene()) {
+    expect turned.feet().any(
+      other => is_at(other.at, foot.at.x, foot.at.y) and other.footfall.limb != foot.footfall.limb
+    )
+  }
+}
+
 test "turning around swaps the rings" (any_trail: AnyTrail) {
   trail = any_trail.trail()
   back = ring_foot(trail, :back).at

@@ -1,9 +1,9 @@
 // Eases a template that is nearly right onto its prints, so that the puzzle is in seeing a trail
 // and not in having a steady hand. This only proposes a place, and the survey decides.
 import ./geometry { Point, toward }
-import ./handling { Change, Ring, changed, ring_foot, turned_around }
-import ./slab { Slab }
-import ./survey { fit, reach }
+import ./handling { Change, Ring, changed, ring_foot, turned_around, turned_hind_for_fore }
+import ./slab { Print, Slab }
+import ./survey { claims, fit, reach }
 import ./trail { Foot, Trail }
 
 // A template never slips further than this by itself, as measured at its rings.
@@ -31,6 +31,17 @@ const knobs = [
 
 data Pairing { foot: Foot, print: Point }
 
+// Each print of the trail's that has toes counts for as much as they point the trail's way.
+spec fn pull_of_toes(trail: Trail, prints: [Print]) -> F64 {
+  prints
+    .filter(print => claims(trail, print) and print.wear != :hollow)
+    .sum(print => toward(print.heading).dot(toward(trail.heading)))
+}
+
+spec fn claims_only(free: [Point], trail: Trail, slab: Slab) -> Bool {
+  every print in slab.prints { not claims(trail, print) or free.has(print.at) }
+}
+
 // `free` has the prints that no other trail has explained. This is none if there's no fit nearby.
 pub fn settled(trail: Trail, slab: Slab, free: [Point]) -> Trail? {
   claim if result is some(found) {
@@ -42,39 +53,63 @@ pub fn settled(trail: Trail, slab: Slab, free: [Point]) -> Trail? {
     fit(found, slab).covers == fit(trail, slab).covers
   }
 
+  // It never ends up walking against the toes, or on a print that another trail has explained.
+  claim if result is some(found) { pull_of_toes(found, slab.prints) >= 0.0 }
+  claim if result is some(found) { claims_only(free, found, slab) }
+
   found = try fit_either_way(trail, slab, free)
   before = fit(trail, slab)
   if before.missing() == 0 and fit(found, slab).covers != before.covers { none } else { found }
 }
 
 fn fit_either_way(trail: Trail, slab: Slab, free: [Point]) -> Trail? {
-  ahead = fit_nearby(trail, slab, free)
-  if ahead is some(found) and not walks_against_toes(found, slab) { return ahead }
+  for start in ways_to_face(trail) {
+    found = fit_nearby(start, slab, free) else continue
+    if follows_toes(found, slab) { return found }
+  }
 
-  // It's easy to lay a template back to front, so that is put right too.
-  turned = fit_nearby(turned_around(trail), slab, free)
-  if turned is some(found) and not walks_against_toes(found, slab) { turned } else { ahead }
+  none
 }
 
-fn walks_against_toes(trail: Trail, slab: Slab) -> Bool {
+// It's easy to lay a template back to front, so that is put right too.
+fn ways_to_face(trail: Trail) -> List<Trail> {
+  claim every way in result { way.animal == trail.animal }
+
+  var ways: List<Trail> = [trail, turned_around(trail)]
+  if turned_hind_for_fore(trail) is some(turned) { ways.push(turned) }
+  ways
+}
+
+fn follows_toes(trail: Trail, slab: Slab) -> Bool {
+  claim result == (pull_of_toes(trail, slab.prints) >= 0.0)
+
+  covers = fit(trail, slab).covers
   var agreement = 0.0
-  for i, is_covered in fit(trail, slab).covers {
-    print = slab.prints[i]
-    if is_covered and print.wear != :hollow {
+  for i, print in slab.prints {
+    invariant identical(agreement, pull_of_toes(trail, slab.prints[..i]))
+
+    if covers[i] and print.wear != :hollow {
       agreement += toward(print.heading).dot(toward(trail.heading))
     }
   }
 
-  agreement < 0.0
+  agreement >= 0.0
 }
 
 fn fit_nearby(trail: Trail, slab: Slab, free: [Point]) -> Trail? {
+  claim if result is some(found) {
+    found.animal == trail.animal
+      and fit(found, slab).missing() == 0
+      and claims_only(free, found, slab)
+  }
+
   for bend in trial_bends {
     found = drawn_to(changed(trail, Change { bend }), free)
     if is_good(found, slab, free) and has_stayed_near(trail, found) { return found }
   }
 
-  none
+  // A foot that's under water can be drawn to a stranger's print, and spoil a fit that was good.
+  if is_good(trail, slab, free) { trail } else { none }
 }
 
 fn is_good(trail: Trail, slab: Slab, free: [Point]) -> Bool {
@@ -145,7 +180,7 @@ fn dot(a: [Point], b: [Point]) -> F64 {
 
 // How far apart two places of a template are, going by its handles, whichever way it faces.
 pub fn gap_between(one: Trail, other: Trail) -> F64 {
-  min(gap_at_handles(one, other), gap_at_handles(one, turned_around(other)))
+  ways_to_face(other).map(way => gap_at_handles(one, way)).min() else panic("it faces no way")
 }
 
 fn gap_at_handles(one: Trail, other: Trail) -> F64 {

@@ -37,6 +37,63 @@ test "a template that is laid back to front turns to follow the toes" {
   }
 }
 
+test "a sauropod that is laid backward, with its hind feet on the fore prints, turns too" {
+  slab = Puzzle(2).slab
+  backward = Trail(:sauropod, point(527.0, 444.0), 260.3, 226.0, 5.7)
+  expect fit(backward, slab).fits()
+  found = settled(backward, slab, all_prints(slab)) else panic("it didn't settle")
+  expect found.heading.is_near(Puzzle(2).answer[0].heading, 1.0)
+  expect fit(found, slab).covers == fit(backward, slab).covers
+}
+
+// Whether each foot is on a print of its own side and limb, which only the right way round can be.
+fn is_in_step(trail: Trail, slab: Slab) -> Bool {
+  trail.feet().all(foot => slab.prints.all(print => {
+    foot.at.distance_to(print.at) > 11.0
+      or (print.side, print.limb) == (foot.footfall.side, foot.footfall.limb)
+  }))
+}
+
+// Lays a trail backward, with its middle this many strides along.
+fn backward_at(trail: Trail, strides: F64) -> Trail {
+  distance = strides * trail.stride
+  Trail(
+    trail.animal,
+    trail.point_at(distance),
+    trail.heading_at(distance) + 180.0,
+    trail.stride,
+    -trail.bend,
+  )
+}
+
+test "wherever along its trail a template is laid backward, it settles facing forward" {
+  set_time_limit(120s)
+  number = each(1..=200)
+  puzzle = Puzzle(number)
+  slab = puzzle.slab
+  for trail in puzzle.answer {
+    covers = fit(trail, slab).covers
+    has_toes = slab.prints.any(
+      print => print.wear != :hollow
+        and trail.feet().any(foot => foot.at.distance_to(print.at) < 11.0)
+    )
+    if not has_toes { continue }
+
+    // A sauropod's fore prints are 0.21 of a stride ahead of its hind ones.
+    for strides in [-4.0, -3.0, -2.0, -1.0, 0.0, 1.0, 2.0, 3.0, 4.0] {
+      for lead in [0.0, 0.21] {
+        if lead > 0.0 and trail.animal != :sauropod { continue }
+        if not trail.point_at((strides + lead) * trail.stride).is_in_scene() { continue }
+        found = settled(backward_at(trail, strides + lead), slab, all_prints(slab))
+        is_right = found is some(forward)
+          and is_in_step(forward, slab)
+          and fit(forward, slab).covers == covers
+        expect (trail.animal, strides + lead, is_right) == (trail.animal, strides + lead, true)
+      }
+    }
+  }
+}
+
 test "hollows have no toes, so they leave a template facing as it was" {
   found = settled(allosaur(heading: 271.0), small_slab(), all_prints(small_slab()))
   expect found?.heading.is_near(270.0, 0.1) == true
