@@ -61,7 +61,8 @@ pub fn Fit.claimed(self) -> Int { @covers.count(is_covered => is_covered) }
 pub fn Fit.fits(self) -> Bool { @missing() == 0 and @claimed() > 0 }
 
 // `claimants` has the number of trails that claim each print.
-pub data Survey { fits: List<Fit>, claimants: List<Int> }
+pub type Survey { pub readonly fits: List<Fit>, pub readonly claimants: List<Int> }
+  claim every each_fit in @fits { each_fit.covers.size == @claimants.size }
 
 pub fn survey(trails: [Trail], slab: Slab) -> Survey {
   claim result.is_solved() == explains(trails, slab)
@@ -83,6 +84,9 @@ pub fn Survey.is_solved(self) -> Bool {
 // The number of trails that claim a print, and lack none. A template that's only passing over the
 // print doesn't count, so it doesn't undo the work that lies under it.
 pub fn Survey.makers(self, print: Int) -> Int {
+  require 0 <= print < @claimants.size
+  claim never panics
+
   @fits.count(each_fit => each_fit.covers[print] and each_fit.missing() == 0)
 }
 
@@ -90,9 +94,9 @@ pub fn Survey.is_explained(self, print: Int) -> Bool { @makers(print) == 1 }
 
 pub fn Survey.explained(self) -> Int { @prints().count(print => @is_explained(print)) }
 
-// Where the prints are that no trail has explained.
+// Where the prints are that have no maker.
 pub fn Survey.unexplained(self, slab: Slab) -> List<Point> {
-  @prints().filter(print => not @is_explained(print)).map(print => slab.prints[print].at)
+  @prints().filter(print => @makers(print) == 0).map(print => slab.prints[print].at)
 }
 
 // The number of a fitting trail's prints that another fitting trail claims too.
@@ -111,4 +115,47 @@ pub proof fn nothing_is_left_or_shared(trails: [Trail], slab: Slab, at: Int, a: 
   claim if 0 <= a < b < trails.size { not (claims(trails[a], print) and claims(trails[b], print)) }
 
   prove trails.count(trail => claims(trail, print)) == 1
+}
+
+// A print's makers are the trails that claim it and lack no print.
+pub spec fn makers_of(print: Print, trails: [Trail], slab: Slab) -> Int {
+  trails.count(trail => claims(trail, print) and lacks_no_print(trail, slab))
+}
+
+pub proof fn makers_are_counted(trails: [Trail], slab: Slab, at: Int) {
+  require 0 <= at < slab.prints.size
+  claim survey(trails, slab).makers(at) == makers_of(slab.prints[at], trails, slab)
+
+  prove every trail in trails {
+    (fit(trail, slab).covers[at] and fit(trail, slab).missing() == 0)
+      == (claims(trail, slab.prints[at]) and lacks_no_print(trail, slab))
+  }
+}
+
+// The tally counts the prints that have just one maker, so it's full on a slab that is solved.
+pub proof fn tally_is_true(trails: [Trail], slab: Slab) {
+  spec tally = survey(trails, slab).explained()
+  claim tally == slab.prints.count(print => makers_of(print, trails, slab) == 1)
+  claim if explains(trails, slab) { tally == slab.prints.size }
+
+  prove every i, print in slab.prints {
+    survey(trails, slab).makers(i) == makers_of(print, trails, slab)
+  } by {
+    makers_are_counted(trails, slab, i)
+  }
+}
+
+// A place is offered for settling on only if a print is there that has no maker.
+pub proof fn only_loose_prints_are_free(trails: [Trail], slab: Slab) {
+  claim every place in survey(trails, slab).unexplained(slab) {
+    any print in slab.prints {
+      identical(print.at, place) and makers_of(print, trails, slab) == 0
+    }
+  }
+
+  prove every i, print in slab.prints {
+    survey(trails, slab).makers(i) == makers_of(print, trails, slab)
+  } by {
+    makers_are_counted(trails, slab, i)
+  }
 }

@@ -19,6 +19,11 @@ test "two trails can't share a print" {
   expect found.explained() == 0 and found.shared(found.fits[1]) == 6
 }
 
+test "a print that two trails share isn't free for a third to settle on" {
+  expect survey([allosaur(), allosaur(y: 402.0)], small_slab()).unexplained(small_slab()).is_empty()
+  expect survey([allosaur(stride: 180.0)], small_slab()).unexplained(small_slab()).size == 6
+}
+
 test "a template that is passing over a trail spoils the answer, but not the tally" {
   found = survey([allosaur(), allosaur(stride: 180.0)], small_slab())
   expect found.claimants == [1, 2, 1, 1, 2, 1] and not found.is_solved()
