@@ -7,8 +7,8 @@ import ./geometry { Point, scene_height, scene_width, toward }
 // This is in degrees for each meter walked.
 pub const sharpest_bend = 8.0
 
-// No arc that's bent so gently can stay in the scene for this long.
-const farthest = 2000.0
+// This is half of the tightest circle, after which an arc would come round again.
+const farthest = 2250.0
 
 // A stride whose middle is this far outside the scene has no foot in it.
 const widest_stride = 160.0
@@ -36,6 +36,11 @@ pub fn Trail.new(animal: Animal, middle: Point, heading: F64, stride: F64, bend:
   claim result.animal == animal
   claim if animal.shortest <= stride <= animal.longest { result.stride == stride }
   claim if -sharpest_bend <= bend <= sharpest_bend { result.bend == bend }
+  claim if 0.0 <= middle.x <= scene_width and 0.0 <= middle.y <= scene_height {
+    result.middle == middle
+  }
+
+  tested claim if 0.0 <= heading < 360.0 { result.heading == heading }
 
   Trail {
     animal,

@@ -16,6 +16,20 @@ test "a bent trail follows a circle" {
   expect trail.heading_at(1500.0) == 90.0
 }
 
+test "each animal has its own stride limits" {
+  strides = Animal.all.map(
+    animal => [0.0, 999.0].map(stride => Trail(animal, point(0.0, 0.0), 0.0, stride, 0.0).stride)
+  )
+  expect strides == [
+    [150.0, 210.0],
+    [105.0, 145.0],
+    [90.0, 140.0],
+    [180.0, 240.0],
+    [125.0, 175.0],
+    [150.0, 200.0],
+  ]
+}
+
 test "numbers past the limits stop at them" {
   trail = Trail(:allosaur, point(-5.0, 900.0), -90.0, 999.0, -99.0)
   expect (trail.stride, trail.bend, trail.heading) == (210.0, -8.0, 270.0)
@@ -35,6 +49,11 @@ test "a trail leaves out no foot that falls in the scene" (any_trail: AnyTrail) 
       expect feet.has(foot) or not foot.at.is_in_scene()
     }
   }
+}
+
+test "the tightest arc from one corner has its feet in the opposite corner" {
+  trail = Trail(:hopper, point(0.0, 0.0), 39.0, 100.0, 8.0)
+  expect trail.feet().any(foot => is_at(foot.at, 1182.25, 769.5))
 }
 
 test "a saved trail with too long a stride is refused" {
