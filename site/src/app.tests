@@ -176,6 +176,16 @@ test "nothing that is pressed at random breaks the page" {
   open_tab("/").run_random_steps(80)
 }
 
+test "the right button doesn't pick a template up" {
+  tab = open_tab("/")
+  tab.click("Lay Allosaur template")
+  tab.press("escape")
+  tab.right_click(board())
+  expect tab.count(css(".chosen")) == 0
+  tab.click(board())
+  expect tab.count(css(".chosen")) == 1
+}
+
 test "a press picks a template up, and a press on the rock lets it go" {
   tab = open_tab("/")
   tab.click("Lay Allosaur template")

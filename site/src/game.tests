@@ -1,5 +1,7 @@
 import test_tabs { css, open_blank_tab, open_tab }
-import ./player { drag, hold, is_drawn_at, press_at, solve }
+import ./near_misses { put_on_slab }
+import ./player { drag, hold, is_drawn_at, place_of, press_at, slide_to, solve }
+import ./rules/handling { Change, changed }
 import ./rules/helpers { point }
 
 with test_tabs
@@ -19,6 +21,22 @@ test "a whole drag is one step to undo, and a mere press is none" {
   tab.click("Undo")
   tab.click("Undo")
   expect tab.count(css(".template")) == 0 and tab.is_disabled("Undo")
+}
+
+test "a template settles back on its own prints, but not on another's" {
+  tab = open_tab("/")
+  trail = Puzzle(1).answer[0]
+  put_on_slab(tab, 1, [trail])
+  tab.press("n")
+  near_miss = place_of(tab, ".ring.back") + point(0.0, 16.0)
+  slide_to(tab, near_miss)
+  expect tab.texts(css(".laid small")) == ["Fits 12 prints"]
+
+  put_on_slab(tab, 1, [changed(trail, Change { shift: point(0.0, 100.0) }), trail])
+  tab.press("n")
+  slide_to(tab, near_miss)
+  expect is_drawn_at(tab, ".ring.back", near_miss.x, near_miss.y)
+  expect tab.texts(css(".laid .sound small")) == ["Fits 12 prints"]
 }
 
 test "a solved slab survives a reload, and lifting everything can be undone" {

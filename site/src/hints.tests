@@ -34,6 +34,14 @@ test "a hint is about the template in hand, and its second step puts that templa
   expect tab.has_text(css(".laid small"), "missing")
 }
 
+test "a hint leaves another animal's loose template where it is" {
+  tab = open_tab("/")
+  tab.click("Lay Hopper template")
+  tab.click("Hint")
+  tab.click("Lay it for me")
+  expect tab.texts(css(".laid strong")) == ["Hopper", "Allosaur"]
+}
+
 test "hints alone solve a slab that has two of a kind" {
   tab = open_tab("/?slab=3")
   for _ in 0..3 {

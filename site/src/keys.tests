@@ -27,6 +27,18 @@ test "the keys slide, turn, stretch and bend the template in hand" {
   expect is_drawn_at(tab, ".bow", 588.0, 340.0)
 }
 
+test "the keys turn a template around, undo that and redo it" {
+  tab = open_tab("/")
+  tab.click("Lay Allosaur template")
+  for (key, heading) in [
+    ("t", "270° west"), ("ctrl+z", "90° east"), ("ctrl+shift+z", "270° west"),
+    ("ctrl+z", "90° east"), ("ctrl+y", "270° west"),
+  ] {
+    tab.press(key)
+    expect tab.texts(css(".reading"))[0] == heading
+  }
+}
+
 test "steps toward a trail settle on it, and steps away from it get free" {
   tab = open_tab("/")
   tab.click("Hint")
@@ -41,11 +53,12 @@ test "steps toward a trail settle on it, and steps away from it get free" {
 }
 
 test "a backward sauropod that steps onto its trail turns to follow the toes" {
+  (x, y, key) = each((527.0, 462.0, "up"), (545.0, 444.0, "left"), (509.0, 444.0, "right"))
   tab = open_tab("/?slab=2")
-  put_on_slab(tab, 2, [Trail(:sauropod, point(527.0, 462.0), 260.3, 226.0, 5.7)])
+  put_on_slab(tab, 2, [Trail(:sauropod, point(x, y), 260.3, 226.0, 5.7)])
   tab.press("n")
   expect tab.has_text(css(".laid small"), "missing")
-  tab.press("up")
+  tab.press(key)
   expect tab.has_text(css(".laid small"), "Fits") and tab.texts(css(".reading"))[0] == "83° east"
 }
 

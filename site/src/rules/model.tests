@@ -9,6 +9,7 @@ import ./helpers { AnyTrail }
 import ./puzzle { Puzzle }
 import ./slab { Rock, Slab }
 import ./survey { survey }
+import ./terrain { spread }
 import ./trail { Trail }
 
 // Each foot is a share of a stride ahead, and so many centimeters to the right.
@@ -133,13 +134,12 @@ test "any templates at all are judged as the plain judge does" (number: u8, laid
 }
 
 fn nudged(edit rng: Rng, trail: Trail) -> Trail {
-  [x, y, turn, stretch, bend] = List.filled_by(5, _ => rng.float() * 2.0 - 1.0) else panic("five")
   Trail(
     trail.animal,
-    trail.middle + Point { x, y } * 7.0,
-    trail.heading + 0.4 * turn,
-    trail.stride + stretch,
-    trail.bend + 0.15 * bend,
+    trail.middle + Point { x: spread(edit rng, 7.0), y: spread(edit rng, 7.0) },
+    trail.heading + spread(edit rng, 0.4),
+    trail.stride + spread(edit rng, 1.0),
+    trail.bend + spread(edit rng, 0.15),
   )
 }
 

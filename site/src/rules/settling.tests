@@ -18,6 +18,34 @@ test "a template doesn't find a trail that is far away, or that is taken" {
   expect settled(allosaur(y: 402.0), small_slab(), []) is none
 }
 
+test "it takes four prints to draw a template in" {
+  (shore_at, prints) = each((700.0, 4), (600.0, 3))
+  var slab = small_slab()
+  slab.rock.shore = box(300.0, 200.0, shore_at, 600.0)
+  slab.prints.retain(print => print.at.x < shore_at)
+  expect slab.prints.size == prints
+  expect (settled(allosaur(y: 415.0), slab, all_prints(slab)) is not none) == (prints == 4)
+}
+
+test "a template never slips by more than 40 centimeters at a ring" {
+  var rng = random.new(2), settlings = 0
+  for number in 1..=100 {
+    puzzle = Puzzle(number)
+    for trail in puzzle.answer {
+      slip = point(spread(edit rng, 70.0), spread(edit rng, 70.0))
+      rough = pulled(trail, :front, ring_foot(trail, :front).at + slip)
+      found = settled(rough, puzzle.slab, all_prints(puzzle.slab)) else continue
+      settlings += 1
+      for ring in Ring.all {
+        expect found.feet().any(foot => foot.at.distance_to(ring_foot(rough, ring).at) <= 40.0)
+          or not ring_foot(rough, ring).at.is_in_scene()
+      }
+    }
+  }
+
+  expect settlings >= 50
+}
+
 test "a trail that lacks no print isn't drawn onto one more" {
   // The last foot is in a pool, just out of reach of a print that another trail might claim.
   var slab = small_slab()

@@ -45,6 +45,11 @@ test "two templates on one trail share its prints, and neither explains them" {
   expect tab.texts(css("#tally")) == ["0 of 31 prints explained"]
   expect tab.count(css(".sound")) == 0
   expect tab.count(css(".contested")) == 12 and tab.has_text(css(".advice"), "circled prints")
+  for i, print in Puzzle(1).slab.prints.filter(print => print.maker == :allosaur) {
+    circle = css(".contested:nth-child({i + 1})")
+    expect tab.attribute(circle, "cx")?.to_float()?.is_near(print.at.x, 0.1) == true
+    expect tab.attribute(circle, "cy")?.to_float()?.is_near(print.at.y, 0.1) == true
+  }
 }
 
 test "a row of the list picks up or lifts its own template" {
@@ -60,6 +65,7 @@ test "the sliders turn, stretch and bend the template, within the animal's limit
   tab = open_tab("/")
   tab.click("Lay Allosaur template")
   expect tab.attribute("Stride", "min") == "150" and tab.attribute("Stride", "max") == "210"
+  expect tab.attribute("Bend", "min") == "-8" and tab.attribute("Bend", "max") == "8"
   tab.type("Heading", "180")
   tab.type("Stride", "200")
   expect is_drawn_at(tab, ".ring.front", 589.0, 650.0)

@@ -65,6 +65,34 @@ test "an animal walks the way that its toes point, lighting its prints, until it
   expect place_of(tab, paw).x < later.x
 }
 
+test "all six animals walk, each on its own prints" {
+  set_time_limit(120s)
+  tab = open_tab("/?slab=7")
+  tab.set_frame_rate(10)
+  puzzle = Puzzle(7)
+  put_on_slab(tab, 7, puzzle.answer)
+  groups = puzzle.answer.map(trail => "#parade .{trail.animal.name}")
+  lit_at_first = groups.map(group => tab.count(css("{group} .lit")))
+  wait(4s)
+  tab.click("Pause")
+  for i, group in groups {
+    prints = puzzle.slab.prints.filter(print => print.maker == puzzle.answer[i].animal)
+    expect tab.count(css("{group} .lit")) > lit_at_first[i]
+    expect tab.count(css("{group} .glow")) == prints.size
+    for n, print in prints {
+      expect place_of(tab, "{group} .glow:nth-child({n + 1})").distance_to(print.at) < 2.6
+    }
+
+    for n in 1..=tab.count(css("{group} .planted")) {
+      paw = place_of(tab, "{group} :nth-child({n} of .planted)")
+      expect prints.any(print => print.at.distance_to(paw) < 2.6)
+        or not puzzle.slab.rock.is_bare(paw)
+    }
+  }
+
+  expect tab.count(css(".planted")) > 0
+}
+
 test "the templates can be looked at again, and the rock brings the animals back" {
   tab = open_tab("/")
   solve(tab, 1)
