@@ -13,10 +13,10 @@ Sliders and keys do the same, and the help lists the keys. Eight slabs bring in 
 rock and wear, and 991 more lie downriver. A slab's address gives everyone the same one. Your work
 is saved in the browser.
 
-    stet run --watch    # serves it at http://127.0.0.1:8080
-    stet test           # needs Node 22.15 or later, and Chromium
+    stet run --watch     # serves it at http://127.0.0.1:8080
+    stet test --scripts  # needs Node 22.15 or later, and Chromium
     stet prove
-    stet release        # writes the site to site/dist
+    stet release         # writes the site to site/dist
 
 It's written in Stet, whose pages are experimental. It has been tried only in Chromium.
 
@@ -35,39 +35,69 @@ The brief left these open, and they were decided so:
   the other way, is accepted if it sits on the prints.
 - A spare template with a foot on bare rock has to be lifted. One that lies wholly in the river is
   ignored.
+- A template settles only on prints that no other trail has, and only where their toes, taken
+  together, don't point against it. One that doesn't settle stays where it was put, and is judged
+  like any other.
 
 ## What's proved
 
-- The verdict is "solved" exactly when every print is claimed by one trail, and every foot is on a
-  print or off the bare rock. So no answer is accepted with a print left over or shared, and none is
-  refused for differing from the slab's own. Working out where a trail's feet fall, whether a foot
-  reaches a print, and whether a point is inside an outline are only tested.
-- No trail is ever outside its animal's stride limits or bent too sharply, whether it was dragged or
-  read from storage. A stride and a bend that are within the limits are kept as they were given.
-- If a template settles, it's still the same animal and lacks no print. One that already lacked none
-  keeps just the prints that it had. That it settles when it should is only tested.
-- Every slab that's shown has an answer. That is checked each time a slab is made, and a test makes
-  all 999.
+Every proof about prints takes three things on trust: where a trail's feet fall, whether a foot
+reaches a print, and whether a point is inside an outline. Those are only tested, against a plain
+judge that works them out in other ways (rules/model.tests).
+
+- **The verdict** is "solved" exactly when every print is claimed by one trail, and every foot is on
+  a print or off the bare rock. So no answer is accepted with a print left over or shared, and none
+  is refused for differing from the slab's own.
+- **The animals** can only be drawn from trails that explain a slab, with each print trodden by just
+  one of them. There's such a parade exactly when the trails explain the slab and no template is in
+  hand. That the page passes in the trails and the slab that it shows, and draws what comes back, is
+  only tested.
+- **A save** keeps the trails that it's given, and marks the slab as solved exactly when they explain
+  it or it was marked before. It changes no other slab's work or mark. The compiler checks that the
+  page saves through one function alone. What that function is given, and what the shelf shows, are
+  only tested. A mark that's read from the browser's storage is believed.
+- **The tally** is the number of prints that have just one maker, which is a trail that claims the
+  print and lacks none. It's full on a solved slab. That the notebook shows it is only tested.
+- **No trail** is ever outside its animal's stride limits or bent too sharply, whether it was dragged
+  or read from storage. A stride, a bend and a place that are within the limits are kept as they were
+  given. That a heading is kept is only tested, as are the limits' numbers.
+- **If a template settles,** it's still the same animal, lacks no print, and doesn't walk against its
+  prints' toes, taken together. It takes only prints that it's offered, and a print that has a maker
+  isn't offered. One that already lacked none keeps just the prints that it had. That it settles and
+  turns when it should, how far it slips, and that the page offers it the right prints are only
+  tested.
+- **A hint** can be had exactly while some print has no maker. It's about a trail of the slab's own
+  answer, and marks from one to four of that trail's prints that have no maker. Laying that trail is
+  only tested.
+
+That every slab that's shown has an answer is checked each time a slab is made, and a test makes all
+999.
 
 ## What's only tested
 
-The page itself: dragging, touch, the keys, the tally, hints, undo, saving, two tabs at once, the
-layout at six sizes, and that the animals walk when the verdict says so. The tests solve each named
-slab with a pointer, and read the drawn prints, feet and outlines back. The ghosts' feet are tested
-to land on their trails, but their shapes were judged by eye. Their speeds come from Alexander's
-formula for trackways, with hip heights that are made up.
+- **That a slab never changes.** A fingerprint covers every print, outline and answer of all 999, to a
+  tenth of a millimeter. A script checks it in JavaScript too, since that's what a player runs.
+- **That the page agrees with the rules.** Right answers and near misses are put on a few slabs, and
+  the animals, the advice and the shelf are read back. So is every outline of eleven slabs, and every
+  print of five. Each named slab is solved with a pointer.
+- **The rest of the page:** dragging, touch, the keys, undo, two tabs at once, a save from the first
+  version, and the layout at six sizes.
+- **That the ghosts' feet land on their trails.** Their speeds come from Alexander's formula for
+  trackways, with hip heights that are made up.
+
+The colors and the ghosts' shapes were only judged by eye.
 
 ## The code
 
 | In site/src | What it has |
 |-|-|
-| rules/ | Trails, the verdict (survey.stet), moving and settling a template, and making slabs |
+| rules/ | Trails, the verdict (survey.stet), the parade (solution.stet), what's saved (logbook.stet), moving and settling a template, and making slabs |
 | ghosts/ | The animals' bodies, and how they move as they walk |
 | game.stet and the files beside it | The state, dragging, keys, hints, saving and wording |
 | views/ | The drawings and the controls, each with its style sheet |
 
 A slab is made from its number, so a change to the rhythms, the recipes or the terrain changes the
-slabs under people's saved templates. A test of a few slabs is there to notice that.
+slabs under people's saved templates. The fingerprints in rules/puzzle.tests notice that.
 
 The page uses Stet's look, zoomable, undo, dialog, shortcuts, tooltips and icons. It leaves out
 extra/gestures, since zoomable already pans and pinches, and a template's handles need the pointer's
