@@ -29,10 +29,6 @@ pub fn parade_of(trails: [Trail], slab: Slab, in_hand: Int?) -> Solution? {
   found = survey(trails, slab)
   if not found.is_solved() { return none }
   crossings = found.fits.filter(fit => fit.fits())
-  prove every fit in found.fits { fit.missing() == 0 and fit.covers.size == slab.prints.size }
-  prove every fit in found.fits {
-    every i, print in slab.prints { fit.covers[i] == claims(fit.trail, print) }
-  }
 
   prove every i in 0..slab.prints.size { found.fits.count(fit => fit.covers[i]) == 1 }
   prove every i, print in slab.prints { crossings.count(fit => claims(fit.trail, print)) == 1 } by {

@@ -125,11 +125,6 @@ pub spec fn makers_of(print: Print, trails: [Trail], slab: Slab) -> Int {
 pub proof fn makers_are_counted(trails: [Trail], slab: Slab, at: Int) {
   require 0 <= at < slab.prints.size
   claim survey(trails, slab).makers(at) == makers_of(slab.prints[at], trails, slab)
-
-  prove every trail in trails {
-    (fit(trail, slab).covers[at] and fit(trail, slab).missing() == 0)
-      == (claims(trail, slab.prints[at]) and lacks_no_print(trail, slab))
-  }
 }
 
 // The tally counts the prints that have just one maker, so it's full on a slab that is solved.
