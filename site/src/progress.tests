@@ -28,6 +28,16 @@ test "what the first version saved still solves its slab, and outlasts work on a
   expect tab.texts(css(".shelf small"))[..2] == ["Solved", "48 prints"]
 }
 
+test "a trail that can't be read doesn't cost the work on another slab" {
+  long_step = `{"animal":"hopper","middle":{"x":600,"y":400},"heading":90,"stride":141,"bend":0}`
+  tab = open_with(first_save.replace("]],", "],[2,\{\"trails\":[{long_step}]}]],"))
+  expect tab.count(css(".ghost-animal")) == 2
+  tab.click("Lift all templates")
+  tab.reload()
+  tab.click("Slabs")
+  expect tab.texts(css(".shelf small"))[..2] == ["Solved", "48 prints"]
+}
+
 test "a saved trail that is past its limits is never laid" {
   (within, beyond) = each(("183.94", "210.01"), ("114.67", "104.99"), ("-0.0", "8.01"))
   tab = open_with(first_save.replace(within, beyond))
