@@ -25,6 +25,8 @@ pub fn Progress.new() -> Progress {
   Progress {}
 }
 
+pub fn Progress.read(saved: Str) -> Progress? { json.try_decode<Progress>(saved) }
+
 pub fn Progress.trails_on(self, number: SlabNumber) -> List<Trail> {
   @slabs.get(number)?.trails else []
 }

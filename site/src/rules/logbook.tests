@@ -1,0 +1,60 @@
+import ./geometry { Point }
+import ./helpers { AnyTrail }
+
+data AnyWork { trails: [AnyTrail; 2], was_solved: Bool }
+
+// The slabs are numbered from 1.
+fn progress_of(works: [AnyWork]) -> Progress {
+  var progress = Progress { latest: 2 }
+  for i, work in works {
+    trails = work.trails.map(any_trail => any_trail.trail())
+    progress.slabs[i + 1] = Work { trails, was_solved: work.was_solved }
+  }
+
+  progress
+}
+
+test "a save is read back just as it was written" (works: [AnyWork; 3]) {
+  expect Progress.read(json.encode(progress_of(works))) == progress_of(works)
+}
+
+// This has no twin among the generated trails, whose places are all steps of a 255th.
+const doomed = Trail(:hopper, Point { x: 1.0, y: 1.0 }, 1.0, 100.0, 1.0)
+
+table Damage    | from: Str      | to: Str {
+  long_stride   | `"stride":100` | `"stride":141`
+  sharp_bend    | `"bend":1`     | `"bend":-9`
+  off_the_scene | `"x":1`        | `"x":-1`
+  new_animal    | `"hopper"`     | `"mammoth"`
+  no_heading    | `"heading":1,` | ""
+  not_a_number  | `"y":1`        | `"y":null`
+}
+
+test "a damaged trail is all that is lost from a save" (
+  works: [AnyWork; 3],
+  damage: Damage,
+  slab: u8,
+  place: u8,
+) {
+  var progress = progress_of(works)
+  progress.slabs.get_or_insert(1 + Int(slab) % 3, Work {}).trails.insert(Int(place) % 3, doomed)
+  whole = json.encode(doomed)
+  saved = json.encode(progress).replace(whole, whole.replace(damage.from, damage.to))
+  expect Progress.read(saved) == progress_of(works)
+}
+
+test "a damaged slab is all that is lost from a save" (works: [AnyWork; 3]) {
+  entry = each("7", "[4]", `["four",{}]`, `[4,{"trails":7}]`, `[4,{"was_solved":"yes"}]`)
+  saved = json.encode(progress_of(works)).replace(`"slabs":[`, "\"slabs\":[{entry},")
+  expect Progress.read(saved) == progress_of(works)
+}
+
+test "no work is lost if the slab to go on with is one that there isn't" (works: [AnyWork; 3]) {
+  latest = each("0", "1000", `"two"`)
+  saved = json.encode(progress_of(works)).replace(`"latest":2`, "\"latest\":{latest}")
+  expect Progress.read(saved) == Progress { ..progress_of(works), latest: 1 }
+}
+
+test "text that isn't a save at all can't be read" {
+  expect Progress.read(each("", "7", `{"slabs": 7`, `{"slabs": 7}`)) is none
+}
