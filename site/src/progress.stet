@@ -8,7 +8,12 @@ import ./rules/trail { Trail }
 // This counts the saves that other tabs have made.
 pub var outside_changes = 0
 
-live saved = storage.slot("riverbed", Progress(), from_text: Progress.read, on.outside_change: @outside_changes += 1)
+live saved = storage.slot(
+  "riverbed",
+  Progress(),
+  from_text: Progress.read,
+  on.outside_change: @outside_changes += 1,
+)
 
 pub live latest = @saved.value.latest
 

@@ -39,8 +39,16 @@ test "a trail that can't be read doesn't cost the work on another slab" {
 }
 
 test "a saved trail that is past its limits is never laid" {
-  (within, beyond) = each(("183.94", "210.01"), ("114.67", "104.99"), ("-0.0", "8.01"))
+  (within, beyond, others, explained) =
+    each(("183.94", "210.01", 1, 19), ("114.67", "104.99", 1, 12), ("-0.0", "8.01", 0, 0))
   tab = open_with(first_save.replace(within, beyond))
-  expect tab.count(css(".template")) == 0 and tab.count(css(".ghost-animal")) == 0
-  expect tab.texts(css("#tally")) == ["0 of 31 prints explained"]
+  expect tab.count(css(".template")) == others and tab.count(css(".ghost-animal")) == 0
+  expect tab.texts(css("#tally")) == ["{explained} of 31 prints explained"]
+}
+
+test "a save that was only partly read is set aside before it's written over" {
+  damaged = first_save.replace("183.94", "210.01")
+  tab = open_with(damaged)
+  tab.click("Lay Hopper template")
+  expect tab.stored(:local, "riverbed.replaced") == damaged
 }

@@ -1,6 +1,6 @@
 // What has been done on each slab. Other files can't write these fields, and nobody tells this one
 // that a slab is solved, since it judges the trails for itself.
-import json { Json }
+import json { Json, RawJson }
 import ./puzzle { Puzzle }
 import ./recipes { SlabNumber }
 import ./survey { explains, survey }
@@ -25,7 +25,26 @@ pub fn Progress.new() -> Progress {
   Progress {}
 }
 
-pub fn Progress.read(saved: Str) -> Progress? { json.try_decode<Progress>(saved) }
+// These have the layout of a save, with its parts still unread.
+data RawProgress is Json { slabs: List<RawJson> = [], latest: RawJson? = none }
+data RawWork is Json { trails: List<RawJson> = [], was_solved: Bool = false }
+
+// Every slab is kept in one text, so a part that can't be read is left out, and the rest is kept.
+pub fn Progress.read(saved: Str) -> Progress? {
+  json.try_decode<Progress>(saved) else try salvage(saved)
+}
+
+fn salvage(saved: Str) -> Progress? {
+  raw = try json.try_decode<RawProgress>(saved)
+  var slabs = Map<Int, Work>()
+  for entry in raw.slabs {
+    (number, work) = json.try_decode<(Int, RawWork)>(entry.text()) else continue
+    trails = work.trails.filter_map(trail => json.try_decode<Trail>(trail.text()))
+    slabs[number] = Work { trails, was_solved: work.was_solved }
+  }
+
+  Progress { slabs, latest: json.try_decode<SlabNumber>(raw.latest?.text() else "") else 1 }
+}
 
 pub fn Progress.trails_on(self, number: SlabNumber) -> List<Trail> {
   @slabs.get(number)?.trails else []
