@@ -73,6 +73,17 @@ test "two tabs share their work, and neither can undo the other's" {
   expect other.count(css(".template")) == 0 and other.count(css(".controls")) == 0
 }
 
+test "a tab that slept through another's work doesn't write over it" {
+  tab = open_tab("/")
+  tab.click("Lay Hopper template")
+  put_on_slab(tab, 1, [Puzzle(1).answer[0]], is_heard: false)
+  tab.click(each("Lay Sauropod template", "Undo", "Lift all templates", "Turn around"))
+  expect tab.texts(css(".laid strong")) == ["Allosaur"] and tab.is_disabled("Undo")
+  tab.click("Lay Sauropod template")
+  tab.reload()
+  expect tab.texts(css(".laid strong")) == ["Allosaur", "Sauropod"]
+}
+
 test "a template that another tab lifts in the middle of a drag stays lifted" {
   (one, other) = (open_tab("/"), open_tab("/"))
   one.click("Lay Allosaur template")
