@@ -40,7 +40,12 @@ pub fn Attempt.trails(self, number: SlabNumber) -> List<Trail> {
 fn spare(y: F64) -> Trail { Trail(:allosaur, Point { x: 600.0, y }, 90.0, 180.0, 0.0) }
 
 // The page hears of this as it would of another tab's work. A tab that's asleep doesn't hear.
-pub fn put_on_slab(tab: BrowserTab, number: SlabNumber, trails: List<Trail>, is_heard: Bool = true) {
+pub fn put_on_slab(
+  tab: BrowserTab,
+  number: SlabNumber,
+  trails: List<Trail>,
+  is_heard: Bool = true,
+) {
   saved = "\{\"slabs\": [[{number}, \{\"trails\": {json.encode(trails)}}]]}"
   tab.store(:local, "riverbed", saved, is_heard: is_heard)
 }

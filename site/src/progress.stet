@@ -21,5 +21,6 @@ pub fn trails_on(number: SlabNumber) -> List<Trail> { @saved.value.trails_on(num
 pub fn was_solved(number: SlabNumber) -> Bool { @saved.value.was_solved(number) }
 
 pub fn save(puzzle: Puzzle, trails: [Trail]) {
-  @saved.change(progress => progress.record(puzzle, trails))
+  seen = trails_on(puzzle.number)
+  @saved.change(progress => progress.record(puzzle, seen, trails))
 }

@@ -54,10 +54,19 @@ pub fn Progress.was_solved(self, number: SlabNumber) -> Bool {
   @slabs.get(number)?.was_solved else false
 }
 
-pub fn Progress.record(edit self, puzzle: Puzzle, trails: [Trail]) {
-  claim identical(@trails_on(puzzle.number)[..], trails) and @latest == puzzle.number
+// `seen` has the trails that the player was looking at. A tab that has slept through another's work
+// is looking at old ones.
+pub fn Progress.record(edit self, puzzle: Puzzle, seen: [Trail], trails: [Trail]) {
+  spec has_seen_all = (old @trails_on(puzzle.number))[..] == seen
+
+  // Nobody writes over work that they haven't seen.
+  claim if not has_seen_all { identical(self, old self) }
+  claim if has_seen_all {
+    identical(@trails_on(puzzle.number)[..], trails) and @latest == puzzle.number
+  }
+
   claim @was_solved(puzzle.number)
-    == (old @was_solved(puzzle.number) or explains(trails, puzzle.slab))
+    == (old @was_solved(puzzle.number) or (has_seen_all and explains(trails, puzzle.slab)))
 
   // Work on one slab never costs the work on another, or marks another as solved.
   claim every other: SlabNumber {
