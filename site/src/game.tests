@@ -103,3 +103,16 @@ test "the game can be played when what was saved is damaged, or nothing can be s
   tab.click("Lay Sauropod template")
   expect tab.texts(css(".laid strong")) == ["Hopper", "Sauropod"]
 }
+
+test "moves that couldn't be saved aren't taken for another tab's, and are saved once there's room" {
+  tab = open_tab("/")
+  tab.click("Lay Hopper template")
+  tab.set_storage_full(true)
+  tab.click("Lay Sauropod template")
+  tab.click("Lay Crocodile template")
+  tab.set_storage_full(false)
+  tab.click("Lay Allosaur template")
+  expect tab.is_enabled("Undo")
+  tab.reload()
+  expect tab.texts(css(".laid strong")) == ["Hopper", "Sauropod", "Crocodile", "Allosaur"]
+}

@@ -76,6 +76,7 @@ pub fn Progress.record(edit self, puzzle: Puzzle, seen: [Trail], trails: [Trail]
     }
   }
 
+  if @trails_on(puzzle.number)[..] != seen { return }
   was_solved = @was_solved(puzzle.number) or survey(trails, puzzle.slab).is_solved()
   @slabs[puzzle.number] = Work { trails, was_solved }
   @latest = puzzle.number
