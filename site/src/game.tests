@@ -73,6 +73,17 @@ test "two tabs share their work, and neither can undo the other's" {
   expect other.count(css(".template")) == 0 and other.count(css(".controls")) == 0
 }
 
+test "a move on another slab, in another tab, doesn't cost this one its Undo" {
+  (one, other) = (open_tab("/?slab=1"), open_tab("/?slab=2"))
+  one.click("Lay Hopper template")
+  one.click("Lift all templates")
+  other.click("Lay Sauropod template")
+  expect one.is_enabled("Undo")
+  one.click("Undo")
+  expect one.texts(css(".laid strong")) == ["Hopper"]
+  expect other.texts(css(".laid strong")) == ["Sauropod"]
+}
+
 test "a tab that slept through another's work doesn't write over it" {
   tab = open_tab("/")
   tab.click("Lay Hopper template")
