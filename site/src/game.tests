@@ -84,6 +84,30 @@ test "a move on another slab, in another tab, doesn't cost this one its Undo" {
   expect other.texts(css(".laid strong")) == ["Sauropod"]
 }
 
+type Pursuit = holding | dragging | undoing | following_a_hint | looking_at_the_answer
+
+test "whatever a tab is in the middle of, work on another slab changes nothing that it shows" {
+  set_time_limit(120s)
+  (one, other) = (open_tab("/?slab=1"), open_tab("/?slab=2"))
+  one.click("Lay Allosaur template")
+  match each(Pursuit.all) {
+    :holding => one.press("up")
+    :dragging => hold(one, point(500.0, 400.0), point(500.0, 150.0))
+    :undoing => one.click("Undo")
+    :following_a_hint => one.click("Hint")
+    :looking_at_the_answer => {
+      put_on_slab(one, 1, Puzzle(1).answer)
+      one.click("Show templates")
+    }
+  }
+
+  before = one.screen()
+  for button in ["Lay Hopper template", "Lift all templates", "Undo"] {
+    other.click(button)
+    expect one.screen() == before
+  }
+}
+
 test "a tab that slept through another's work doesn't write over it" {
   tab = open_tab("/")
   tab.click("Lay Hopper template")
