@@ -42,12 +42,16 @@ pub live free_prints = survey(without(@trails, @chosen), @puzzle.slab).unexplain
 pub live parade = parade_of(@trails, @puzzle.slab, @chosen)
 pub live is_parading = @parade is not none
 
-// Undo mustn't bring back another slab's templates, or erase what another tab has done.
+// The slab and the trails that the steps in `history` lead up to.
+var after_steps: (Int, List<Trail>)? = none
+
+// Undo mustn't bring back another slab's templates, or erase what another tab has done on this one.
 task forget_steps {
-  restart on @number, progress.outside_changes
+  run while @after_steps != (@number, @trails)
 
   choose(none)
   @history.clear()
+  @after_steps = (@number, @trails)
 }
 
 fn replaced(laid: [Trail], index: Int?, moved: Trail?) -> List<Trail> {
@@ -136,5 +140,6 @@ fn keep(laid: [Trail]) {
   is_last_move =
     survey(laid, @puzzle.slab).is_solved() and not survey(@trails, @puzzle.slab).is_solved()
   progress.save(@puzzle, laid)
+  @after_steps = (@number, laid)
   choose(if is_last_move { none } else { @chosen })
 }

@@ -5,15 +5,7 @@ import ./rules/puzzle { Puzzle }
 import ./rules/recipes { SlabNumber }
 import ./rules/trail { Trail }
 
-// This counts the saves that other tabs have made.
-pub var outside_changes = 0
-
-live saved = storage.slot(
-  "riverbed",
-  Progress(),
-  from_text: Progress.read,
-  on.outside_change: @outside_changes += 1,
-)
+live saved = storage.slot("riverbed", Progress(), from_text: Progress.read)
 
 pub live latest = @saved.value.latest
 
