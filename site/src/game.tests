@@ -64,6 +64,13 @@ test "an address with no such slab opens the first" {
   expect open_tab("/?slab={each("0", "1000", "-3", "mud", "")}").is_visible("Low Water")
 }
 
+test "the first slab's address gives a friend the first slab" {
+  friend = open_tab("/?slab=3", browser: "friend")
+  friend.click("Lay Hopper template")
+  friend.visit(open_tab("/").address())
+  expect friend.texts(css(".eyebrow")) == ["Slab 1"]
+}
+
 test "two tabs share their work, and neither can undo the other's" {
   (one, other) = (open_tab("/"), open_tab("/"))
   one.click("Lay Hopper template")
