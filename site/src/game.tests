@@ -71,6 +71,20 @@ test "the first slab's address gives a friend the first slab" {
   expect friend.texts(css(".eyebrow")) == ["Slab 1"]
 }
 
+test "however the page is opened, its address names the slab that it shows" {
+  set_time_limit(120s)
+  latest = each(1, 3)
+  tab = open_tab("/?slab={latest}")
+  tab.click("Lay Hopper template")
+  for (query, shown) in [
+    ("", latest), ("?slab=", latest), ("?slab=0", latest), ("?slab=1000", latest),
+    ("?slab=mud", latest), ("?slab=2", 2), ("?slab=999", 999),
+  ] {
+    tab.visit("/{query}")
+    expect tab.texts(css(".eyebrow")) == ["Slab {shown}"] and tab.address() == "/?slab={shown}"
+  }
+}
+
 test "two tabs share their work, and neither can undo the other's" {
   (one, other) = (open_tab("/"), open_tab("/"))
   one.click("Lay Hopper template")
