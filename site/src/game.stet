@@ -14,12 +14,15 @@ import ./rules/trail { Trail }
 
 // An address that names no slab goes on with the one that was last worked on.
 var resumed = progress.latest
-pub live number: SlabNumber = SlabNumber.of(router.query("slab")?.to_int() else 0) else @resumed
+live named = SlabNumber.of(router.query("slab")?.to_int() else 0)
+pub live number: SlabNumber = @named else @resumed
 pub live puzzle = Puzzle(@number)
 
 // The address is what someone would send to a friend, so it has to say which slab this is.
 task name_resumed_slab {
-  if router.query("slab") is none and @resumed > 1 { router.replace("?slab={@resumed}") }
+  run while @named is none
+
+  router.replace("?slab={@resumed}")
 }
 
 live trails = progress.trails_on(@number)
