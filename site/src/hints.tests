@@ -1,6 +1,9 @@
 import test_tabs { css, open_tab }
-import ./player { place_of, trace_trail }
+import ./near_misses { put_on_slab }
+import ./player { drag, is_drawn_at, place_of, trace_trail }
+import ./rules/helpers { point }
 import ./rules/puzzle { Puzzle }
+import ./rules/trail { Trail }
 
 with test_tabs
 
@@ -40,6 +43,28 @@ test "a hint leaves another animal's loose template where it is" {
   tab.click("Hint")
   tab.click("Lay it for me")
   expect tab.texts(css(".laid strong")) == ["Hopper", "Allosaur"]
+}
+
+test "of two loose templates of a kind, a hint takes the one in hand" {
+  tab = open_tab("/?slab=3")
+  tab.click("Lay Iguanodon template")
+  drag(tab, point(500.0, 400.0), point(500.0, 150.0))
+  tab.click("Lay Iguanodon template")
+  tab.click("Hint")
+  tab.click("Lay it for me")
+  tab.click(css(".laid li:not(.sound) .plain"))
+  expect is_drawn_at(tab, ".bow", 600.0, 150.0)
+}
+
+test "a hint finishes a trail that is one print short, and doesn't lay a second on top of it" {
+  tab = open_tab("/?slab=7")
+  put_on_slab(tab, 7, [Trail(:allosaur, point(664.668, 517.58), 143.425, 182.594, -1.03)])
+  tab.press("n")
+  expect tab.texts(css(".laid small")) == ["Fits 9 prints"]
+  tab.click("Hint")
+  tab.click("Lay it for me")
+  expect tab.texts(css(".laid small")) == ["Fits 10 prints"]
+  expect tab.texts(css("#tally")) == ["10 of 97 prints explained"]
 }
 
 test "hints alone solve a slab that has two of a kind" {
