@@ -3,13 +3,14 @@ import router
 import extra/undo { History }
 import ./progress
 import ./rules/animals { Animal }
+import ./rules/clues { displaced_by }
 import ./rules/geometry { Point }
 import ./rules/handling { turned_around }
 import ./rules/puzzle { Puzzle }
 import ./rules/recipes { SlabNumber }
 import ./rules/settling { gap_between, settled }
 import ./rules/solution { parade_of }
-import ./rules/survey { survey }
+import ./rules/survey { fit, survey }
 import ./rules/trail { Trail }
 
 // An address that names no slab goes on with the one that was last worked on.
@@ -82,11 +83,10 @@ pub fn lay(animal: Animal, near: Point) {
   take_step(@trails + [Trail(animal, spot, 90.0, animal.usual_stride(), 0.0)])
 }
 
-// This takes the place of a loose template of the same animal, if there is one.
 pub fn lay_answer(trail: Trail) {
-  loose = @surveyed.fits.find_where(fit => fit.trail.animal == trail.animal and not fit.fits())
+  displaced = displaced_by(fit(trail, @puzzle.slab), @surveyed.fits, @chosen)
   choose(none)
-  take_step(without(@trails, loose) + [trail])
+  take_step(without(@trails, displaced) + [trail])
 }
 
 pub fn lift(index: Int) {

@@ -3,7 +3,7 @@
 import ./animals { Animal }
 import ./geometry { Point }
 import ./puzzle { Puzzle }
-import ./survey { Survey, claims, fit }
+import ./survey { Fit, Survey, claims, fit }
 import ./trail { Trail }
 
 const prints_in_a_clue = 4
@@ -48,4 +48,36 @@ pub fn next_clue(puzzle: Puzzle, survey: Survey, in_hand: Animal?) -> Clue? {
 
   clues = puzzle.answer.filter_map(trail => clue_to(trail, puzzle, survey))
   clues.first_where(clue => clue.trail.animal == in_hand) else try clues.first()
+}
+
+// Which of the templates on the slab gives way when a hint's trail is laid, if any does.
+pub fn displaced_by(hinted: Fit, laid: [Fit], in_hand: Int?) -> Int? {
+  spec is_found = any template in laid { mostly_follows(template, hinted) }
+
+  // A hint never takes a template that explains another trail, or a loose one of another animal.
+  claim if result is some(at) {
+    0 <= at < laid.size and (mostly_follows(laid[at], hinted) or is_spare_for(laid[at], hinted))
+  }
+
+  // It isn't laid on top of the player's own find, and otherwise it uses the template in hand.
+  claim if is_found { result is some(at) and mostly_follows(laid[at], hinted) }
+  claim if not is_found and in_hand is some(held) and 0 <= held < laid.size {
+    not is_spare_for(laid[held], hinted) or result == held
+  }
+
+  laid.find_where(template => is_spare_for(template, hinted))
+}
+
+fn is_spare_for(template: Fit, hinted: Fit) -> Bool {
+  template.trail.animal == hinted.trail.animal and not template.fits()
+}
+
+// A template can fit and still leave a print over, if that foot has come down in the water.
+fn mostly_follows(template: Fit, hinted: Fit) -> Bool {
+  var in_common = 0
+  for i, is_covered in template.covers {
+    if is_covered and hinted.covers[i] { in_common += 1 }
+  }
+
+  template.fits() and 2 * in_common > template.claimed()
 }
