@@ -86,7 +86,7 @@ pub fn lay(animal: Animal, near: Point) {
 pub fn lay_answer(trail: Trail) {
   displaced = displaced_by(fit(trail, @puzzle.slab), @surveyed.fits, @chosen)
   choose(none)
-  take_step(without(@trails, displaced) + [trail])
+  take_step(if displaced is none { @trails + [trail] } else { replaced(@trails, displaced, trail) })
 }
 
 pub fn lift(index: Int) {

@@ -52,6 +52,8 @@ pub fn next_clue(puzzle: Puzzle, survey: Survey, in_hand: Animal?) -> Clue? {
 
 // Which of the templates on the slab gives way when a hint's trail is laid, if any does.
 pub fn displaced_by(hinted: Fit, laid: [Fit], in_hand: Int?) -> Int? {
+  require in_hand is not some(index) or 0 <= index < laid.size
+
   spec is_found = any template in laid { mostly_follows(template, hinted) }
 
   // A hint never takes a template that explains another trail, or a loose one of another animal.
@@ -61,10 +63,12 @@ pub fn displaced_by(hinted: Fit, laid: [Fit], in_hand: Int?) -> Int? {
 
   // It isn't laid on top of the player's own find, and otherwise it uses the template in hand.
   claim if is_found { result is some(at) and mostly_follows(laid[at], hinted) }
-  claim if not is_found and in_hand is some(held) and 0 <= held < laid.size {
+  claim if not is_found and in_hand is some(held) {
     not is_spare_for(laid[held], hinted) or result == held
   }
 
+  if laid.find_where(template => mostly_follows(template, hinted)) is some(at) { return at }
+  if in_hand is some(held) and is_spare_for(laid[held], hinted) { return held }
   laid.find_where(template => is_spare_for(template, hinted))
 }
 
