@@ -23,6 +23,16 @@ test "a whole drag is one step to undo, and a mere press is none" {
   expect tab.count(css(".template")) == 0 and tab.is_disabled("Undo")
 }
 
+test "undoing a lift doesn't swap the template in hand for another" {
+  tab = open_tab("/")
+  for title in ["Allosaur", "Hopper", "Sauropod"] { tab.click("Lay {title} template") }
+  tab.click("Lift template 1")
+  tab.click(css(".laid .sauropod .plain"))
+  tab.click("Undo")
+  tab.press("x")
+  expect tab.texts(css(".laid strong")) == ["Allosaur", "Hopper"]
+}
+
 test "a template settles back on its own prints, but not on another's" {
   tab = open_tab("/")
   trail = Puzzle(1).answer[0]
