@@ -33,6 +33,26 @@ test "undoing a lift doesn't swap the template in hand for another" {
   expect tab.texts(css(".laid strong")) == ["Allosaur", "Hopper"]
 }
 
+test "through any Undo or Redo, a template stays in hand for as long as it's on the slab" {
+  set_time_limit(120s)
+  (lifted, held) = (each(1..=3), each(1..=2))
+  tab = open_tab("/")
+  for title in ["Allosaur", "Hopper", "Sauropod"] { tab.click("Lay {title} template") }
+  tab.press("up")
+  tab.click("Lift template {lifted}")
+  for (key, times) in [("ctrl+z", 4), ("ctrl+y", 4)] {
+    for _ in 0..times {
+      tab.press("escape")
+      for _ in 0..held { tab.press("n") }
+      in_hand = css(".laid [aria-pressed=true] strong")
+      before = tab.texts(in_hand)
+      tab.press(key)
+      laid = tab.texts(css(".laid strong"))
+      expect tab.texts(in_hand) == before.filter(title => laid.has(title))
+    }
+  }
+}
+
 test "a template settles back on its own prints, but not on another's" {
   tab = open_tab("/")
   trail = Puzzle(1).answer[0]
