@@ -124,12 +124,18 @@ fn place(trail: Trail) {
 
 pub fn undo() {
   var earlier = copy @trails
-  if @history.undo(edit earlier) { keep(earlier) }
+  if @history.undo(edit earlier) { return_to(earlier) }
 }
 
 pub fn redo() {
   var later = copy @trails
-  if @history.redo(edit later) { keep(later) }
+  if @history.redo(edit later) { return_to(later) }
+}
+
+// A step either moves one template where it lies in the list, or adds or lifts some and moves none.
+fn return_to(laid: [Trail]) {
+  if laid.size != @trails.size { choose(laid.find_where(trail => trail == @resting_trail)) }
+  keep(laid)
 }
 
 fn take_step(laid: List<Trail>) {
