@@ -109,6 +109,19 @@ test "a card that is dragged onto the slab lays one template, where it's dropped
   expect tab.count(css(".template")) == 2 and is_drawn_at(tab, ".bow", 600.0, 400.0)
 }
 
+test "a card's drag that is abandoned or undone leaves no template behind" {
+  tab = open_tab("/")
+  tab.hover("Lay Hopper template")
+  tab.pointer_down()
+  tab.point_at(board(), 400.0, 700.0)
+  tab.point_at(board(), 500.0, 180.0)
+  is_abandoned = each(true, false)
+  if is_abandoned { tab.press("escape") }
+  tab.pointer_up()
+  if not is_abandoned { tab.click("Undo") }
+  expect tab.count(css(".template")) == 0
+}
+
 test "a touch that is interrupted puts the template back" {
   tab = open_tab("/")
   tab.click("Lay Allosaur template")
