@@ -1,5 +1,5 @@
 import test_tabs { BrowserTab, css, open_tab, wait }
-import ./player { board, drag, hold, is_drawn_at, press_at, solve, trace_trail }
+import ./player { board, drag, hold, is_drawn_at, place_of, press_at, solve, trace_trail }
 import ./rules/geometry { Point }
 import ./rules/helpers { is_at, point }
 import ./rules/puzzle { Puzzle }
@@ -120,6 +120,34 @@ test "a card's drag that is abandoned or undone leaves no template behind" {
   tab.pointer_up()
   if not is_abandoned { tab.click("Undo") }
   expect tab.count(css(".template")) == 0
+}
+
+test "any drag is saved only when it's dropped, and then as one step" {
+  set_time_limit(120s)
+  handle = each(".bow", ".ring.back", ".ring.front", "film", "card")
+  tab = open_tab("/")
+  tab.click("Lay Allosaur template")
+  before = tab.stored(:local, "riverbed")
+  for is_abandoned in [true, false] {
+    if handle == "card" {
+      tab.hover("Lay Hopper template")
+    } else {
+      start = if handle == "film" { point(500.0, 400.0) } else { place_of(tab, handle) }
+      tab.point_at(board(), start.x, start.y)
+    }
+
+    tab.pointer_down()
+    tab.point_at(board(), 400.0, 700.0)
+    tab.point_at(board(), 500.0, 180.0)
+    expect tab.stored(:local, "riverbed") == before
+    if is_abandoned { tab.press("escape") }
+    tab.pointer_up()
+    expect (tab.stored(:local, "riverbed") == before) == is_abandoned
+    expect tab.count(css(".template")) == if handle == "card" and not is_abandoned { 2 } else { 1 }
+  }
+
+  tab.click("Undo")
+  expect tab.stored(:local, "riverbed") == before
 }
 
 test "a touch that is interrupted puts the template back" {
