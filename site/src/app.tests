@@ -1,4 +1,5 @@
 import test_tabs { BrowserTab, css, open_tab, wait }
+import ./near_misses { put_on_slab }
 import ./player { board, drag, hold, is_drawn_at, place_of, press_at, solve, trace_trail }
 import ./rules/geometry { Point }
 import ./rules/helpers { is_at, point }
@@ -148,6 +149,19 @@ test "any drag is saved only when it's dropped, and then as one step" {
 
   tab.click("Undo")
   expect tab.stored(:local, "riverbed") == before
+}
+
+test "a card can be carried over a solved slab, and the animals come back if it's abandoned" {
+  tab = open_tab("/")
+  put_on_slab(tab, 1, Puzzle(1).answer)
+  tab.hover("Lay Hopper template")
+  tab.pointer_down()
+  tab.point_at(css("#parade"), 400.0, 700.0)
+  tab.point_at(board(), 500.0, 180.0)
+  expect tab.count(css(".template")) == 3 and is_drawn_at(tab, ".hopper .bow", 500.0, 180.0)
+  tab.press("escape")
+  tab.pointer_up()
+  expect tab.count(css(".ghost-animal")) == 2 and tab.is_disabled("Undo")
 }
 
 test "a touch that is interrupted puts the template back" {

@@ -1,6 +1,7 @@
 // A template in someone's hand. Each place is worked out from where the drag began, so a template
 // that has run into a limit comes back with the pointer.
 import ./game
+import ./rules/animals { Animal }
 import ./rules/geometry { Point }
 import ./rules/handling { Change, Ring, bowed, changed, pulled, ring_handle }
 import ./rules/settling { nearest }
@@ -8,7 +9,8 @@ import ./rules/trail { Trail }
 
 pub type Grip = sheet | ring(Ring) | bow
 
-data Drag { pointer: Int, grip: Grip, start: Trail, from: Point }
+// `resting` is where the template lay before, which is none for one from the tray.
+data Drag { pointer: Int, grip: Grip, start: Trail, resting: Trail?, from: Point }
 
 var drag: Drag? = none
 
@@ -25,14 +27,25 @@ task drop_for_parade {
 pub fn grab(index: Int, grip: Grip, pointer: Int, at: Point) {
   if @is_dragging { return }
   game.choose(index)
-  @drag = Drag { pointer, grip, start: game.resting_trail else return, from: at }
+  begin(grip, pointer, at)
+}
+
+pub fn grab_from_tray(animal: Animal, pointer: Int, at: Point) {
+  if @is_dragging { return }
+  game.take_from_tray(animal, at)
+  begin(:sheet, pointer, at)
+}
+
+fn begin(grip: Grip, pointer: Int, from: Point) {
+  start = game.chosen_trail else return
+  @drag = Drag { pointer, grip, start, resting: game.resting_trail, from }
 }
 
 pub fn move(pointer: Int, to: Point) {
   held = @drag else return
 
   // The template may have been lifted, or another chosen, while the pointer was down.
-  if held.pointer != pointer or game.resting_trail != held.start { return }
+  if held.pointer != pointer or game.resting_trail != held.resting { return }
   shift = to - held.from
   game.move_to(match held.grip {
     :sheet => changed(held.start, Change { shift })

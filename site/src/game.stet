@@ -29,15 +29,17 @@ task name_resumed_slab {
 live trails = progress.trails_on(@number)
 pub var history = History<List<Trail>>.new()
 
-// `chosen` is the place in `trails` of the template that has handles.
-var choice: Int? = none
-pub live chosen = if @choice is some(index) and index < @trails.size { some(index) } else { none }
-
 // Where the chosen template is while it's being moved. It doesn't count until it's put down.
 var draft: Trail? = none
 
+// `chosen` is the place in `trails` of the template that has handles. One that's being carried from
+// the tray is only a draft, and has the place after the last.
+var choice: Int? = none
+live places = @trails.size + if @draft is none { 0 } else { 1 }
+pub live chosen = if @choice is some(index) and index < @places { some(index) } else { none }
+
 pub live surveyed = survey(replaced(@trails, @chosen, @draft), @puzzle.slab)
-pub live resting_trail = @chosen.map(index => @trails[index])
+pub live resting_trail: Trail? = if @chosen is some(index) { @trails.get(index) } else { none }
 pub live chosen_trail = @chosen.map(index => @surveyed.fits[index].trail)
 
 // The prints that the chosen template may settle on.
@@ -60,13 +62,16 @@ task forget_steps {
 
 fn replaced(laid: [Trail], index: Int?, moved: Trail?) -> List<Trail> {
   var shown: List<Trail> = laid
-  if index is some(at) and moved is some(trail) { shown[at] = trail }
+  if index is some(at) and moved is some(trail) {
+    if at == shown.size { shown.push(trail) } else { shown[at] = trail }
+  }
+
   shown
 }
 
 fn without(laid: [Trail], index: Int?) -> List<Trail> {
   var rest: List<Trail> = laid
-  if index is some(at) { _ = rest.remove(at) }
+  if index is some(at) and at != rest.size { _ = rest.remove(at) }
   rest
 }
 
@@ -75,18 +80,27 @@ pub fn choose(index: Int?) {
   @choice = index
 }
 
+fn new_template(animal: Animal, middle: Point) -> Trail {
+  Trail(animal, middle, 90.0, animal.usual_stride(), 0.0)
+}
+
+pub fn take_from_tray(animal: Animal, at: Point) {
+  choose(@trails.size)
+  move_to(new_template(animal, at))
+}
+
 // A new template is set aside from any that it would hide.
 pub fn lay(animal: Animal, near: Point) {
   spots = [0.0, 90.0, -90.0, 180.0, -180.0].map(y => near + Point { y })
   spot = spots.first_where(spot => @trails.all(trail => trail.middle != spot)) else near
   choose(@trails.size)
-  take_step(@trails + [Trail(animal, spot, 90.0, animal.usual_stride(), 0.0)])
+  take_step(@trails + [new_template(animal, spot)])
 }
 
 pub fn lay_answer(trail: Trail) {
   displaced = displaced_by(fit(trail, @puzzle.slab), @surveyed.fits, @chosen)
   choose(none)
-  take_step(if displaced is none { @trails + [trail] } else { replaced(@trails, displaced, trail) })
+  take_step(replaced(@trails, displaced else @trails.size, trail))
 }
 
 pub fn lift(index: Int) {
@@ -118,8 +132,9 @@ pub fn end_adjustment() {
 pub fn turn_around() { place(turned_around(@chosen_trail else return)) }
 
 fn place(trail: Trail) {
+  laid = replaced(@trails, @chosen, trail)
   @draft = none
-  take_step(replaced(@trails, @chosen, trail))
+  take_step(laid)
 }
 
 pub fn undo() {

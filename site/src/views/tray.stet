@@ -27,8 +27,7 @@ view Card(animal: Animal) {
     // A slab that is zoomed runs on under the tray, so the pointer also has to be above the card.
     if @carry == :pressed and place.is_in_scene() and event.y < 0.0 {
       @carry = :on_slab
-      game.lay(animal, place)
-      dragging.grab(game.chosen else return, :sheet, event.id, place)
+      dragging.grab_from_tray(animal, event.id, place)
     }
 
     dragging.move(event.id, place)
