@@ -22,6 +22,13 @@ test "the slab and the whole tray show at once, on any screen" {
     and tray.y + tray.height <= F64(height) + 1.0
 }
 
+test "on a tablet, a lame raptor's row still shows the button that lifts it" {
+  tab = open_at_size(1024, 768)
+  tab.click("Lay Lame raptor template")
+  (button, notebook) = (tab.bounding_box("Lift template 1"), tab.bounding_box(css(".notebook")))
+  expect button.x + button.width <= notebook.x + notebook.width
+}
+
 test "on a phone the slab stands on end, and the pointer and the arrows still agree with it" {
   tab = open_at_size(390, 800)
   slab = tab.bounding_box(css(".scenery"))
