@@ -1,7 +1,12 @@
 import test_tabs { BrowserTab, css, open_blank_tab }
+import ./near_misses { put_on_slab }
 import ./player { solve }
+import ./rules/handling { Change, changed }
+import ./rules/puzzle { Puzzle }
 
 with test_tabs
+
+const screens = [(360, 640), (390, 800), (820, 1180), (844, 390), (1024, 768), (1920, 1080)]
 
 fn open_at_size(width: Int, height: Int) -> BrowserTab {
   tab = open_blank_tab()
@@ -12,7 +17,7 @@ fn open_at_size(width: Int, height: Int) -> BrowserTab {
 }
 
 test "the slab and the whole tray show at once, on any screen" {
-  (width, height) = each((360, 640), (390, 800), (820, 1180), (844, 390), (1024, 768), (1920, 1080))
+  (width, height) = each(screens)
   tab = open_at_size(width, height)
   tab.click("Lay Allosaur template")
   expect not tab.overflows_horizontally(css("html"))
@@ -20,6 +25,22 @@ test "the slab and the whole tray show at once, on any screen" {
   expect slab.y >= 0.0
     and slab.y + slab.height <= tray.y + 1.0
     and tray.y + tray.height <= F64(height) + 1.0
+}
+
+test "nothing in the notebook is cut off at the side, on any screen" {
+  set_time_limit(120s)
+  (width, height) = each(screens)
+  tab = open_at_size(width, height)
+  tab.set_frame_rate(4)
+  tab.visit("/?slab=7")
+  answer = Puzzle(7).answer
+  loose = answer.map(trail => changed(trail, Change { turn: 20.0 }))
+  for trails in [loose, answer + answer, answer] {
+    put_on_slab(tab, 7, trails)
+    expect not tab.overflows_horizontally(css(".notebook"))
+    tab.press("n")
+    expect not tab.overflows_horizontally(css(".notebook, .laid li, .laid .plain"))
+  }
 }
 
 test "on a tablet, a lame raptor's row still shows the button that lifts it" {
