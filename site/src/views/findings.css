@@ -7,5 +7,6 @@ li { display: grid; margin: 0; line-height: 1.3; }
 strong { color: var(--tint); font: 600 1rem var(--font-heading); }
 small { color: var(--muted-foreground); font-size: 0.8rem; }
 
-.buttons { display: grid; grid-template-columns: 2fr 3fr; gap: 0.5rem; }
-.buttons > a { grid-column: 1 / -1; }
+.buttons { display: flex; flex-wrap: wrap; gap: 0.5rem; }
+.buttons > button { flex: auto; }
+.buttons > a { flex: 100%; }

@@ -27,7 +27,7 @@ li { display: flex; align-items: center; margin: 0; border-radius: 0.5rem; }
 li:has([aria-pressed="true"]) { background: color-mix(in srgb, var(--tint) 16%, transparent); }
 li > .plain { display: flex; flex: 1; align-items: center; gap: 0.45rem; padding: 0.35rem 0 0.35rem 0.4rem; background: none; white-space: nowrap; }
 li strong { font-size: 0.88rem; font-weight: 500; }
-li small { margin-inline-start: auto; color: var(--muted-foreground); font-size: 0.74rem; }
+li small { margin-inline-start: auto; color: var(--muted-foreground); font-size: 0.74rem; line-height: 1.05; text-align: end; white-space: normal; text-wrap: balance; }
 
 .primer { display: grid; gap: 0.7rem; padding-top: 0.8rem; border-top: 1px solid var(--border); color: var(--muted-foreground); }
 .primer > p { color: var(--foreground); font-size: 0.9rem; line-height: 1.4; }
