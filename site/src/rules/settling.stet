@@ -48,6 +48,9 @@ pub fn settled(trail: Trail, slab: Slab, free: [Point]) -> Trail? {
     found.animal == trail.animal and fit(found, slab).missing() == 0
   }
 
+  // It isn't drawn into the river, or onto so few prints that anything would fit them.
+  claim if result is some(found) { fit(found, slab).claimed() >= 4 }
+
   // Settling never spoils an answer: a trail that lacks no print keeps just the prints that it has.
   claim if result is some(found) and fit(trail, slab).missing() == 0 {
     fit(found, slab).covers == fit(trail, slab).covers

@@ -1,7 +1,7 @@
 // A finished answer. The views that show the animals take one of these, and only this file can make
 // one, so they can't be drawn for a slab that isn't solved.
 import ./slab { Print, Slab }
-import ./survey { Fit, claims, explains, survey }
+import ./survey { Fit, claims, explains, fit, survey }
 import ./trail { Trail }
 
 // `crossings` are the trails that the animals walk, which leaves out any that lie in the river.
@@ -11,6 +11,11 @@ pub type Solution {
   pub readonly crossings: List<Fit>,
 }
   claim explains(@trails, @slab)
+
+  // The animals walk the player's own trails, with the steps that were judged.
+  claim every crossing in @crossings {
+    any trail in @trails { identical(crossing, fit(trail, @slab)) }
+  }
 
   // Each print is trodden by just one animal, and no animal walks where it left no print.
   claim every print in @slab.prints { @crossings.count(fit => claims(fit.trail, print)) == 1 }
