@@ -38,6 +38,24 @@ The brief left these open, and they were decided so:
 - A template settles only on prints that no other trail has, and only where their toes, taken
   together, don't point against it. One that doesn't settle stays where it was put, and is judged
   like any other.
+- A hint's trail takes the place of a template that already fits mostly on its prints. Failing that,
+  it takes a loose one of the same animal, starting with the one in hand.
+- Tabs share their work. If a tab has missed another's work on its slab, its next move is dropped,
+  and it shows that work.
+- A saved trail that can't be read is left out, and the rest of the save is kept.
+
+## Questions for the owner
+
+- **Should a template that's one print short settle onto it?** If its last foot is in the water, just
+  out of reach of its print, it says that it fits and stays put. That was 3 of 12,000 rough placings.
+  It's left so because the print could be another trail's in a different answer. A hint mends it.
+- **Should the shelf list the slabs downriver that have been started or solved?** Their work is kept,
+  but only their address leads back to it, unless it's the last that was worked on.
+- **Should Undo outlast a reload, or a visit to another slab?** It doesn't, so "Lift all templates"
+  is then final. The other choice is to ask before lifting them.
+- **Is it all right that a browser that's killed can lose its last minute of moves?** A move can also
+  be lost if two tabs save within a few milliseconds. Ruling those out means moving everyone's saves
+  to another kind of storage.
 
 ## What's proved
 
@@ -48,27 +66,30 @@ judge that works them out in other ways (rules/model.tests).
 - **The verdict** is "solved" exactly when every print is claimed by one trail, and every foot is on
   a print or off the bare rock. So no answer is accepted with a print left over or shared, and none
   is refused for differing from the slab's own.
-- **The animals** can only be drawn from trails that explain a slab, with each print trodden by just
-  one of them. There's such a parade exactly when the trails explain the slab and no template is in
-  hand. That the page passes in the trails and the slab that it shows, and draws what comes back, is
-  only tested.
-- **A save** keeps the trails that it's given, and marks the slab as solved exactly when they explain
-  it or it was marked before. It changes no other slab's work or mark. The compiler checks that the
-  page saves through one function alone. What that function is given, and what the shelf shows, are
-  only tested. A mark that's read from the browser's storage is believed.
+- **The animals** can only be drawn from trails that explain a slab. Each walks one of those trails,
+  and each print is trodden by just one of them. There's such a parade exactly when the trails explain
+  the slab and no template is in hand. That the page passes in the trails and the slab that it shows,
+  and draws what comes back, is only tested.
+- **A save** changes nothing if the slab's saved trails aren't those that the player was looking at.
+  Otherwise it keeps the trails that it's given, and marks the slab as solved exactly when they
+  explain it or it was marked before. It changes no other slab's work or mark. The compiler checks
+  that the page saves through one function alone. What that function is given, how a save is read
+  back, and what the shelf shows are only tested. A mark that's read from storage is believed.
 - **The tally** is the number of prints that have just one maker, which is a trail that claims the
   print and lacks none. It's full on a solved slab. That the notebook shows it is only tested.
 - **No trail** is ever outside its animal's stride limits or bent too sharply, whether it was dragged
   or read from storage. A stride, a bend and a place that are within the limits are kept as they were
   given. That a heading is kept is only tested, as are the limits' numbers.
-- **If a template settles,** it's still the same animal, lacks no print, and doesn't walk against its
-  prints' toes, taken together. It takes only prints that it's offered, and a print that has a maker
-  isn't offered. One that already lacked none keeps just the prints that it had. That it settles and
-  turns when it should, how far it slips, and that the page offers it the right prints are only
-  tested.
+- **If a template settles,** it's still the same animal, is on at least four prints, lacks none, and
+  doesn't walk against their toes, taken together. It takes only prints that it's offered, and a print
+  that has a maker isn't offered. One that already lacked none keeps just the prints that it had. That
+  it settles and turns when it should, how far it slips, and that the page offers it the right prints
+  are only tested.
 - **A hint** can be had exactly while some print has no maker. It's about a trail of the slab's own
-  answer, and marks from one to four of that trail's prints that have no maker. Laying that trail is
-  only tested.
+  answer, and marks from one to four of that trail's prints that have no maker. The template that gives
+  way to it is the player's own find of that trail if there is one, or else a loose one of that
+  animal, and then the one in hand if that will do. What counts as a find or as loose, and laying the
+  trail, are only tested.
 
 That every slab that's shown has an answer is checked each time a slab is made, and a test makes all
 999.
@@ -80,8 +101,8 @@ That every slab that's shown has an answer is checked each time a slab is made, 
 - **That the page agrees with the rules.** Right answers and near misses are put on a few slabs, and
   the animals, the advice and the shelf are read back. So is every outline of eleven slabs, and every
   print of five. Each named slab is solved with a pointer.
-- **The rest of the page:** dragging, touch, the keys, undo, two tabs at once, a save from the first
-  version, and the layout at six sizes.
+- **The rest of the page:** dragging, touch, the keys, undo, addresses, two tabs at once, a save from
+  the first version, damaged saves, and the layout at six sizes.
 - **That the ghosts' feet land on their trails.** Their speeds come from Alexander's formula for
   trackways, with hip heights that are made up.
 
