@@ -43,19 +43,24 @@ The brief left these open, and they were decided so:
 - Tabs share their work. If a tab has missed another's work on its slab, its next move is dropped,
   and it shows that work.
 - A saved trail that can't be read is left out, and the rest of the save is kept.
+- A template that's one print short doesn't settle onto it, since that print could be another trail's
+  in a different answer. A hint mends it.
+- Undo doesn't outlast a reload or a change of slab, so "Lift all templates" is then final.
 
-## Questions for the owner
+On the shelf:
 
-- **Should a template that's one print short settle onto it?** If its last foot is in the water, just
-  out of reach of its print, it says that it fits and stays put. That was 3 of 12,000 rough placings.
-  It's left so because the print could be another trail's in a different answer. A hint mends it.
-- **Should the shelf list the slabs downriver that have been started or solved?** Their work is kept,
-  but only their address leads back to it, unless it's the last that was worked on.
-- **Should Undo outlast a reload, or a visit to another slab?** It doesn't, so "Lift all templates"
-  is then final. The other choice is to ask before lifting them.
-- **Is it all right that a browser that's killed can lose its last minute of moves?** A move can also
-  be lost if two tabs save within a few milliseconds. Ruling those out means moving everyone's saves
-  to another kind of storage.
+- A slab is begun if a template lies on it and it has never been solved.
+- Under the eight cards is a list of each slab from 9 to 999 that's begun or has ever been solved,
+  once, in order of number. With none, there's no list or heading.
+- An entry or a card says "Solved", or gives the notebook's tally if its slab is begun. Any other card
+  gives its count of prints. The slab that's being played is marked.
+- The list comes from the saved work, whichever tab did it. Opening the shelf, or a slab from it,
+  changes no saved template or mark.
+
+## Limits
+
+- A browser that's killed may lose its last minute of moves.
+- A move can be lost if two tabs save within a few milliseconds.
 
 ## What's proved
 
