@@ -1,6 +1,7 @@
-import test_tabs { BrowserTab, css, open_blank_tab }
+import test_tabs { BoundingBox, BrowserTab, css, open_blank_tab }
 import ./near_misses { put_on_slab }
 import ./player { solve }
+import ./rules/animals { Animal }
 import ./rules/handling { Change, changed }
 import ./rules/puzzle { Puzzle }
 
@@ -48,6 +49,29 @@ test "on a tablet, a lame raptor's row still shows the button that lifts it" {
   tab.click("Lay Lame raptor template")
   (button, notebook) = (tab.bounding_box("Lift template 1"), tab.bounding_box(css(".notebook")))
   expect button.x + button.width <= notebook.x + notebook.width
+}
+
+fn lies_inside(inner: BoundingBox, outer: BoundingBox) -> Bool {
+  outer.x <= inner.x
+    and inner.x + inner.width <= outer.x + outer.width
+    and outer.y <= inner.y
+    and inner.y + inner.height <= outer.y + outer.height
+}
+
+fn names_outside_their_cards(tab: BrowserTab) -> List<Text> {
+  cards = tab.bounding_boxes(css(".tray button"))
+  names = tab.bounding_boxes(css(".tray strong"))
+  var outside = List<Text>()
+  for i, animal in Animal.all {
+    if not lies_inside(names[i], cards[i]) { outside.push(animal.title) }
+  }
+
+  outside
+}
+
+test "on a small screen, each of the tray's names lies inside its card" {
+  (width, height) = each((320, 568), (360, 640), (520, 600), (844, 390))
+  expect names_outside_their_cards(open_at_size(width, height)) == []
 }
 
 test "on a phone the slab stands on end, and the pointer and the arrows still agree with it" {
