@@ -74,6 +74,32 @@ test "on a small screen, each of the tray's names lies inside its card" {
   expect names_outside_their_cards(open_at_size(width, height)) == []
 }
 
+// The widths are close together where room is short. With the heights, they give each layout.
+const widths = [
+  320, 340, 359, 360, 375, 390, 430, 480, 520, 568, 616, 617, 667, 705, 844, 992, 993, 1280, 1920,
+]
+
+const heights = [320, 480, 568, 640, 800, 1180]
+
+test "from 320 pixels wide, the whole tray shows, with each name whole, readable and in its card" {
+  set_time_limit(300s)
+  height = each(heights)
+  tab = open_at_size(320, height)
+  tab.set_frame_rate(4)
+  for width in widths {
+    tab.resize(width, height)
+    window = BoundingBox { x: 0.0, y: 0.0, width: F64(width), height: F64(height) }
+    expect (width, names_outside_their_cards(tab)) == (width, [])
+    expect tab.texts(css(".tray strong")) == Animal.all.map(animal => "{animal.title}")
+    expect not tab.overflows_horizontally(css("html, .tray, .tray strong"))
+    expect tab.bounding_boxes(css(".tray strong")).all(name => name.height >= 11.0)
+    cards = tab.bounding_boxes(css(".tray button"))
+    for i, card in cards {
+      expect lies_inside(card, window) and not cards[..i].any(other => other.overlaps(card))
+    }
+  }
+}
+
 test "on a phone the slab stands on end, and the pointer and the arrows still agree with it" {
   tab = open_at_size(390, 800)
   slab = tab.bounding_box(css(".scenery"))
