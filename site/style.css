@@ -42,6 +42,12 @@ main {
 main > .tray { grid-area: 2 / 1; }
 main > .notebook { grid-area: 1 / 2 / 3; }
 
+/* Beside the notebook there would be too little room for the tray's names. */
+@media (max-width: 38.5rem) {
+  main > .tray { grid-column: 1 / 3; }
+  main > .notebook { grid-row: 1; }
+}
+
 @media (max-aspect-ratio: 4/5) {
   .page { height: auto; min-height: 100dvh; }
   main { display: block; }

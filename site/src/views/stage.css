@@ -32,3 +32,8 @@
   .picture { width: min(100cqw, 100cqh / 1.5); aspect-ratio: 2 / 3; }
   .layers { inset: 50% auto auto 50%; width: 150%; aspect-ratio: 3 / 2; translate: -50% -50%; rotate: 90deg; }
 }
+
+/* The tray has two rows here. */
+@media (max-aspect-ratio: 4/5) and (width < 22.5rem) {
+  .stage { height: min(150vw, 100svh - 13rem); }
+}

@@ -1,10 +1,11 @@
-.tray { display: grid; grid-template-columns: repeat(6, 1fr); gap: 0.5rem; padding: 0 1rem 0.9rem; }
+/* A card is never narrower than its name's longest word, so it may take a little from the others. */
+.tray { display: grid; grid-template-columns: repeat(6, 1fr); gap: 0.5rem; padding: 0 1rem 0.9rem; container-type: inline-size; }
 
 .pattern {
   display: grid;
   align-content: start;
   justify-items: center;
-  min-width: 0;
+  min-width: min-content;
   padding: 0.3rem 0.3rem 0.5rem;
   border: 1px solid color-mix(in srgb, var(--tint) 35%, transparent);
   border-radius: 0.6rem;
@@ -21,8 +22,15 @@ small { color: var(--muted-foreground); font-size: 0.72rem; }
 
 @media (max-width: 62rem), (max-height: 34rem) {
   .tray { gap: 0.25rem; padding: 0 0.5rem 0.5rem; }
-  .pattern { padding: 0.25rem 0; }
-  svg { max-height: 2.4rem; }
-  strong { font-size: clamp(0.66rem, 1.6vw, 0.9rem); white-space: nowrap; }
+  .pattern { padding: 0.25rem 0.1rem; }
+  svg { height: min(7cqw, 2.4rem); }
+  strong { font-size: clamp(0.66rem, 2.7cqw, 0.9rem); }
   small { display: none; }
+}
+
+/* Six names won't go in one row here, at a size that can be read. */
+@media (width < 22.5rem) {
+  .tray { grid-template-columns: repeat(3, 1fr); }
+  .pattern { padding-block: 0.1rem; }
+  strong { font-size: 0.8rem; }
 }
