@@ -100,6 +100,20 @@ test "from 320 pixels wide, the whole tray shows, with each name whole, readable
   }
 }
 
+test "on a phone, no zoom button hides a print" {
+  set_time_limit(120s)
+  (width, height) = each((390, 800), (360, 640), (320, 568))
+  tab = open_at_size(width, height)
+  for number in [76, 8, 112] {
+    tab.visit("/?slab={number}")
+    prints = tab.bounding_boxes(css(".print"))
+    for label in ["Zoom in", "Zoom out", "Show all"] {
+      button = tab.bounding_box(label)
+      expect (number, label, prints.count(print => print.overlaps(button))) == (number, label, 0)
+    }
+  }
+}
+
 test "on a phone the slab stands on end, and the pointer and the arrows still agree with it" {
   tab = open_at_size(390, 800)
   slab = tab.bounding_box(css(".scenery"))
