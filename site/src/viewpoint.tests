@@ -58,6 +58,20 @@ fn lies_inside(inner: BoundingBox, outer: BoundingBox) -> Bool {
     and inner.y + inner.height <= outer.y + outer.height
 }
 
+fn window(width: Int, height: Int) -> BoundingBox {
+  BoundingBox { x: 0.0, y: 0.0, width: F64(width), height: F64(height) }
+}
+
+// The browser rounds its layout, so edges that only meet can seem to cross by a hair.
+fn inset(box: BoundingBox, by: F64) -> BoundingBox {
+  BoundingBox {
+    x: box.x + by,
+    y: box.y + by,
+    width: box.width - 2.0 * by,
+    height: box.height - 2.0 * by,
+  }
+}
+
 fn names_outside_their_cards(tab: BrowserTab) -> List<Text> {
   cards = tab.bounding_boxes(css(".tray button"))
   names = tab.bounding_boxes(css(".tray strong"))
@@ -88,14 +102,14 @@ test "from 320 pixels wide, the whole tray shows, with each name whole, readable
   tab.set_frame_rate(4)
   for width in widths {
     tab.resize(width, height)
-    window = BoundingBox { x: 0.0, y: 0.0, width: F64(width), height: F64(height) }
     expect (width, names_outside_their_cards(tab)) == (width, [])
     expect tab.texts(css(".tray strong")) == Animal.all.map(animal => "{animal.title}")
     expect not tab.overflows_horizontally(css("html, .tray, .tray strong"))
     expect tab.bounding_boxes(css(".tray strong")).all(name => name.height >= 11.0)
     cards = tab.bounding_boxes(css(".tray button"))
     for i, card in cards {
-      expect lies_inside(card, window) and not cards[..i].any(other => other.overlaps(card))
+      expect lies_inside(card, window(width, height))
+        and not cards[..i].any(other => other.overlaps(card))
     }
   }
 }
@@ -111,6 +125,22 @@ test "on a phone, no zoom button hides a print" {
       button = tab.bounding_box(label)
       expect (number, label, prints.count(print => print.overlaps(button))) == (number, label, 0)
     }
+  }
+}
+
+// Every slab's prints are inside the scene, as rules/puzzle.tests checks, so one slab will do.
+test "from 320 pixels wide, the whole scene shows, and no button covers any of it" {
+  set_time_limit(300s)
+  height = each(heights)
+  tab = open_at_size(320, height)
+  tab.set_frame_rate(4)
+  for width in widths {
+    tab.resize(width, height)
+    scene = inset(tab.bounding_box(css(".scenery")), 0.1)
+    covering = tab.bounding_boxes(css("button")).filter(button => button.overlaps(scene))
+    expect (width, covering) == (width, [])
+    expect lies_inside(scene, tab.bounding_box(css(".zoomable-frame")))
+    expect lies_inside(scene, window(width, height))
   }
 }
 

@@ -7,6 +7,9 @@ fn check_slab(number: SlabNumber) {
   prints = puzzle.slab.prints
   expect puzzle.answer.map(trail => trail.animal) == recipe(number).animals
   expect survey(puzzle.answer, puzzle.slab).fits.all(fit => fit.claimed() >= 7)
+
+  // Prints are drawn only inside the shore, and the page keeps its buttons off the scene.
+  expect puzzle.slab.rock.shore.corners.all(corner => corner.is_in_scene())
   for i, print in prints {
     expect puzzle.slab.rock.is_bare(print.at) and print.at.is_in_scene()
     expect prints[..i].all(other => other.at.distance_to(print.at) > 22.0)
