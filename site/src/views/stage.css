@@ -1,4 +1,15 @@
 .stage { position: relative; min-width: 0; min-height: 0; container-type: size; }
+
+/* The zoom buttons have a strip of their own, so that they can't hide a print. It's under the frame,
+   or beside it if the stage has more width to spare than height. */
+.stage :global(.zoomable) { display: flex; flex-direction: column; }
+.stage :global(.zoomable-frame) { flex: 1; min-width: 0; min-height: 0; container-type: size; }
+.stage :global(.zoomable-buttons) { position: static; align-self: end; margin: 0.2rem 0.5rem 0.3rem 0.2rem; }
+@container (min-aspect-ratio: 3/2) {
+  .stage :global(.zoomable) { flex-direction: row; }
+  .stage :global(.zoomable-buttons) { flex-direction: column; }
+}
+
 .picture { position: relative; width: min(100cqw, 150cqh); aspect-ratio: 3 / 2; }
 .layers { position: absolute; inset: 0; user-select: none; -webkit-user-select: none; }
 
@@ -28,12 +39,17 @@
 
 /* viewpoint.stet has to agree with this query, and with the turn. */
 @media (max-aspect-ratio: 4/5) {
-  .stage { height: min(150vw, 100svh - 11.5rem); }
+  .stage { height: min(150vw + 2.5rem, 100svh - var(--outside-stage, 11.5rem)); }
   .picture { width: min(100cqw, 100cqh / 1.5); aspect-ratio: 2 / 3; }
   .layers { inset: 50% auto auto 50%; width: 150%; aspect-ratio: 3 / 2; translate: -50% -50%; rotate: 90deg; }
+
+  @container (min-aspect-ratio: 2/3) {
+    .stage :global(.zoomable) { flex-direction: row; }
+    .stage :global(.zoomable-buttons) { flex-direction: column; }
+  }
 }
 
 /* The tray has two rows here. */
-@media (max-aspect-ratio: 4/5) and (width < 22.5rem) {
-  .stage { height: min(150vw, 100svh - 13rem); }
+@media (width < 22.5rem) {
+  .stage { --outside-stage: 13rem; }
 }
