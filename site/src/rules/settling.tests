@@ -1,4 +1,5 @@
 import random
+import ./animals { Side }
 import ./handling { bowed, pulled }
 import ./helpers { allosaur, box, point, small_slab }
 import ./puzzle { Puzzle }
@@ -145,4 +146,39 @@ test "on crowded slabs, at least 19 in 20 rough placings settle on their own pri
   }
 
   expect successes * 20 >= tries * 19
+}
+
+test "a straight template settles on a trail that bends to either side" {
+  (number, straight, lacked, prints, side) = each(
+    (14, Trail(:raptor, point(738.0, 250.0), 269.0, 154.0, 0.0), 9, 12, Side.left),
+    (42, Trail(:hopper, point(739.0, 340.0), 260.0, 97.0, 0.0), 16, 22, Side.right),
+  )
+  slab = Puzzle(number).slab
+  expect fit(straight, slab).missing() == lacked
+  found = settled(straight, slab, all_prints(slab)) else panic("it didn't settle")
+  expect fit(found, slab).missing() == 0 and fit(found, slab).claimed() == prints
+  expect found.bend * side.sign() > 1.0
+}
+
+// The advice has a player slide a new template until one ring is on a print, and pull the other.
+fn straight_between_rings(trail: Trail) -> Trail {
+  straight = changed(trail, Change { bend: -trail.bend })
+  shift = ring_foot(trail, :back).at - ring_foot(straight, :back).at
+  pulled(changed(straight, Change { shift }), :front, ring_foot(trail, :front).at)
+}
+
+test "with its rings on a curved trail, a straight template settles at least 7 times in 8" {
+  set_time_limit(120s)
+  var tries = 0, successes = 0
+  for number in 1..=200 {
+    puzzle = Puzzle(number)
+    for trail in puzzle.answer.filter(trail => trail.bend != 0.0) {
+      tries += 1
+      found =
+        settled(straight_between_rings(trail), puzzle.slab, all_prints(puzzle.slab)) else continue
+      if fit(found, puzzle.slab).covers == fit(trail, puzzle.slab).covers { successes += 1 }
+    }
+  }
+
+  expect tries > 1000 and successes * 8 >= tries * 7
 }
