@@ -11,6 +11,7 @@ pub live latest = @saved.value.latest
 
 pub fn trails_on(number: SlabNumber) -> List<Trail> { @saved.value.trails_on(number) }
 pub fn was_solved(number: SlabNumber) -> Bool { @saved.value.was_solved(number) }
+pub fn is_begun(number: SlabNumber) -> Bool { @saved.value.is_begun(number) }
 
 pub fn save(puzzle: Puzzle, trails: [Trail]) {
   seen = trails_on(puzzle.number)

@@ -25,7 +25,7 @@ test "what the first version saved still solves its slab, and outlasts work on a
   tab.visit("/?slab=1")
   expect tab.is_visible("2 animals crossed the riverbed")
   tab.click("Slabs")
-  expect tab.texts(css(".shelf small"))[..2] == ["Solved", "48 prints"]
+  expect tab.texts(css(".shelf small"))[..2] == ["Solved", "0 of 48 prints explained"]
 }
 
 test "a trail that can't be read doesn't cost the work on another slab" {

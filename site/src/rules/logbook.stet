@@ -54,6 +54,12 @@ pub fn Progress.was_solved(self, number: SlabNumber) -> Bool {
   @slabs.get(number)?.was_solved else false
 }
 
+pub fn Progress.is_begun(self, number: SlabNumber) -> Bool {
+  claim result == (@trails_on(number).size > 0 and not @was_solved(number))
+
+  not @trails_on(number).is_empty() and not @was_solved(number)
+}
+
 // `seen` has the trails that the player was looking at. A tab that has slept through another's work
 // is looking at old ones.
 pub fn Progress.record(edit self, puzzle: Puzzle, seen: [Trail], trails: [Trail]) {

@@ -7,6 +7,7 @@ import ../progress
 import ../rules/geometry { scene_height, scene_width }
 import ../rules/puzzle { Puzzle }
 import ../rules/recipes { SlabNumber, last_slab, named_slabs, recipe }
+import ../rules/survey { survey }
 import ./paths { coordinates, loop_through }
 
 pub view Shelf(on.close) {
@@ -35,7 +36,8 @@ pub view Shelf(on.close) {
 }
 
 view Card(number: SlabNumber, on.open) {
-  live slab = Puzzle(number).slab
+  live puzzle = Puzzle(number)
+  live slab = @puzzle.slab
 
   <a href="?slab={number}" aria-current={if number == game.number { "page" }} on.click={on.open()}>
     <svg viewBox="0 0 {scene_width} {scene_height}" aria-hidden="true">
@@ -46,9 +48,21 @@ view Card(number: SlabNumber, on.open) {
     </svg>
     <strong>"{number}. {recipe(number).title}"</strong>
     if progress.was_solved(number) {
-      <small class="solved"><Icon name={icons.check}/>"Solved"</small>
+      <Solved/>
+    } else if progress.is_begun(number) {
+      <Tally puzzle={@puzzle}/>
     } else {
       <small>{@slab.prints.size.with_noun("print", "prints")}</small>
     }
   </a>
+}
+
+view Solved() {
+  <small class="solved"><Icon name={icons.check}/>"Solved"</small>
+}
+
+view Tally(puzzle: Puzzle) {
+  live explained = survey(progress.trails_on(puzzle.number), puzzle.slab).explained()
+
+  <small>"{@explained} of {puzzle.slab.prints.size} prints explained"</small>
 }

@@ -1,4 +1,4 @@
-import test_tabs { css, open_tab }
+import test_tabs { BrowserTab, css, open_tab }
 import ../near_misses { Attempt, put_on_slab }
 import ../player { solve }
 import ../rules/recipes { named_slabs }
@@ -9,7 +9,8 @@ test "the shelf opens a slab, and Back returns to the work that was left" {
   tab = open_tab("/")
   tab.click("Lay Hopper template")
   tab.click("Slabs")
-  expect tab.texts(css(".shelf small"))[..3] == ["31 prints", "48 prints", "44 prints"]
+  expect tab.texts(css(".shelf small"))[..3]
+    == ["0 of 31 prints explained", "48 prints", "44 prints"]
   tab.click(css(".shelf li:nth-child(4) a"))
   expect tab.is_visible("Frost Damage") and tab.count(css("dialog")) == 0
   expect tab.count(css(".template")) == 0 and tab.is_disabled("Undo")
@@ -44,6 +45,35 @@ test "the shelf says Solved of a right answer's slab alone, and never for a near
     marked = tab.texts(css(".shelf li:has(.solved) strong"))
     expected: List<Text> = if attempt.is_right { ["{number}. {recipe(number).title}"] } else { [] }
     expect (attempt, marked) == (attempt, expected)
+    tab.click("Close")
+  }
+}
+
+fn lay_a_hint(tab: BrowserTab, number: Int) {
+  tab.visit("/?slab={number}")
+  tab.click("Hint")
+  tab.click("Lay it for me")
+}
+
+test "a begun slab's card gives its tally, until its templates are lifted" {
+  tab = open_tab("/")
+  lay_a_hint(tab, 2)
+  tab.click("Slabs")
+  expect tab.texts(css(".shelf small"))[..2] == ["31 prints", "20 of 48 prints explained"]
+  tab.click("Close")
+  tab.click("Lift all templates")
+  tab.click("Slabs")
+  expect tab.texts(css(".shelf small"))[..2] == ["31 prints", "48 prints"]
+}
+
+test "the shelf's tally is the notebook's, whatever is wrong with the answer" {
+  set_time_limit(120s)
+  tab = open_tab("/?slab=3")
+  for attempt in Attempt.all.filter(attempt => not attempt.is_right and attempt != :nothing) {
+    put_on_slab(tab, 3, attempt.trails(3))
+    tally = tab.texts(css("#tally"))
+    tab.click("Slabs")
+    expect (attempt, tab.texts(css(".shelf [aria-current] small"))) == (attempt, tally)
     tab.click("Close")
   }
 }
