@@ -8,6 +8,7 @@ import ./rules/trail { Trail }
 live saved = storage.slot("riverbed", Progress(), from_text: Progress.read)
 
 pub live latest = @saved.value.latest
+pub live downriver = @saved.value.downriver()
 
 pub fn trails_on(number: SlabNumber) -> List<Trail> { @saved.value.trails_on(number) }
 pub fn was_solved(number: SlabNumber) -> Bool { @saved.value.was_solved(number) }

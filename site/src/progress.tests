@@ -46,6 +46,15 @@ test "a saved trail that is past its limits is never laid" {
   expect tab.texts(css("#tally")) == ["{explained} of 31 prints explained"]
 }
 
+test "the shelf lists neither a slab whose only trail can't be read, nor one that there isn't" {
+  sound =
+    `{"trails":[{"animal":"hopper","middle":{"x":600,"y":400},"heading":90,"stride":140,"bend":0}]}`
+  damaged = sound.replace("140", "141")
+  tab = open_with("\{\"slabs\":[[76,{damaged}],[999,{sound}],[1000,{sound}]]}")
+  tab.click("Slabs")
+  expect tab.texts(css(".entry strong")) == ["Slab 999"]
+}
+
 test "a save that was only partly read is set aside before it's written over" {
   damaged = first_save.replace("183.94", "210.01")
   tab = open_with(damaged)

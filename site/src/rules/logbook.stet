@@ -2,7 +2,7 @@
 // that a slab is solved, since it judges the trails for itself.
 import json { Json, RawJson }
 import ./puzzle { Puzzle }
-import ./recipes { SlabNumber }
+import ./recipes { SlabNumber, last_slab, named_slabs }
 import ./survey { explains, survey }
 import ./trail { Trail }
 
@@ -58,6 +58,29 @@ pub fn Progress.is_begun(self, number: SlabNumber) -> Bool {
   claim result == (@trails_on(number).size > 0 and not @was_solved(number))
 
   not @trails_on(number).is_empty() and not @was_solved(number)
+}
+
+// The slabs that the shelf lists under its cards.
+pub fn Progress.downriver(self) -> List<SlabNumber> {
+  claim every number in result {
+    9 <= number <= 999 and (@is_begun(number) or @was_solved(number))
+  }
+
+  claim every i in 1..result.size { result[i - 1] < result[i] }
+
+  // No work is out of reach: a slab that has templates or a mark has a card, or else it's listed.
+  claim every number: SlabNumber {
+    if @trails_on(number).size > 0 or @was_solved(number) {
+      number <= named_slabs or result.has(number)
+    }
+  }
+
+  var listed = List<SlabNumber>()
+  for number in named_slabs + 1..=last_slab {
+    if @is_begun(number) or @was_solved(number) { listed.push(number) }
+  }
+
+  listed
 }
 
 // `seen` has the trails that the player was looking at. A tab that has slept through another's work

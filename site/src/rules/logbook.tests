@@ -58,3 +58,12 @@ test "no work is lost if the slab to go on with is one that there isn't" (works:
 test "text that isn't a save at all can't be read" {
   expect Progress.read(each("", "7", `{"slabs": 7`, `{"slabs": 7}`)) is none
 }
+
+test "the list downriver is in order of number, and has only slabs from 9 to 999 that have work" {
+  var progress = Progress()
+  for number in [1000, 999, 76, 8, 0, -9, 9] { progress.slabs[number] = Work { trails: [doomed] } }
+  progress.slabs[500] = Work {}
+  progress.slabs[112] = Work { was_solved: true }
+  progress.slabs[10] = Work { trails: [doomed], was_solved: true }
+  expect progress.downriver() == [9, 10, 76, 112, 999]
+}

@@ -23,7 +23,7 @@ pub view Shelf(on.close) {
         <Icon name={icons.x}/>
       </button>
     </div>
-    <ul>
+    <ul class="cards">
       for number in 1..=named_slabs { <li><Card number={number} on.open={on.close()}/></li> }
     </ul>
     <div class="heading">
@@ -32,7 +32,26 @@ pub view Shelf(on.close) {
       </p>
       <button on.click={go_downriver()}><Icon name={icons.shuffle}/>"Somewhere downriver"</button>
     </div>
+    if not progress.downriver.is_empty() { <Downriver on.open={on.close()}/> }
   </Dialog>
+}
+
+// This comes last and scrolls by itself, so that its length never puts a button out of reach. A
+// tally takes the making of its slab, so only the entries that are in sight are drawn.
+view Downriver(on.open) {
+  <h3 id="downriver">"Your slabs downriver"</h3>
+  <ul class="entries" aria-labelledby="downriver">
+    for number in progress.downriver row_height 48 {
+      <li class="entry"><Entry number={number} on.open={on.open()}/></li>
+    }
+  </ul>
+}
+
+view Entry(number: SlabNumber, on.open) {
+  <a href="?slab={number}" aria-current={if number == game.number { "page" }} on.click={on.open()}>
+    <strong>"Slab {number}"</strong>
+    if progress.was_solved(number) { <Solved/> } else { <Tally puzzle={Puzzle(number)}/> }
+  </a>
 }
 
 view Card(number: SlabNumber, on.open) {

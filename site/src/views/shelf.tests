@@ -78,6 +78,71 @@ test "the shelf's tally is the notebook's, whatever is wrong with the answer" {
   }
 }
 
+fn entries(tab: BrowserTab) -> List<Text> { tab.texts(css(".entry")) }
+fn entry(number: Int) -> Text { css(".entry a[href='?slab={number}']") }
+
+fn listed(tab: BrowserTab) -> List<Text> {
+  tab.click("Slabs")
+  shown = entries(tab)
+  tab.click("Close")
+  shown
+}
+
+test "a slab downriver that has only been looked at isn't listed" {
+  tab = open_tab("/?slab=500")
+  tab.click("Slabs")
+  expect tab.count(css(".shelf a")) == 8 and tab.count(css(".shelf ul")) == 1
+  expect not tab.is_visible("Your slabs downriver")
+  tab.click("Close")
+  tab.click("Lay Hopper template")
+  tab.click("Slabs")
+  expect tab.count(css(".shelf a")) == 9 and tab.is_visible("Your slabs downriver")
+}
+
+fn play_on_four_slabs() -> BrowserTab {
+  tab = open_tab("/?slab=112")
+  tab.set_frame_rate(4)
+  tab.click("Lay Hopper template")
+  lay_a_hint(tab, 76)
+  for _ in recipe(9).animals { lay_a_hint(tab, 9) }
+  lay_a_hint(tab, 2)
+  tab
+}
+
+const solved_9 = "Slab 9 Solved"
+const begun_76 = "Slab 76 16 of 77 prints explained"
+const begun_112 = "Slab 112 0 of 81 prints explained"
+
+test "the shelf lists the slabs downriver that are begun or solved, and leads back to them" {
+  set_time_limit(120s)
+  tab = play_on_four_slabs()
+  saved = tab.stored(:local, "riverbed")
+  tab.click("Slabs")
+  expect entries(tab) == [solved_9, begun_76, begun_112]
+  expect tab.texts(css(".cards small"))[..2] == ["31 prints", "20 of 48 prints explained"]
+  expect tab.texts(css(".shelf [aria-current] strong")) == ["2. The Long Bend"]
+
+  if each(true, false) { tab.click(entry(76)) } else { tab.press_in(entry(76), "enter") }
+  expect tab.address() == "/?slab=76" and tab.count(css("dialog")) == 0
+  expect tab.texts(css(".laid li")) == ["Sauropod Fits 16 prints"]
+  tab.click("Slabs")
+  expect tab.texts(css(".shelf [aria-current] strong")) == ["Slab 76"]
+  expect tab.stored(:local, "riverbed") == saved
+}
+
+test "a slab that's cleared leaves the list until that's undone, unless it has been solved" {
+  set_time_limit(120s)
+  tab = play_on_four_slabs()
+  for number in [9, 76] {
+    tab.visit("/?slab={number}")
+    tab.click("Lift all templates")
+  }
+
+  expect listed(tab) == [solved_9, begun_112]
+  tab.click("Undo")
+  expect listed(tab) == [solved_9, begun_76, begun_112]
+}
+
 test "a slab downriver has an address that brings it back" {
   tab = open_tab("/")
   tab.click("Slabs")
