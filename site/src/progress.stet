@@ -14,6 +14,9 @@ pub fn trails_on(number: SlabNumber) -> List<Trail> { @saved.value.trails_on(num
 pub fn was_solved(number: SlabNumber) -> Bool { @saved.value.was_solved(number) }
 pub fn is_begun(number: SlabNumber) -> Bool { @saved.value.is_begun(number) }
 
+// A tab that has been frozen hasn't heard of what the others saved meanwhile.
+pub fn catch_up() { @saved.read_again() }
+
 pub fn save(puzzle: Puzzle, trails: [Trail]) {
   seen = trails_on(puzzle.number)
   @saved.change(progress => progress.record(puzzle, seen, trails))

@@ -2,12 +2,18 @@
 import icons { Icon }
 import ../game
 import ../hints
+import ../progress
 import ./help { Help }
 import ./shelf { Shelf }
 
 pub view Masthead() {
   var shows_shelf = false
   var shows_help = false
+
+  fn open_shelf() {
+    progress.catch_up()
+    @shows_shelf = true
+  }
 
   <header class="masthead">
     <h1>"Who Crossed the Riverbed"</h1>
@@ -44,7 +50,7 @@ pub view Masthead() {
         if hints.clue is none { "Hint" } else { "Lay it for me" }
       </span>
     </button>
-    <button on.click={@shows_shelf = true}>
+    <button on.click={open_shelf()}>
       <Icon name={icons.map}/><span class="word">"Slabs"</span>
     </button>
     <button

@@ -1,4 +1,4 @@
-import test_tabs { BrowserTab, css, open_tab }
+import test_tabs { BrowserTab, css, open_blank_tab, open_tab }
 import ../near_misses { Attempt, put_on_slab }
 import ../player { solve }
 import ../rules/recipes { named_slabs }
@@ -141,6 +141,111 @@ test "a slab that's cleared leaves the list until that's undone, unless it has b
   expect listed(tab) == [solved_9, begun_112]
   tab.click("Undo")
   expect listed(tab) == [solved_9, begun_76, begun_112]
+}
+
+test "an open shelf follows the work of other tabs" {
+  set_time_limit(120s)
+  (tab, one, other) = (open_tab("/"), open_tab("/?slab=112"), open_tab("/"))
+  for each_tab in [tab, one, other] { each_tab.set_frame_rate(4) }
+  tab.click("Slabs")
+  one.click("Lay Hopper template")
+  lay_a_hint(other, 76)
+  expect entries(tab) == [begun_76, begun_112]
+  other.click("Lift all templates")
+  expect entries(tab) == [begun_112]
+}
+
+test "the shelf of a tab that slept has the work that it missed" {
+  tab = open_tab("/")
+  put_on_slab(tab, 76, Attempt.exact.trails(76)[..1], is_heard: false)
+  expect listed(tab) == [begun_76]
+}
+
+test "opening the shelf doesn't cost the moves that couldn't be saved" {
+  tab = open_tab("/")
+  if each(true, false) { tab.click("Lay Hopper template") }
+  tab.visit("/?slab=112")
+  tab.set_storage_full(true)
+  tab.click("Lay Hopper template")
+  expect listed(tab) == [begun_112]
+  expect tab.texts(css(".laid strong")) == ["Hopper"] and tab.is_enabled("Undo")
+}
+
+test "keys that are pressed on the shelf don't reach the template in hand" {
+  tab = open_tab("/?slab=112")
+  tab.click("Lay Hopper template")
+  saved = tab.stored(:local, "riverbed")
+  tab.click("Slabs")
+  for key in ["down", "up", "x", "delete", "h", "h", "ctrl+z", "enter"] {
+    tab.press_in(entry(112), key)
+  }
+
+  expect tab.count(css("dialog")) == 0 and tab.stored(:local, "riverbed") == saved
+}
+
+const solved_work = `{"was_solved":true}`
+
+const begun_work =
+  `{"trails":[{"animal":"hopper","middle":{"x":600,"y":400},"heading":90,"stride":115,"bend":0}]}`
+
+fn open_full_shelf(work: Str, width: Int, height: Int) -> BrowserTab {
+  slabs = List.filled_by(991, i => "[{9 + i},{work}]")
+  tab = open_blank_tab()
+  tab.add_touch_screen()
+  tab.resize(width, height)
+  tab.store(:local, "riverbed", "\{\"slabs\":[{slabs.join(",")}]}")
+  tab.visit("/")
+  tab.click("Slabs")
+  tab
+}
+
+fn is_in_sight(tab: BrowserTab, target: Str, height: Int) -> Bool {
+  box = tab.bounding_box(target)
+  0.0 <= box.y and box.y + box.height <= F64(height)
+}
+
+test "with all 991 listed, a phone reaches the last entry and both buttons" {
+  set_time_limit(120s)
+  (work, width, height) =
+    each((solved_work, 390, 800), (begun_work, 320, 568), (begun_work, 844, 390))
+  tab = open_full_shelf(work, width, height)
+  expect is_in_sight(tab, "Close", height)
+  tab.scroll_by(css(".shelf h2"), 0.0, 1500.0)
+  expect is_in_sight(tab, "Somewhere downriver", height)
+  expect tab.texts(css(".entry strong"))[..2] == ["Slab 9", "Slab 10"]
+
+  // The shelf opens promptly because it makes so few of the slabs.
+  expect tab.count(css(".entry")) < 50
+
+  tab.scroll_by(css(".entries"), 0.0, 100_000.0)
+  expect tab.texts(css(".entry strong")).last() == "Slab 999"
+  expect is_in_sight(tab, entry(999), height) and tab.count(css(".entry")) < 50
+  expect not tab.overflows_horizontally(css("html, .shelf, .entries, .shelf a"))
+  tab.tap(entry(999))
+  expect tab.address() == "/?slab=999" and tab.count(css("dialog")) == 0
+}
+
+test "a long list leaves no slab out as it's scrolled" {
+  set_time_limit(120s)
+  tab = open_full_shelf(solved_work, 390, 800)
+  var seen = Set<Text>()
+  for _ in 0..200 {
+    for shown in entries(tab) { seen.add(shown) }
+    if seen.has("Slab 999 Solved") { break }
+    tab.scroll_by(css(".entries"), 0.0, 400.0)
+  }
+
+  expect seen == Set.of(List.filled_by(991, i => "Slab {9 + i} Solved"))
+}
+
+test "the keyboard gets past the entries that were drawn at first" {
+  set_time_limit(120s)
+  tab = open_full_shelf(begun_work, 390, 800)
+  tab.focus("Somewhere downriver")
+  for _ in 9..=70 { tab.press("tab") }
+  expect tab.is_focused(entry(70))
+  tab.press("enter")
+  expect tab.address() == "/?slab=70"
 }
 
 test "a slab downriver has an address that brings it back" {
