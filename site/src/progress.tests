@@ -53,6 +53,12 @@ test "the shelf lists neither a slab whose only trail can't be read, nor one tha
   tab = open_with("\{\"slabs\":[[76,{damaged}],[999,{sound}],[1000,{sound}]]}")
   tab.click("Slabs")
   expect tab.texts(css(".entry strong")) == ["Slab 999"]
+
+  // Only a move writes the save, even one that was only partly read.
+  before = tab.stored(:local, "riverbed") else ""
+  tab.click(css(".entry a"))
+  expect tab.texts(css(".laid strong")) == ["Hopper"]
+  expect tab.stored(:local, "riverbed") == before and before.contains(damaged)
 }
 
 test "a save that was only partly read is set aside before it's written over" {

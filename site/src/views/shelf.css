@@ -4,7 +4,7 @@ ul { margin: 0.8rem 0; padding: 0; list-style: none; }
 .cards { display: grid; grid-template-columns: repeat(auto-fill, minmax(min(10.5rem, 45%), 1fr)); gap: 0.5rem; }
 li { margin: 0; }
 
-a { display: grid; justify-items: center; height: 100%; padding: 0.5rem; border: 1px solid transparent; border-radius: 0.6rem; background: var(--background); color: inherit; text-align: center; text-decoration: none; }
+a { display: grid; align-content: start; justify-items: center; height: 100%; padding: 0.5rem; border: 1px solid transparent; border-radius: 0.6rem; background: var(--background); color: inherit; text-align: center; text-decoration: none; }
 a:hover { background: var(--muted); }
 a[aria-current] { border-color: var(--primary); }
 strong { font: 600 1rem var(--font-heading); }

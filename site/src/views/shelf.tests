@@ -32,7 +32,7 @@ test "a solved slab leads to the next, and stays marked after it's cleared" {
 
 test "the shelf says Solved of a right answer's slab alone, and never for a near miss" {
   set_time_limit(120s)
-  number = each(1, 3)
+  (number, title) = each((1, "1. Low Water"), (3, "3. Standing Pools"), (9, "Slab 9"))
   tab = open_tab("/?slab={number}")
   tab.set_frame_rate(4)
   for attempt in Attempt.all {
@@ -43,7 +43,7 @@ test "the shelf says Solved of a right answer's slab alone, and never for a near
     tab.click("Undo")
     tab.click("Slabs")
     marked = tab.texts(css(".shelf li:has(.solved) strong"))
-    expected: List<Text> = if attempt.is_right { ["{number}. {recipe(number).title}"] } else { [] }
+    expected: List<Text> = if attempt.is_right { ["{title}"] } else { [] }
     expect (attempt, marked) == (attempt, expected)
     tab.click("Close")
   }
