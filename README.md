@@ -11,7 +11,7 @@ night falls, and the animals walk across again in outline.
 
 Sliders and keys do the same, and the help lists the keys. Eight slabs bring in bends, pools, broken
 rock and wear, and 991 more lie downriver. A slab's address gives everyone the same one. Your work
-is saved in the browser.
+is saved in the browser, and the shelf, under "Slabs", leads back to it.
 
     stet run --watch     # serves it at http://127.0.0.1:8080
     stet test --scripts  # needs Node 22.15 or later, and Chromium
@@ -57,10 +57,17 @@ On the shelf:
 - The list comes from the saved work, whichever tab did it. Opening the shelf, or a slab from it,
   changes no saved template or mark.
 
+On any screen from 320 pixels wide:
+
+- The slab and the whole tray show at once, and each of the tray's names is whole and inside its card.
+- No button covers any part of a print. The zoom buttons have a strip under the slab or beside it.
+
 ## Limits
 
 - A browser that's killed may lose its last minute of moves.
 - A move can be lost if two tabs save within a few milliseconds.
+- In a window that's nearly square and under about 370 pixels wide, the notebook leaves the slab very
+  little room, and "Zoom in" is cut off.
 
 ## What's proved
 
@@ -78,10 +85,14 @@ judge that works them out in other ways (rules/model.tests).
 - **A save** changes nothing if the slab's saved trails aren't those that the player was looking at.
   Otherwise it keeps the trails that it's given, and marks the slab as solved exactly when they
   explain it or it was marked before. It changes no other slab's work or mark. The compiler checks
-  that the page saves through one function alone. What that function is given, how a save is read
-  back, and what the shelf shows are only tested. A mark that's read from storage is believed.
+  that the page saves through one function alone. What that function is given and how a save is read
+  back are only tested. A mark that's read from storage is believed.
+- **The shelf's list** has just the slabs from 9 to 999 that are begun or marked as solved, once each
+  and in order. So any slab with a saved template or a mark is listed, unless it's one of the first
+  eight. That the shelf draws the cards and that list, what each says and where it leads are only tested.
 - **The tally** is the number of prints that have just one maker, which is a trail that claims the
-  print and lacks none. It's full on a solved slab. That the notebook shows it is only tested.
+  print and lacks none. It's full on a solved slab. That the notebook and the shelf show it
+  is only tested.
 - **No trail** is ever outside its animal's stride limits or bent too sharply, whether it was dragged
   or read from storage. A stride, a bend and a place that are within the limits are kept as they were
   given. That a heading is kept is only tested, as are the limits' numbers.
@@ -107,7 +118,11 @@ That every slab that's shown has an answer is checked each time a slab is made, 
   the animals, the advice and the shelf are read back. So is every outline of eleven slabs, and every
   print of five. Each named slab is solved with a pointer.
 - **The rest of the page:** dragging, touch, the keys, undo, addresses, two tabs at once, a save from
-  the first version, damaged saves, and the layout at six sizes.
+  the first version, damaged saves, a shelf with all 991 listed, and the layout at six sizes.
+- **The tray's names, and that no button is on the slab,** at 114 sizes from 320x320 to 1920x1180, in
+  one font. Every slab's shore is checked to lie inside the space that's kept clear.
+- **That a straight template settles on a curved trail** once its rings are on the prints. It has to
+  do so 7 times in 8 on the first 200 slabs, and on one trail that bends each way.
 - **That the ghosts' feet land on their trails.** Their speeds come from Alexander's formula for
   trackways, with hip heights that are made up.
 
@@ -128,4 +143,5 @@ slabs under people's saved templates. The fingerprints in rules/puzzle.tests not
 The page uses Stet's look, zoomable, undo, dialog, shortcuts, tooltips and icons. It leaves out
 extra/gestures, since zoomable already pans and pinches, and a template's handles need the pointer's
 place and not its motion. It has no toasts, since the notebook's advice should stay until it's been
-followed.
+followed. The shelf's list isn't an extra/data_table, since it's only links in one order, and a table
+is given all its rows, which would mean making every listed slab for its tally.
