@@ -47,9 +47,29 @@ The brief left these open, and they were decided so:
   in a different answer. A hint mends it.
 - Undo doesn't outlast a reload or a change of slab, so "Lift all templates" is then final.
 
+With chalk:
+
+- "Chalk", or C, takes it up and lets go of the template in hand. The same again, Escape, choosing a
+  template, or changing or solving the slab puts it down. It can't be taken up on a solved slab.
+- A tap picks the nearest print within 40 cm, even under a template, and chalks it or rubs it clean.
+  A drag pans, and two quick taps don't zoom. The arrows go from print to print, and Space chalks.
+- No print that has a maker has chalk. A maker is a trail that claims the print and lacks none. Such
+  a print can't be chalked, and a chalked one loses its chalk when a finished move gives it a maker.
+- Chalk is only a note. It never changes the tally, a hint or the verdict. "Rub out" clears it all,
+  and "Lift all templates" leaves it.
+- With chalk in hand and four or more prints chalked, a click on a card lays a template that claims
+  every chalked print, within its animal's limits. It lifts any template that claimed four or more of
+  them. Any other use of a card lays a plain template, and puts the chalk down.
+- If it can, that template lacks no print, takes none that has a maker, and follows the toes.
+  Otherwise it just lies on the chalk. The slab's own answer is never consulted.
+- If the animal can't be laid through the chalk, nothing changes, and the notebook says so. A close
+  call may be refused, but not if its feet could come within 6 cm of every chalked print.
+- Each chalking, rubbing out or laying is one step for Undo, which brings back any chalk that a move
+  took. Chalk is saved and shared as templates are, and any that can't be read is left out.
+
 On the shelf:
 
-- A slab is begun if a template lies on it and it has never been solved.
+- A slab is begun if a template or chalk lies on it and it has never been solved.
 - Under the eight cards is a list of each slab from 9 to 999 that's begun or has ever been solved,
   once, in order of number. With none, there's no list or heading.
 - An entry or a card says "Solved", or gives the notebook's tally if its slab is begun. Any other card
@@ -61,6 +81,8 @@ On any screen from 320 pixels wide:
 
 - The slab and the whole tray show at once, and each of the tray's names is whole and inside its card.
 - No button covers any part of a print. The zoom buttons have a strip under the slab or beside it.
+- The title takes two lines at most.
+- On a phone, "Chalk", its count and a refusal can be seen without scrolling.
 
 ## Limits
 
