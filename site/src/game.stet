@@ -1,4 +1,4 @@
-// The slab that is being played, and the templates that lie on it.
+// The slab that is being played, and the templates and chalk that lie on it.
 import router
 import extra/undo { History }
 import ./progress
@@ -6,6 +6,7 @@ import ./rules/animals { Animal }
 import ./rules/clues { displaced_by }
 import ./rules/geometry { Point }
 import ./rules/handling { turned_around }
+import ./rules/layout { Layout }
 import ./rules/puzzle { Puzzle }
 import ./rules/recipes { SlabNumber }
 import ./rules/settling { gap_between, settled }
@@ -26,8 +27,10 @@ task name_resumed_slab {
   router.replace("?slab={@resumed}")
 }
 
-live trails = progress.trails_on(@number)
-pub var history = History<List<Trail>>.new()
+live saved = progress.layout_on(@number)
+pub live layout = @saved.tidied(@puzzle.slab)
+live trails = @saved.trails
+pub var history = History<Layout>.new()
 
 // Where the chosen template is while it's being moved. It doesn't count until it's put down.
 var draft: Trail? = none
@@ -48,16 +51,16 @@ pub live free_prints = survey(without(@trails, @chosen), @puzzle.slab).unexplain
 pub live parade = parade_of(@trails, @puzzle.slab, @chosen)
 pub live is_parading = @parade is not none
 
-// The slab and the trails that the steps in `history` lead up to.
-var after_steps: (Int, List<Trail>)? = none
+// The slab and the layout that the steps in `history` lead up to.
+var after_steps: (Int, Layout)? = none
 
 // Undo mustn't bring back another slab's templates, or erase what another tab has done on this one.
 task forget_steps {
-  run while @after_steps != (@number, @trails)
+  run while @after_steps != (@number, @layout)
 
   choose(none)
   @history.clear()
-  @after_steps = (@number, @trails)
+  @after_steps = (@number, @layout)
 }
 
 fn replaced(laid: [Trail], index: Int?, moved: Trail?) -> List<Trail> {
@@ -94,23 +97,23 @@ pub fn lay(animal: Animal, near: Point) {
   spots = [0.0, 90.0, -90.0, 180.0, -180.0].map(y => near + Point { y })
   spot = spots.first_where(spot => @trails.all(trail => trail.middle != spot)) else near
   choose(@trails.size)
-  take_step(@trails + [new_template(animal, spot)])
+  set_trails(@trails + [new_template(animal, spot)])
 }
 
 pub fn lay_answer(trail: Trail) {
   displaced = displaced_by(fit(trail, @puzzle.slab), @surveyed.fits, @chosen)
   choose(none)
-  take_step(replaced(@trails, displaced else @trails.size, trail))
+  set_trails(replaced(@trails, displaced else @trails.size, trail))
 }
 
 pub fn lift(index: Int) {
   choose(none)
-  take_step(without(@trails, index))
+  set_trails(without(@trails, index))
 }
 
 pub fn lift_all() {
   choose(none)
-  take_step([])
+  set_trails([])
 }
 
 pub fn move_to(trail: Trail) { @draft = trail }
@@ -134,36 +137,40 @@ pub fn turn_around() { place(turned_around(@chosen_trail else return)) }
 fn place(trail: Trail) {
   laid = replaced(@trails, @chosen, trail)
   @draft = none
-  take_step(laid)
+  set_trails(laid)
 }
 
 pub fn undo() {
-  var earlier = copy @trails
+  var earlier = copy @layout
   if @history.undo(edit earlier) { return_to(earlier) }
 }
 
 pub fn redo() {
-  var later = copy @trails
+  var later = copy @layout
   if @history.redo(edit later) { return_to(later) }
 }
 
 // A step either moves one template where it lies in the list, or adds or lifts some and moves none.
-fn return_to(laid: [Trail]) {
+fn return_to(next: Layout) {
+  laid = next.trails
   if laid.size != @trails.size { choose(laid.find_where(trail => trail == @resting_trail)) }
-  keep(laid)
+  keep(next)
 }
 
-fn take_step(laid: List<Trail>) {
-  if laid == @trails { return }
-  @history.record(@trails)
-  keep(laid)
+fn set_trails(laid: List<Trail>) { take_step(Layout { ..@layout, trails: laid }) }
+
+fn take_step(wanted: Layout) {
+  next = wanted.tidied(@puzzle.slab)
+  if next == @layout { return }
+  @history.record(@layout)
+  keep(next)
 }
 
 // The move that solves the slab lets go of its template, so that the animals set off at once.
-fn keep(laid: [Trail]) {
+fn keep(next: Layout) {
   is_last_move =
-    survey(laid, @puzzle.slab).is_solved() and not survey(@trails, @puzzle.slab).is_solved()
-  progress.save(@puzzle, laid)
-  @after_steps = (@number, laid)
+    survey(next.trails, @puzzle.slab).is_solved() and not survey(@trails, @puzzle.slab).is_solved()
+  progress.save(@puzzle, next)
+  @after_steps = (@number, next)
   choose(if is_last_move { none } else { @chosen })
 }

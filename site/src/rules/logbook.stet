@@ -1,13 +1,20 @@
 // What has been done on each slab. Other files can't write these fields, and nobody tells this one
 // that a slab is solved, since it judges the trails for itself.
 import json { Json, RawJson }
+import ./layout { Layout }
 import ./puzzle { Puzzle }
 import ./recipes { SlabNumber, last_slab, named_slabs }
-import ./survey { explains, survey }
+import ./survey { explains, makers_of, survey }
 import ./trail { Trail }
 
-// `was_solved` stays true if the templates are taken off again.
-data Work { trails: List<Trail> = [], was_solved: Bool = false }
+// `was_solved` stays true if the templates are taken off again. With `print_count`, the shelf can
+// tell chalk that's on no print without making the slab.
+data Work {
+  trails: List<Trail> = [],
+  was_solved: Bool = false,
+  chalk: List<Int> = [],
+  print_count: Int = 0,
+}
 
 pub type Progress { slabs: Map<Int, Work> = Map(), pub readonly latest: SlabNumber = 1 }
   // Nothing ever takes a solved slab's mark away.
@@ -27,7 +34,13 @@ pub fn Progress.new() -> Progress {
 
 // These have the layout of a save, with its parts still unread.
 data RawProgress is Json { slabs: List<RawJson> = [], latest: RawJson? = none }
-data RawWork is Json { trails: List<RawJson> = [], was_solved: Bool = false }
+
+data RawWork is Json {
+  trails: List<RawJson> = [],
+  was_solved: Bool = false,
+  chalk: RawJson? = none,
+  print_count: RawJson? = none,
+}
 
 // Every slab is kept in one text, so a part that can't be read is left out, and the rest is kept.
 pub fn Progress.read(saved: Str) -> Progress? {
@@ -40,7 +53,13 @@ fn salvage(saved: Str) -> Progress? {
   for entry in raw.slabs {
     (number, work) = json.try_decode<(Int, RawWork)>(entry.text()) else continue
     trails = work.trails.filter_map(trail => json.try_decode<Trail>(trail.text()))
-    slabs[number] = Work { trails, was_solved: work.was_solved }
+    marks = json.try_decode<List<RawJson>>(work.chalk?.text() else "") else []
+    slabs[number] = Work {
+      trails,
+      was_solved: work.was_solved,
+      chalk: marks.filter_map(mark => json.try_decode<Int>(mark.text())),
+      print_count: json.try_decode<Int>(work.print_count?.text() else "") else 0,
+    }
   }
 
   Progress { slabs, latest: json.try_decode<SlabNumber>(raw.latest?.text() else "") else 1 }
@@ -50,14 +69,24 @@ pub fn Progress.trails_on(self, number: SlabNumber) -> List<Trail> {
   @slabs.get(number)?.trails else []
 }
 
+fn Progress.chalk_on(self, number: SlabNumber) -> List<Int> {
+  work = @slabs.get(number) else return []
+  work.chalk.filter(print => 0 <= print < work.print_count)
+}
+
+pub fn Progress.layout_on(self, number: SlabNumber) -> Layout {
+  Layout { trails: @trails_on(number), chalk: @chalk_on(number) }
+}
+
 pub fn Progress.was_solved(self, number: SlabNumber) -> Bool {
   @slabs.get(number)?.was_solved else false
 }
 
 pub fn Progress.is_begun(self, number: SlabNumber) -> Bool {
-  claim result == (@trails_on(number).size > 0 and not @was_solved(number))
+  claim result
+    == ((@trails_on(number).size > 0 or @chalk_on(number).size > 0) and not @was_solved(number))
 
-  not @trails_on(number).is_empty() and not @was_solved(number)
+  not @layout_on(number).is_empty() and not @was_solved(number)
 }
 
 // The slabs that the shelf lists under its cards.
@@ -68,9 +97,10 @@ pub fn Progress.downriver(self) -> List<SlabNumber> {
 
   claim every i in 1..result.size { result[i - 1] < result[i] }
 
-  // No work is out of reach: a slab that has templates or a mark has a card, or else it's listed.
+  // No work is out of reach: a slab that has templates, chalk or a mark has a card, or else it's
+  // listed.
   claim every number: SlabNumber {
-    if @trails_on(number).size > 0 or @was_solved(number) {
+    if @trails_on(number).size > 0 or @chalk_on(number).size > 0 or @was_solved(number) {
       number <= named_slabs or result.has(number)
     }
   }
@@ -83,30 +113,38 @@ pub fn Progress.downriver(self) -> List<SlabNumber> {
   listed
 }
 
-// `seen` has the trails that the player was looking at. A tab that has slept through another's work
-// is looking at old ones.
-pub fn Progress.record(edit self, puzzle: Puzzle, seen: [Trail], trails: [Trail]) {
-  spec has_seen_all = (old @trails_on(puzzle.number))[..] == seen
+// `seen` is what the player was looking at. A tab that has slept through another's work is looking
+// at an old layout.
+pub fn Progress.record(edit self, puzzle: Puzzle, seen: Layout, layout: Layout) {
+  spec has_seen_all = old @layout_on(puzzle.number) == seen
 
   // Nobody writes over work that they haven't seen.
   claim if not has_seen_all { identical(self, old self) }
   claim if has_seen_all {
-    identical(@trails_on(puzzle.number)[..], trails) and @latest == puzzle.number
+    identical(@layout_on(puzzle.number), layout.tidied(puzzle.slab)) and @latest == puzzle.number
+  }
+
+  // Whatever it's given, it saves no chalk on a print that has a maker.
+  claim if has_seen_all {
+    every print in @chalk_on(puzzle.number) {
+      makers_of(puzzle.slab.prints[print], @trails_on(puzzle.number), puzzle.slab) == 0
+    }
   }
 
   claim @was_solved(puzzle.number)
-    == (old @was_solved(puzzle.number) or (has_seen_all and explains(trails, puzzle.slab)))
+    == (old @was_solved(puzzle.number) or (has_seen_all and explains(layout.trails, puzzle.slab)))
 
   // Work on one slab never costs the work on another, or marks another as solved.
   claim every other: SlabNumber {
     if other != puzzle.number {
-      identical(@trails_on(other), old @trails_on(other))
+      identical(@layout_on(other), old @layout_on(other))
         and @was_solved(other) == old @was_solved(other)
     }
   }
 
-  if @trails_on(puzzle.number)[..] != seen { return }
+  if @layout_on(puzzle.number) != seen { return }
+  Layout { trails, chalk } = layout.tidied(puzzle.slab)
   was_solved = @was_solved(puzzle.number) or survey(trails, puzzle.slab).is_solved()
-  @slabs[puzzle.number] = Work { trails, was_solved }
+  @slabs[puzzle.number] = Work { trails, was_solved, chalk, print_count: puzzle.slab.prints.size }
   @latest = puzzle.number
 }

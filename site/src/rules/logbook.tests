@@ -1,14 +1,15 @@
 import ./geometry { Point }
 import ./helpers { AnyTrail }
 
-data AnyWork { trails: [AnyTrail; 2], was_solved: Bool }
+data AnyWork { trails: [AnyTrail; 2], was_solved: Bool, chalk: [u8; 2] }
 
 // The slabs are numbered from 1.
 fn progress_of(works: [AnyWork]) -> Progress {
   var progress = Progress { latest: 2 }
   for i, work in works {
     trails = work.trails.map(any_trail => any_trail.trail())
-    progress.slabs[i + 1] = Work { trails, was_solved: work.was_solved }
+    chalk = work.chalk.map(print => Int(print))
+    progress.slabs[i + 1] = Work { trails, was_solved: work.was_solved, chalk, print_count: 256 }
   }
 
   progress
@@ -66,4 +67,34 @@ test "the list downriver is in order of number, and has only slabs from 9 to 999
   progress.slabs[112] = Work { was_solved: true }
   progress.slabs[10] = Work { trails: [doomed], was_solved: true }
   expect progress.downriver() == [9, 10, 76, 112, 999]
+}
+
+test "chalk that can't be read is left out, and costs no template or mark" {
+  (damage, kept) = each(
+    (`"chalk":[3,30],"print_count":31`, 2),
+    (`"chalk":[3,"x",null,1.5,[7],30],"print_count":31`, 2),
+    (`"chalk":[-1,3,31,99999999999999999999999],"print_count":31`, 1),
+    (`"chalk":7,"print_count":31`, 0),
+    (`"chalk":null,"print_count":31`, 0),
+    (`"chalk":{"3":true},"print_count":31`, 0),
+    (`"chalk":[3,30],"print_count":"many"`, 0),
+  )
+  work = "\{\"trails\":[{json.encode(doomed)}],\"was_solved\":true,{damage}}"
+  progress =
+    Progress.read("\{\"slabs\":[[1,{work}],[76,\{{damage}}]]}") else panic("it wasn't read")
+  expect progress.layout_on(1) == Layout { trails: [doomed], chalk: [3, 30][..kept] }
+  expect progress.was_solved(1) and progress.is_begun(76) == (kept > 0)
+}
+
+test "a slab that has only chalk is begun, until that's rubbed out" {
+  var progress = Progress()
+  chalked = Layout { chalk: [76] }
+  progress.record(Puzzle(76), Layout {}, chalked)
+  expect progress.layout_on(76) == chalked and progress.downriver() == [76]
+
+  // This is from a tab that hasn't seen the chalk.
+  progress.record(Puzzle(76), Layout {}, Layout { trails: [doomed] })
+  expect progress.layout_on(76) == chalked
+  progress.record(Puzzle(76), chalked, Layout {})
+  expect progress.downriver() == []
 }
