@@ -41,6 +41,9 @@ var choice: Int? = none
 live places = @trails.size + if @draft is none { 0 } else { 1 }
 pub live chosen = if @choice is some(index) and index < @places { some(index) } else { none }
 
+// The chalk and a template are never both in hand.
+pub var holds_chalk = false
+
 pub live surveyed = survey(replaced(@trails, @chosen, @draft), @puzzle.slab)
 pub live resting_trail: Trail? = if @chosen is some(index) { @trails.get(index) } else { none }
 pub live chosen_trail = @chosen.map(index => @surveyed.fits[index].trail)
@@ -50,6 +53,14 @@ pub live free_prints = survey(without(@trails, @chosen), @puzzle.slab).unexplain
 
 pub live parade = parade_of(@trails, @puzzle.slab, @chosen)
 pub live is_parading = @parade is not none
+
+pub live is_solved = survey(@trails, @puzzle.slab).is_solved()
+
+task put_chalk_down {
+  restart on @number, @is_solved
+
+  @holds_chalk = false
+}
 
 // The slab and the layout that the steps in `history` lead up to.
 var after_steps: (Int, Layout)? = none
@@ -81,7 +92,18 @@ fn without(laid: [Trail], index: Int?) -> List<Trail> {
 pub fn choose(index: Int?) {
   @draft = none
   @choice = index
+  if index is not none { @holds_chalk = false }
 }
+
+// A solved slab has no print left to chalk.
+pub fn hold_chalk(is_held: Bool) {
+  if @is_solved { return }
+  choose(none)
+  @holds_chalk = is_held
+}
+
+pub fn toggle_chalk(print: Int) { take_step(@layout.toggled(print)) }
+pub fn rub_out() { take_step(Layout { ..@layout, chalk: [] }) }
 
 fn new_template(animal: Animal, middle: Point) -> Trail {
   Trail(animal, middle, 90.0, animal.usual_stride(), 0.0)
@@ -168,8 +190,7 @@ fn take_step(wanted: Layout) {
 
 // The move that solves the slab lets go of its template, so that the animals set off at once.
 fn keep(next: Layout) {
-  is_last_move =
-    survey(next.trails, @puzzle.slab).is_solved() and not survey(@trails, @puzzle.slab).is_solved()
+  is_last_move = survey(next.trails, @puzzle.slab).is_solved() and not @is_solved
   progress.save(@puzzle, next)
   @after_steps = (@number, next)
   choose(if is_last_move { none } else { @chosen })

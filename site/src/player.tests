@@ -1,5 +1,5 @@
 // Plays the page with a pointer, as a person would. Places are in the scene's centimeters.
-import test_tabs { BrowserTab, css }
+import test_tabs { BrowserTab, css, open_tab }
 import ./rules/geometry { Point }
 import ./rules/handling { ring_foot }
 import ./rules/puzzle { Puzzle }
@@ -58,4 +58,26 @@ fn is_loose(tab: BrowserTab) -> Bool { tab.count(css(".template.chosen:not(.fits
 
 pub fn solve(tab: BrowserTab, number: Int) {
   for trail in Puzzle(number).answer { trace_trail(tab, trail) }
+}
+
+pub fn open_with_chalk(number: Int) -> BrowserTab {
+  tab = open_tab("/?slab={number}")
+  tab.click("Chalk")
+  tab
+}
+
+pub fn holds_chalk(tab: BrowserTab) -> Bool { tab.attribute("Chalk", "aria-pressed") == "true" }
+
+pub fn chalk(tab: BrowserTab, places: [(Int, Int)]) {
+  for (x, y) in places { press_at(tab, Point { x: F64(x), y: F64(y) }) }
+}
+
+// Chalk is drawn at just these places, and the notebook counts them.
+pub fn expect_chalk(tab: BrowserTab, places: [(Int, Int)]) {
+  expect tab.texts(css("#chalked")) == ["{places.size.with_noun("print", "prints")} chalked"]
+  expect tab.count(css(".chalked")) == places.size
+  drawn = List.filled_by(places.size, i => place_of(tab, ".chalked:nth-child({i + 1})"))
+  for (x, y) in places {
+    expect drawn.any(mark => mark.distance_to(Point { x: F64(x), y: F64(y) }) < 1.0)
+  }
 }

@@ -8,6 +8,17 @@ pub data Layout { trails: List<Trail> = [], chalk: List<Int> = [] }
 
 pub fn Layout.is_empty(self) -> Bool { @trails.is_empty() and @chalk.is_empty() }
 
+// Chalks a print, or rubs it clean.
+pub fn Layout.toggled(self, print: Int) -> Layout {
+  claim identical(result.trails, @trails)
+  claim every other: Int {
+    result.chalk.has(other) == (@chalk.has(other) != (other == print))
+  }
+
+  chalk = if @chalk.has(print) { @chalk.filter(other => other != print) } else { @chalk + [print] }
+  Layout { trails: @trails, chalk }
+}
+
 // Rubs the chalk off each print that has a maker, and off any that the slab doesn't have.
 pub fn Layout.tidied(self, slab: Slab) -> Layout {
   claim identical(result.trails, @trails)

@@ -5,6 +5,7 @@ import ../hints
 import ../rules/recipes { recipe }
 import ../rules/survey { Fit }
 import ../words
+import ./chalk_box { ChalkBox }
 import ./controls { Controls }
 import ./findings { Findings }
 import ./legend { Legend }
@@ -29,6 +30,7 @@ pub view Notebook() {
 }
 
 view Work() {
+  <ChalkBox/>
   <p class="advice" role="status">
     if hints.clue is some(clue) {
       {words.clue(clue.trail)}

@@ -30,6 +30,7 @@
 .dusk > :global(.scenery) { filter: brightness(0.3) sepia(1) hue-rotate(172deg) saturate(1.7); }
 
 #templates { touch-action: none; outline: none; }
+.chalking, .chalking :global(*) { cursor: crosshair; }
 .dragging, .dragging :global(*) { cursor: grabbing; }
 
 .marks { pointer-events: none; }

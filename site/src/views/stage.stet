@@ -1,17 +1,17 @@
 // The slab with everything that lies on it, in a frame that can be zoomed.
+import extra/gestures { Pointers }
 import extra/zoomable { Zoom, Zoomable }
+import ../chalking
 import ../dragging { Grip }
 import ../game
 import ../hints
 import ../rules/geometry { Point, scene_height, scene_width }
-import ../viewpoint { middle_of, point_under }
+import ../viewpoint { middle_of, point_in_window, point_under }
+import ./chalk_marks { ChalkMarks }
 import ./parade { Parade }
 import ./paths { placement }
 import ./scenery { Scenery }
 import ./template { Template }
-
-// A press that moves by fewer pixels than this is a tap.
-const tap_slack = 6.0
 
 var zoom = Zoom.new()
 
@@ -24,24 +24,42 @@ task zoom_out {
 pub fn middle_of_view() -> Point { middle_of(@zoom) }
 
 pub view Stage() {
-  // Where in the window the rock was pressed. That becomes a pan or a tap, and a tap lets go of the
-  // template. The frame takes the pointer, so the end of the press is heard out here.
-  var rock_press: Point? = none
+  // A press on the rock becomes a pan, a pinch or a tap, and a tap chalks a print or lets go of the
+  // template. The frame takes the pointer, so the rest of the press is heard out here.
+  var on_rock = Pointers.new()
+  var zoom_at_press = Zoom.new()
 
-  fn release(event: PointerEvent) {
-    start = @rock_press.take() else return
-    if start.distance_to(window_point(event)) < tap_slack { game.choose(none) }
+  fn press_rock(event: PointerEvent) {
+    @on_rock.press(in_window(event))
+    @zoom_at_press = @zoom
   }
 
-  <div class="stage" on.pointerup={release(event)} on.pointercancel={@rock_press = none}>
+  fn release(event: PointerEvent) {
+    if not @on_rock.lift(in_window(event)) { return }
+    if not game.holds_chalk { return game.choose(none) }
+    chalking.tap(point_in_window(event) else return)
+
+    // The frame takes two quick taps as a call to zoom, which would move the next print away.
+    @zoom = @zoom_at_press
+  }
+
+  <div
+    class="stage"
+    on.pointermove={_ = @on_rock.move(in_window(event))}
+    on.pointerup={release(event)}
+    on.pointercancel={@on_rock.cancel(event)}
+  >
     <Zoomable label="The slab" zoom={edit @zoom} most={4.0} fills={true}>
       <div class="picture">
         <div class="layers" class.dusk={game.is_parading}>
           <Scenery slab={game.puzzle.slab} seed={game.number}/>
+          if not game.layout.chalk.is_empty() {
+            <ChalkMarks slab={game.puzzle.slab} chalk={game.layout.chalk}/>
+          }
           if game.parade is some(solution) {
             <Parade key={game.number} solution={solution}/>
           } else {
-            <Templates on.press_rock={@rock_press = value}/>
+            <Templates on.press_rock={press_rock(value)}/>
           }
         </div>
       </div>
@@ -49,25 +67,31 @@ pub view Stage() {
   </div>
 }
 
-fn window_point(event: PointerEvent) -> Point { Point { x: event.client_x, y: event.client_y } }
+// A press and its end are heard by different elements, so both are measured from the window.
+fn in_window(event: PointerEvent) -> PointerEvent {
+  PointerEvent { ..event, x: event.client_x, y: event.client_y }
+}
 
-view Templates(on.press_rock: Point) {
+view Templates(on.press_rock: PointerEvent) {
   // A template says which part of it was pressed, and the press then bubbles up to the <svg>.
   var pressed: (Int, Grip)? = none
 
   fn press(event: PointerEvent) {
     part = @pressed.take()
     if event.button != 0 { return }
-    if part is some((index, grip)) { dragging.grab(index, grip, event.id, point_under(event)) }
+    if part is some((index, grip)) and not game.holds_chalk {
+      dragging.grab(index, grip, event.id, point_under(event))
+    }
 
     // A press on the rock is left to the frame, which pans.
-    if dragging.is_dragging { event.stop_propagation() } else { on.press_rock(window_point(event)) }
+    if dragging.is_dragging { event.stop_propagation() } else { on.press_rock(event) }
   }
 
   <svg
     id="templates"
     // With the focus here, the frame leaves the arrow keys to the template.
     tabindex="-1"
+    class.chalking={game.holds_chalk}
     class.dragging={dragging.is_dragging}
     viewBox="0 0 {scene_width} {scene_height}"
     role="img"

@@ -1,0 +1,3 @@
+.chalk-box { display: grid; grid-template-columns: auto 1fr auto; align-items: center; gap: 0.3rem 0.5rem; }
+button { padding-inline: 0.55rem; }
+p { margin: 0; font-size: 0.85rem; line-height: 1.15; }

@@ -1,0 +1,22 @@
+// The chalk's buttons, and its count.
+import icons { Icon }
+import ../chalking
+import ../game
+
+pub view ChalkBox() {
+  live count = game.layout.chalk.size
+
+  <div class="chalk-box">
+    <button
+      class="small"
+      class.primary={game.holds_chalk}
+      aria-pressed={game.holds_chalk}
+      disabled={game.is_solved}
+      on.click={chalking.take_or_put_down()}
+    >
+      <Icon name={icons.pencil_line}/>"Chalk"
+    </button>
+    <p id="chalked" role="status">"{@count.with_noun("print", "prints")} chalked"</p>
+    <button class="ghost small" disabled={@count == 0} on.click={game.rub_out()}>"Rub out"</button>
+  </div>
+}
