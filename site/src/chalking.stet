@@ -2,13 +2,38 @@
 import ./dragging
 import ./game
 import ./rules/geometry { Point }
-import ./rules/picking { print_near }
+import ./rules/picking { nearest_print, print_near, print_toward }
+import ./views/stage
+
+// The print that the keys are on. It's none until they're used.
+pub var cursor: Point? = none
+
+task hide_cursor {
+  run while not game.holds_chalk
+
+  @cursor = none
+}
 
 pub fn take_or_put_down() {
   dragging.cancel()
   game.hold_chalk(not game.holds_chalk)
+  if game.holds_chalk { stage.focus() }
 }
 
 pub fn tap(at: Point) {
   game.toggle_chalk(print_near(at, game.puzzle.slab) else return)
+}
+
+pub fn move_cursor(bearing: F64) {
+  from = @cursor else return show_cursor()
+  put_cursor_on(print_toward(bearing, from, game.puzzle.slab))
+}
+
+pub fn tap_at_cursor() { tap(@cursor else return show_cursor()) }
+
+fn show_cursor() { put_cursor_on(nearest_print(stage.middle_of_view(), game.puzzle.slab)) }
+
+fn put_cursor_on(found: Int?) {
+  if found is some(print) { @cursor = game.puzzle.slab.prints[print].at }
+  stage.focus()
 }

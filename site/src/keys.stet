@@ -1,5 +1,6 @@
 // The keyboard can do all that the pointer can.
 import widgets/shortcuts { Command, Listener }
+import ./chalking
 import ./dragging
 import ./game
 import ./hints
@@ -17,6 +18,8 @@ pub type Action =
   | undo
   | redo
   | hint
+  | chalk
+  | chalk_print
 
 pub const commands: List<Command<Action>> = [
   Command { id: :slide(270.0), label: "Slide left", keys: "left" },
@@ -34,6 +37,8 @@ pub const commands: List<Command<Action>> = [
   Command { id: :lift, label: "Lift it off", keys: "x" },
   Command { id: :let_go, label: "Let go", keys: "escape" },
   Command { id: :hint, label: "Hint", keys: "h" },
+  Command { id: :chalk, label: "Chalk", keys: "c" },
+  Command { id: :chalk_print, label: "Chalk a print", keys: "space" },
   Command { id: :undo, label: "Undo", keys: "mod+z" },
   Command { id: :redo, label: "Redo", keys: "mod+shift+z" },
 ]
@@ -43,37 +48,54 @@ const synonyms: List<Command<Action>> = [
   Command { id: :lift, label: "Lift it off", keys: "delete" },
   Command { id: :lift, label: "Lift it off", keys: "backspace" },
   Command { id: :redo, label: "Redo", keys: "mod+y" },
+  Command { id: :chalk_print, label: "Chalk a print", keys: "enter" },
 ]
 
 const slide_step = 6.0
 
 var listener = Listener()
 
-pub fn press(event: KeyEvent) {
-  action =
-    @listener.press(event, (commands + synonyms).filter(command => applies(command.id))) else return
+pub fn press(event: KeyEvent) { answer(event, applies) }
 
-  // A hint that was repeated would give the whole slab away.
-  if not (event.repeat and action == :hint) { run(action) }
+// Space and Enter chalk only while the slab has the focus, since they also press the cards.
+pub fn press_on_slab(event: KeyEvent) {
+  answer(event, action => action == :chalk_print and game.holds_chalk)
 }
 
-// With no template in hand, the arrows are left to scroll the page.
+fn answer(event: KeyEvent, is_wanted: fn(Action) -> Bool) {
+  wanted = (commands + synonyms).filter(command => is_wanted(command.id))
+  action = @listener.press(event, wanted) else return
+
+  // A hint that was repeated would give the whole slab away, and the chalk would flicker.
+  if not (event.repeat and action is :hint | :chalk | :chalk_print) { run(action) }
+}
+
+// With nothing in hand, the arrows are left to scroll the page.
 fn applies(action: Action) -> Bool {
   if dragging.is_dragging { return action == :let_go }
-  action is :next | :undo | :redo | :hint or game.chosen is not none
+  match action {
+    :next | :undo | :redo | :hint | :chalk => true
+    :slide(_) | :let_go => game.chosen is not none or game.holds_chalk
+    :adjust(_) | :turn_around | :lift => game.chosen is not none
+    :chalk_print => false
+  }
 }
 
 fn run(action: Action) {
   match action {
+    :slide(direction) if game.holds_chalk => chalking.move_cursor(bearing_of(direction))
     :slide(direction) => adjust(Change { shift: toward(bearing_of(direction)) * slide_step })
     :adjust(change) => adjust(change)
     :turn_around => game.turn_around()
     :next => choose_next()
     :lift => game.lift(game.chosen else return)
+    :let_go if game.holds_chalk => game.hold_chalk(false)
     :let_go => if dragging.is_dragging { dragging.cancel() } else { game.choose(none) }
     :undo => game.undo()
     :redo => game.redo()
     :hint => hints.help()
+    :chalk => chalking.take_or_put_down()
+    :chalk_print => chalking.tap_at_cursor()
   }
 }
 

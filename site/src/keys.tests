@@ -1,7 +1,10 @@
-import test_tabs { BrowserTab, css, open_tab }
+import test_tabs { BrowserTab, css, open_tab, wait }
 import ./near_misses { put_on_slab }
-import ./player { hold, is_drawn_at }
+import ./player { expect_chalk, hold, holds_chalk, is_drawn_at, place_of }
 import ./rules/helpers { point }
+import ./rules/picking { print_near, print_toward }
+import ./rules/puzzle { Puzzle }
+import ./rules/slab { Slab }
 import ./rules/trail { Trail }
 
 with test_tabs
@@ -97,4 +100,100 @@ test "the help lists the keys, which do nothing while it's open" {
   tab.press("x")
   tab.press("escape")
   expect tab.count(css("dialog")) == 0 and tab.count(css(".template.chosen")) == 1
+}
+
+test "C takes up the chalk, and C, Escape or choosing a template puts it down" {
+  tab = open_tab("/")
+  tab.click("Lay Allosaur template")
+  tab.key_down("c")
+  tab.key_repeat("c")
+  tab.key_up("c")
+  expect holds_chalk(tab) and tab.count(css(".chosen")) == 0
+  tab.press("space")
+  expect tab.count(css(".cursor")) == 1
+  tab.press(each("c", "escape", "n"))
+  expect not holds_chalk(tab) and tab.count(css(".cursor")) == 0
+}
+
+test "Space and Enter chalk the print that the cursor is on, and still press a button" {
+  key = each("space", "enter")
+  tab = open_tab("/?slab=42")
+  tab.press_in("Chalk", key)
+  tab.press("left")
+  expect_chalk(tab, [])
+  tab.press(key)
+  expect tab.count(css(".chalked")) == 1 and place_of(tab, ".chalked") == place_of(tab, ".cursor")
+  tab.press_in("Rub out", key)
+  expect_chalk(tab, [])
+  tab.press("right")
+  tab.press(key)
+  expect tab.count(css(".chalked")) == 1
+}
+
+const arrows = [("up", 0.0), ("right", 90.0), ("down", 180.0), ("left", 270.0)]
+
+// The fewest arrows that lead to a print that isn't done, and that print.
+fn way_on(slab: Slab, from: Int, done: [Int]) -> (List<Text>, Int) {
+  var ways = Deque<(List<Text>, Int)>(), seen = Set.of([from])
+  ways.push_back(([], from))
+  loop {
+    (keys, at) = ways.pop_front() else panic("a print is out of reach")
+    if not done.has(at) { return (keys, at) }
+    for (key, bearing) in arrows {
+      next = print_toward(bearing, slab.prints[at].at, slab) else continue
+      if not seen.has(next) { ways.push_back((keys + ["{key}"], next)) }
+      seen.add(next)
+    }
+  }
+}
+
+test "all 97 prints of the most crowded named slab can be chalked with the keyboard alone" {
+  set_time_limit(300s)
+  slab = Puzzle(7).slab
+  tab = open_tab("/?slab=7")
+  tab.press("c")
+  tab.press("up")
+  var at = print_near(place_of(tab, ".cursor"), slab) else panic("the cursor is on no print")
+  var done = List<Int>()
+  for _ in 0..97 {
+    (keys, next) = way_on(slab, at, done)
+    for key in keys { tab.press(key) }
+    tab.press("space")
+    at = next
+    done.push(next)
+  }
+
+  expect tab.texts(css("#chalked")) == ["97 prints chalked"] and tab.count(css(".chalked")) == 97
+}
+
+test "the cursor goes the way of the arrow, and stays in sight on a slab that's zoomed" {
+  set_time_limit(120s)
+  (width, height) = each((1280, 720), (390, 800))
+  tab = open_tab("/?slab=7")
+  tab.resize(width, height)
+  tab.press("c")
+  tab.press("space")
+  before = tab.bounding_box(css(".cursor"))
+  tab.press("down")
+  after = tab.bounding_box(css(".cursor"))
+  expect after.y - before.y >= (after.x - before.x).abs() and after != before
+
+  for _ in 0..2 { tab.click("Zoom in") }
+  for key in ["left", "up", "right", "down"] {
+    press_each(tab, key, 8)
+    wait(1s)
+    expect tab.bounding_box(css(".cursor")).overlaps(tab.bounding_box(css(".zoomable-frame")))
+  }
+}
+
+test "taking up the chalk doesn't move a slab that's zoomed and panned" {
+  tab = open_tab("/?slab=7")
+  for _ in 0..2 { tab.click("Zoom in") }
+  hold(tab, point(600.0, 400.0), point(520.0, 350.0))
+  tab.pointer_up()
+  wait(5s)
+  before = tab.bounding_box(css(".scenery"))
+  tab.click("Chalk")
+  wait(1s)
+  expect tab.bounding_box(css(".scenery")) == before
 }

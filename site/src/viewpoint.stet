@@ -24,6 +24,11 @@ pub fn point_in_window(event: PointerEvent) -> Point? {
 
 pub fn middle_of(zoom: Zoom) -> Point { scene_point(zoom.x, zoom.y) }
 
+pub fn centered_on(point: Point, zoom: Zoom) -> Zoom {
+  (x, y) = (point.x / scene_width, point.y / scene_height)
+  if is_turned() { Zoom.new(zoom.scale, 1.0 - y, x) } else { Zoom.new(zoom.scale, x, y) }
+}
+
 // The bearing of a direction on the screen, where 0 is up.
 pub fn bearing_of(direction: F64) -> F64 {
   if is_turned() { direction - 90.0 } else { direction }

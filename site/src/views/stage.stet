@@ -5,8 +5,9 @@ import ../chalking
 import ../dragging { Grip }
 import ../game
 import ../hints
+import ../keys
 import ../rules/geometry { Point, scene_height, scene_width }
-import ../viewpoint { middle_of, point_in_window, point_under }
+import ../viewpoint { centered_on, middle_of, point_in_window, point_under }
 import ./chalk_marks { ChalkMarks }
 import ./parade { Parade }
 import ./paths { placement }
@@ -21,7 +22,14 @@ task zoom_out {
   @zoom = Zoom.new()
 }
 
+task follow_cursor {
+  restart on chalking.cursor
+
+  if chalking.cursor is some(place) and @zoom.scale > 1.0 { @zoom = centered_on(place, @zoom) }
+}
+
 pub fn middle_of_view() -> Point { middle_of(@zoom) }
+pub fn focus() { Window.focus("templates") }
 
 pub view Stage() {
   // A press on the rock becomes a pan, a pinch or a tap, and a tap chalks a print or lets go of the
@@ -89,13 +97,14 @@ view Templates(on.press_rock: PointerEvent) {
 
   <svg
     id="templates"
-    // With the focus here, the frame leaves the arrow keys to the template.
-    tabindex="-1"
+    // With the focus here, the frame leaves the arrow keys to the template or the chalk.
+    tabindex={if game.holds_chalk { 0 } else { -1 }}
     class.chalking={game.holds_chalk}
     class.dragging={dragging.is_dragging}
     viewBox="0 0 {scene_width} {scene_height}"
     role="img"
     aria-label="A slab with {game.puzzle.slab.prints.size} footprints"
+    on.keydown={keys.press_on_slab(event)}
     on.pointerdown={press(event)}
     on.pointermove={dragging.move(event.id, point_under(event))}
     on.pointerup={dragging.release(event.id)}
@@ -117,7 +126,10 @@ view Templates(on.press_rock: PointerEvent) {
   </svg>
 }
 
-// These circle the prints that two templates claim, and those that a hint is about.
+const cursor_corners = "M-30-16V-30H-16M16-30H30V-16M30 16V30H16M-16 30H-30V16"
+
+// These circle the prints that two templates claim, and those that a hint is about. The chalk's
+// cursor is drawn with them.
 view Marks() {
   <g class="marks">
     for i, place in (hints.clue?.prints else []) key i {
@@ -127,6 +139,9 @@ view Marks() {
       if game.surveyed.claimants[i] > 1 {
         <circle class="contested" cx={print.at.x} cy={print.at.y} r="21"/>
       }
+    }
+    if chalking.cursor is some(place) {
+      <path class="cursor" d={cursor_corners} transform={placement(place, 0.0)}/>
     }
   </g>
 }
