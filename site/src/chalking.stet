@@ -31,7 +31,9 @@ pub fn move_cursor(bearing: F64) {
 
 pub fn tap_at_cursor() { tap(@cursor else return show_cursor()) }
 
-fn show_cursor() { put_cursor_on(nearest_print(stage.middle_of_view(), game.puzzle.slab)) }
+fn show_cursor() {
+  put_cursor_on(nearest_print(stage.middle_of_view(), game.puzzle.slab))
+}
 
 fn put_cursor_on(found: Int?) {
   if found is some(print) { @cursor = game.puzzle.slab.prints[print].at }

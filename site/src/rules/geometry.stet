@@ -23,6 +23,12 @@ pub fn Point.length(self) -> F64 { @dot(self).sqrt() }
 pub fn Point.distance_to(self, other: Point) -> F64 { (other - self).length() }
 pub fn Point.bearing(self) -> F64 { @x.atan2(-@y).to_degrees().floor_mod(360.0) }
 
+pub fn dot(a: [Point], b: [Point]) -> F64 {
+  var total = 0.0
+  for i, point in a { total += point.dot(b[i]) }
+  total
+}
+
 // A negative margin leaves out a border of the scene.
 pub fn Point.is_in_scene(self, margin: F64 = 0.0) -> Bool {
   -margin <= @x <= scene_width + margin and -margin <= @y <= scene_height + margin

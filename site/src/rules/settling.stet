@@ -1,6 +1,6 @@
 // Eases a template that is nearly right onto its prints, so that the puzzle is in seeing a trail
 // and not in having a steady hand. This only proposes a place, and the survey decides.
-import ./geometry { Point, toward }
+import ./geometry { Point, dot, toward }
 import ./handling { Change, Ring, changed, ring_foot, turned_around, turned_hind_for_fore }
 import ./slab { Print, Slab }
 import ./survey { claims, fit, reach }
@@ -83,7 +83,7 @@ fn ways_to_face(trail: Trail) -> List<Trail> {
   ways
 }
 
-fn follows_toes(trail: Trail, slab: Slab) -> Bool {
+pub fn follows_toes(trail: Trail, slab: Slab) -> Bool {
   claim result == (pull_of_toes(trail, slab.prints) >= 0.0)
 
   covers = fit(trail, slab).covers
@@ -173,12 +173,6 @@ fn effect_of(knob: Change, trail: Trail, pairings: [Pairing]) -> List<Point> {
     Foot { cycle, footfall, .. } = pairing.foot
     more.foot(cycle, footfall).at - less.foot(cycle, footfall).at
   })
-}
-
-fn dot(a: [Point], b: [Point]) -> F64 {
-  var total = 0.0
-  for i, point in a { total += point.dot(b[i]) }
-  total
 }
 
 // How far apart two places of a template are, going by its handles, whichever way it faces.
