@@ -115,7 +115,7 @@ fn fit_nearby(trail: Trail, slab: Slab, free: [Point]) -> Trail? {
   if is_good(trail, slab, free) { trail } else { none }
 }
 
-fn is_good(trail: Trail, slab: Slab, free: [Point]) -> Bool {
+pub fn is_good(trail: Trail, slab: Slab, free: [Point]) -> Bool {
   found = fit(trail, slab)
   for i, print in slab.prints {
     if found.covers[i] and not free.has(print.at) { return false }

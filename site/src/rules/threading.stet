@@ -1,10 +1,10 @@
 // Threads an animal's trail through the chalked prints. The search only proposes trails, and the
 // survey decides. It goes by the prints' places and toes, and knows nothing of the slab's answer.
-import ./animals { Animal }
+import ./animals { Animal, Footfall }
 import ./geometry { Point }
 import ./pinning { Pin, Pinned }
-import ./settling { follows_toes }
-import ./slab { Print, Slab }
+import ./settling { follows_toes, is_good }
+import ./slab { Print, Rock, Slab }
 import ./survey { claims, reach, sits_on }
 import ./trail { Trail }
 
@@ -17,18 +17,30 @@ const leeway = 90.0
 // A guess is given up once a foot is this far from its print.
 const hopeless_gap = 1.5 * reach
 
-// This is none if no trail is found that claims them all.
-pub fn threaded(animal: Animal, chalked: [Print], slab: Slab) -> Trail? {
+// A guess that's being followed away from the chalk. `lacking` counts its feet that found no print.
+data Lead { guess: Pinned, lacking: Int = 0 }
+
+// Only this many are followed from each guess, and none once it lacks more prints than that. A foot
+// that seemed to lack one may be in the water by the end.
+const most_leads = 5
+const most_lacking = 2
+
+// `free` has the prints that have no maker. This is none if no trail is found that claims all of
+// those that are chalked.
+pub fn threaded(animal: Animal, chalked: [Print], slab: Slab, free: [Point]) -> Trail? {
   require chalked.size >= 2
   claim if result is some(trail) {
     trail.animal == animal and (every print in chalked { claims(trail, print) })
   }
 
-  guesses = through(animal, chalked.map(print => print.at)).sorted_by(guess => guess.strain())
-  trails = guesses
-    .map(guess => guess.tightened().trail())
+  trails = through(animal, chalked.map(print => print.at))
+    .flat_map(guess => followed(guess, slab.rock, free) + [Lead { guess }])
+    .sorted_by(lead => -lead.merit())
+    .map(lead => lead.guess.tightened().trail())
     .filter(trail => trail.animal == animal and claims_all(trail, chalked))
-  trails.first_where(trail => follows_toes(trail, slab)) else try trails.first()
+
+  // Of those that tie, this takes the first.
+  trails.min_by(trail => (not is_good(trail, slab, free), not follows_toes(trail, slab)))
 }
 
 fn claims_all(trail: Trail, prints: [Print]) -> Bool {
@@ -115,4 +127,55 @@ fn distinct(guesses: [Pinned]) -> List<Pinned> {
   }
 
   kept
+}
+
+// Four prints can leave a trail's far ends a long way out. So this goes outward a foot at a time,
+// and each print that it finds says where to look for the next.
+fn followed(guess: Pinned, rock: Rock, free: [Point]) -> List<Lead> {
+  feet = guess.cycles()
+    .flat_map(cycle => guess.shape.animal.rhythm().map(footfall => (cycle, footfall)))
+    .filter(
+      ((cycle, footfall)) => not guess.pins.any(
+        pin => (pin.cycle, pin.footfall) == (cycle, footfall)
+      )
+    )
+    .sorted_by(((cycle, footfall)) => distance_from_pins(guess, guess.foot_at(cycle, footfall)))
+
+  var leads: List<Lead> = [Lead { guess }]
+  for (cycle, footfall) in feet {
+    leads = leads.flat_map(lead => lead.stepped(cycle, footfall, rock, free))
+    leads.sort_by(lead => -lead.merit())
+    leads.truncate(most_leads)
+  }
+
+  leads
+}
+
+fn distance_from_pins(guess: Pinned, place: Point) -> F64 {
+  guess.pins.map(pin => pin.print.distance_to(place)).min() else panic("nothing is pinned")
+}
+
+// The foot may have made any free print near it, or none.
+fn Lead.stepped(self, cycle: Int, footfall: Footfall, rock: Rock, free: [Point]) -> List<Lead> {
+  foot = @guess.foot_at(cycle, footfall)
+  if not foot.is_in_scene() { return [self] }
+  doubt = 2.0 * reach + 0.15 * distance_from_pins(@guess, foot)
+  var leads = free
+    .filter(
+      print => print.distance_to(foot) <= doubt and not @guess.pins.any(pin => pin.print == print)
+    )
+    .map(print => Lead {
+      guess: @guess.with_pin(Pin { cycle, footfall, print }),
+      lacking: @lacking,
+    })
+    .filter(lead => is_hopeful(lead.guess))
+  lacking = @lacking + if rock.is_bare(foot) { 1 } else { 0 }
+  if lacking <= most_lacking { leads.push(Lead { guess: @guess, lacking }) }
+  leads
+}
+
+// A print counts for a trail if it's within 6 centimeters of its foot, and against it if it isn't.
+// So a trail gains nothing by straining for a stranger's print.
+fn Lead.merit(self) -> F64 {
+  F64(@guess.pins.size) - @guess.strain() / 36.0 - 4.0 * F64(@lacking)
 }

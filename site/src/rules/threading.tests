@@ -1,7 +1,8 @@
 import random { Rng }
 import ./geometry { toward }
-import ./helpers { hollow, point, small_slab }
+import ./helpers { box, hollow, point, small_slab }
 import ./puzzle { Puzzle }
+import ./survey { fit, survey }
 
 // One time in three, a number is at one of its limits.
 fn often_extreme(edit rng: Rng, low: F64, high: F64) -> F64 {
@@ -49,7 +50,7 @@ test "no animal is refused whose feet could come within 6 centimeters of every c
       chalked.push(hollow(at.x, at.y))
     }
 
-    found = threaded(trail.animal, chalked, Slab { rock, prints: chalked })
+    found = threaded(trail.animal, chalked, Slab { rock, prints: chalked }, [])
     expect (trail, found is none) == (trail, false)
   }
 }
@@ -60,19 +61,76 @@ test "a print that least squares would leave out of reach is brought within it" 
     .filter(foot => 90.0 < foot.at.x < 1110.0)
     .map(foot => hollow(foot.at.x + 6.0, foot.at.y))
   chalked[10].at.x -= 12.0
-  expect threaded(:hopper, chalked, Slab { ..small_slab(), prints: chalked }) is not none
+  expect threaded(:hopper, chalked, Slab { ..small_slab(), prints: chalked }, []) is not none
 }
 
 test "no trail is threaded past its animal's stride limits" {
   (stride, is_laid) = each((135.0, false), (150.0, true), (210.0, true), (225.0, false))
   chalked = List.filled_by(10, i => hollow(100.0 + F64(i) * stride / 2.0, [389.0, 411.0][i % 2]))
-  expect (threaded(:allosaur, chalked, Slab { ..small_slab(), prints: chalked }) is not none)
+  expect (threaded(:allosaur, chalked, Slab { ..small_slab(), prints: chalked }, []) is not none)
     == is_laid
 }
 
 test "a threaded trail follows the toes" {
   heading = each(90.0, 270.0)
   prints = small_slab().prints.map(print => Print { ..print, heading, wear: :worn })
-  found = threaded(:allosaur, prints[..4], Slab { ..small_slab(), prints })
+  found = threaded(:allosaur, prints[..4], Slab { ..small_slab(), prints }, [])
   expect found?.heading.is_near(heading, 0.1) == true
+}
+
+fn prints_of(trail: Trail, slab: Slab) -> List<Print> {
+  slab.prints.filter(print => claims_all(trail, [print]))
+}
+
+fn places_of(prints: [Print]) -> List<Point> { prints.map(print => print.at) }
+
+test "four prints of a slab's own trail give that whole trail, at least 99 times in 100" {
+  set_time_limit(300s)
+  var rng = random.new(1), tries = 0, successes = 0
+  for number in 1..=200 {
+    puzzle = Puzzle(number)
+    slab = puzzle.slab
+
+    // The slab fills up as it would in play.
+    for i, trail in puzzle.answer {
+      free = survey(puzzle.answer[..i], slab).unexplained(slab)
+      chalked = some_of(edit rng, 4, prints_of(trail, slab))
+      found = fit(threaded(trail.animal, chalked, slab, free) else panic("it was refused"), slab)
+      tries += 1
+      if found.missing() == 0 and found.covers == fit(trail, slab).covers { successes += 1 }
+
+      // Only hollows can leave it walking the wrong way.
+      if prints_of(trail, slab).any(print => print.wear != :hollow) {
+        expect toward(found.trail.heading).dot(toward(trail.heading)) > 0.0
+      }
+    }
+  }
+
+  expect tries > 900 and successes * 100 >= tries * 99
+}
+
+test "of two trails that lack no print, it takes the one whose prints have no maker" {
+  // After four steps, the allosaur could have veered to either side.
+  chalked = [hollow(350.0, 389.0), hollow(450.0, 411.0), hollow(550.0, 389.0), hollow(650.0, 411.0)]
+  (left, right) = (hollow(750.0, 377.0), hollow(750.0, 401.0))
+  slab = Slab {
+    rock: Rock { shore: box(300.0, 200.0, 800.0, 600.0) },
+    prints: chalked + [left, right],
+  }
+
+  (free, taken) = each((left, right), (right, left))
+  found =
+    threaded(:allosaur, chalked, slab, places_of(chalked + [free])) else panic("it was refused")
+  expect claims_all(found, [free]) and not claims_all(found, [taken])
+}
+
+test "it can't tell who made a print, or which foot" {
+  puzzle = Puzzle(7)
+  trail = puzzle.answer[each(0..6)]
+  disguised =
+    puzzle.slab.prints.map(print => Print { ..print, maker: :hopper, side: :left, limb: :fore })
+  [plain, blind] = [puzzle.slab, Slab { ..puzzle.slab, prints: disguised }].map(
+    slab => threaded(trail.animal, prints_of(trail, slab)[..4], slab, places_of(slab.prints))
+  ) else panic("there are two slabs")
+  expect plain is not none and plain == blind
 }
