@@ -1,7 +1,9 @@
 // What can be done with the chalk in hand.
 import ./dragging
 import ./game
+import ./rules/animals { Animal }
 import ./rules/geometry { Point }
+import ./rules/layout { enough_chalk }
 import ./rules/picking { nearest_print, print_near, print_toward }
 import ./views/stage
 
@@ -12,6 +14,21 @@ task hide_cursor {
   run while not game.holds_chalk
 
   @cursor = none
+}
+
+pub live can_lay = game.holds_chalk and game.layout.chalk.size >= enough_chalk
+
+// The animal that couldn't be laid through the chalk as it is now.
+pub var refused: Animal? = none
+
+task forget_refusal {
+  restart on game.layout, game.holds_chalk
+
+  @refused = none
+}
+
+pub fn lay(animal: Animal) {
+  @refused = if game.lay_through_chalk(animal) { none } else { animal }
 }
 
 pub fn take_or_put_down() {

@@ -191,3 +191,120 @@ test "saved chalk that's on no print, or on one that has a maker, is left out" {
   tab.click("Rub out")
   expect_chalk(tab, [])
 }
+
+const two_hops = [(741, 376), (737, 347), (643, 386), (643, 360)]
+
+test "a card that's refused changes nothing, and the right one lays its whole trail as one step" {
+  tab = open_with_chalk(42)
+  chalk(tab, two_hops)
+  before = tab.stored(:local, "riverbed")
+  tab.click("Lay Allosaur template")
+  expect tab.texts(css(".notebook .refusal"))
+    == ["The allosaur can't be laid through these 4 prints."]
+  expect tab.count(css(".template")) == 0 and tab.stored(:local, "riverbed") == before
+
+  tab.click("Lay Hopper template")
+  expect tab.texts(css("#tally, .laid strong, .laid small"))
+    == ["22 of 91 prints explained", "Hopper", "Fits 22 prints"]
+  expect_chalk(tab, [])
+  expect holds_chalk(tab) and tab.count(css(".refusal")) == 0
+  tab.press("n")
+  readings = tab.texts(css(".reading"))
+  expect readings[0].ends_with("° west") and readings[2].ends_with("right")
+
+  tab.click("Undo")
+  expect tab.count(css(".template")) == 0
+  expect_chalk(tab, two_hops)
+  tab.click("Undo")
+  expect_chalk(tab, two_hops[..3])
+}
+
+test "a refusal goes once the chalk has changed, or is put down" {
+  tab = open_with_chalk(42)
+  chalk(tab, two_hops)
+  tab.click("Lay Allosaur template")
+  expect tab.count(css(".refusal")) == 1
+  tab.click(each("Undo", "Rub out", "Chalk"))
+  expect tab.count(css(".refusal")) == 0
+}
+
+const four_steps = [(865, 570), (788, 517), (692, 504), (613, 454)]
+
+test "a wrong animal that reaches the chalk lies on it, until the next try takes its place" {
+  tab = open_with_chalk(1)
+  chalk(tab, four_steps)
+  tab.click("Lay Hopper template")
+  tried = tab.texts(css("#tally, .laid strong, .laid small"))
+  expect tried[..2] == ["0 of 31 prints explained", "Hopper"] and tried[2].ends_with("missing")
+  feet = List.filled_by(tab.count(css(".foot")), i => place_of(tab, ".foot:nth-of-type({i + 3})"))
+  for (x, y) in four_steps {
+    expect feet.any(foot => foot.distance_to(point(F64(x), F64(y))) <= 11.0)
+  }
+
+  expect_chalk(tab, four_steps)
+  tab.click("Lay Allosaur template")
+  expect tab.texts(css(".laid strong, .laid small")) == ["Allosaur", "Fits 12 prints"]
+  tab.click("Undo")
+  expect tab.texts(css("#tally, .laid strong, .laid small")) == tried
+  expect_chalk(tab, four_steps)
+}
+
+test "undoing a laying doesn't swap the template in hand for another" {
+  tab = open_with_chalk(1)
+  chalk(tab, four_steps)
+  for button in [
+    "Lay Hopper template",
+    "Chalk",
+    "Lay Sauropod template",
+    "Chalk",
+    "Lay Allosaur template",
+  ] {
+    tab.click(button)
+  }
+
+  expect tab.texts(css(".laid strong")) == ["Sauropod", "Allosaur"]
+  (held, still_held) = each(("sauropod", 1), ("allosaur", 0))
+  tab.click(css(".laid .{held} .plain"))
+  tab.click("Undo")
+  expect tab.texts(css(".laid strong")) == ["Hopper", "Sauropod"]
+  expect tab.count(css(".chosen")) == still_held and tab.count(css(".chosen.{held}")) == still_held
+}
+
+test "a card lays a plain template if it's dragged, or three prints are chalked, or the chalk is down" {
+  tab = open_with_chalk(42)
+  chalk(tab, two_hops)
+  use = each("drag", "Undo", "Chalk")
+  if use == "drag" {
+    tab.hover("Lay Hopper template")
+    tab.pointer_down()
+    tab.point_at(board(), 400.0, 700.0)
+    tab.point_at(board(), 600.0, 400.0)
+    tab.pointer_up()
+  } else {
+    tab.click(use)
+    tab.click("Lay Hopper template")
+  }
+
+  expect is_drawn_at(tab, ".hopper .bow", 600.0, 400.0) and not holds_chalk(tab)
+  expect_chalk(tab, two_hops[..if use == "Undo" { 3 } else { 4 }])
+}
+
+test "chalk alone solves the slab that has only hollows" {
+  tab = open_with_chalk(8)
+  for (title, places, tally) in [
+    ("Sauropod", [(122, 299), (386, 495), (757, 534), (1057, 671)], 18),
+    ("Iguanodon", [(730, 118), (732, 193), (995, 328), (1023, 396)], 27),
+    ("Hopper", [(664, 75), (641, 59), (603, 153), (579, 137)], 43),
+    ("Lame raptor", [(229, 649), (557, 397), (742, 350), (1142, 247)], 55),
+    ("Allosaur", [(198, 230), (397, 249), (596, 221), (883, 117)], 63),
+  ] {
+    chalk(tab, places)
+    tab.click("Lay {title} template")
+    expect tab.texts(css("#tally")) == ["{tally} of 63 prints explained"]
+  }
+
+  expect tab.count(css(".ghost-animal")) == 5
+  tab.click("Show templates")
+  tab.press("c")
+  expect tab.is_disabled("Chalk") and not holds_chalk(tab)
+}

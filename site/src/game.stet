@@ -122,6 +122,12 @@ pub fn lay(animal: Animal, near: Point) {
   set_trails(@trails + [new_template(animal, spot)])
 }
 
+// Returns false, and changes nothing, if the animal can't be laid through the chalk.
+pub fn lay_through_chalk(animal: Animal) -> Bool {
+  take_step(@layout.laid_through_chalk(animal, @puzzle.slab) else return false)
+  true
+}
+
 pub fn lay_answer(trail: Trail) {
   displaced = displaced_by(fit(trail, @puzzle.slab), @surveyed.fits, @chosen)
   choose(none)
@@ -172,10 +178,13 @@ pub fn redo() {
   if @history.redo(edit later) { return_to(later) }
 }
 
-// A step either moves one template where it lies in the list, or adds or lifts some and moves none.
+// Unless the step only moved the template in hand, that may have another place in the list, or
+// none.
 fn return_to(next: Layout) {
   laid = next.trails
-  if laid.size != @trails.size { choose(laid.find_where(trail => trail == @resting_trail)) }
+  is_move = laid.map(trail => trail.animal) == @trails.map(trail => trail.animal)
+    and without(laid, @chosen) == without(@trails, @chosen)
+  if not is_move { choose(laid.find_where(trail => trail == @resting_trail)) }
   keep(next)
 }
 

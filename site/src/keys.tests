@@ -1,6 +1,7 @@
 import test_tabs { BrowserTab, css, open_tab, wait }
 import ./near_misses { put_on_slab }
 import ./player { expect_chalk, hold, holds_chalk, is_drawn_at, place_of }
+import ./rules/animals { Animal }
 import ./rules/helpers { point }
 import ./rules/picking { print_near, print_toward }
 import ./rules/puzzle { Puzzle }
@@ -147,7 +148,7 @@ fn way_on(slab: Slab, from: Int, done: [Int]) -> (List<Text>, Int) {
   }
 }
 
-test "all 97 prints of the most crowded named slab can be chalked with the keyboard alone" {
+test "all 97 prints of slab 7 can be chalked with the keyboard alone, and each card is then refused" {
   set_time_limit(300s)
   slab = Puzzle(7).slab
   tab = open_tab("/?slab=7")
@@ -164,6 +165,15 @@ test "all 97 prints of the most crowded named slab can be chalked with the keybo
   }
 
   expect tab.texts(css("#chalked")) == ["97 prints chalked"] and tab.count(css(".chalked")) == 97
+  before = tab.stored(:local, "riverbed")
+  for animal in Animal.all {
+    tab.press_in("Lay {animal.title} template", "enter")
+    expect tab.texts(css(".refusal"))
+      == ["The {animal.title.lower_ascii()} can't be laid through these 97 prints."]
+  }
+
+  expect tab.texts(css("#chalked")) == ["97 prints chalked"] and tab.count(css(".template")) == 0
+  expect tab.stored(:local, "riverbed") == before
 }
 
 test "the cursor goes the way of the arrow, and stays in sight on a slab that's zoomed" {

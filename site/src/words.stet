@@ -1,5 +1,6 @@
 // What the page says about the templates.
 import ./ghosts/walker { speed }
+import ./rules/animals { Animal }
 import ./rules/survey { Fit, Survey }
 import ./rules/trail { Trail }
 
@@ -32,6 +33,10 @@ pub fn standing(fit: Fit, survey: Survey) -> Text {
 pub fn clue(trail: Trail) -> Text {
   maker = trail.animal.title.lower_ascii()
   "The marked prints are one {maker}'s. It was heading {compass(trail.heading)}. Ask again to have its trail laid."
+}
+
+pub fn refusal(animal: Animal, chalked: Int) -> Text {
+  "The {animal.title.lower_ascii()} can't be laid through these {chalked} prints."
 }
 
 // Says what to do next.

@@ -1,7 +1,12 @@
 // What the player has put on a slab: templates, and chalk on the prints that may belong together.
+import ./animals { Animal }
 import ./slab { Slab }
-import ./survey { makers_of, survey }
+import ./survey { claims, fit, makers_of, survey }
+import ./threading { count_claimed, threaded }
 import ./trail { Trail }
+
+// It takes this many chalked prints to lay a template through them.
+pub const enough_chalk = 4
 
 // `chalk` has places in the slab's list of prints.
 pub data Layout { trails: List<Trail> = [], chalk: List<Int> = [] }
@@ -42,4 +47,33 @@ pub fn Layout.tidied(self, slab: Slab) -> Layout {
   }
 
   Layout { trails: @trails, chalk }
+}
+
+// Lays a template with a foot on every chalked print, in the place of any earlier try at them. This
+// is none if the animal can't be laid there.
+pub fn Layout.laid_through_chalk(self, animal: Animal, slab: Slab) -> Layout? {
+  require @chalk.size >= enough_chalk and (every print in @chalk { 0 <= print < slab.prints.size })
+
+  spec marked = @chalk.map(print => slab.prints[print])
+  spec others = @trails.filter(trail => marked.count(print => claims(trail, print)) < 4)
+  claim if result is some(next) {
+    next.trails.last() is some(laid)
+      and laid.animal == animal
+      and (every print in @chalk { claims(laid, slab.prints[print]) })
+      and identical(next.trails[..], others + [laid])
+      and identical(next.chalk, @chalk)
+  }
+
+  // A trail that has been found is never lifted for a try.
+  claim if result is some(next)
+      and (every print in marked { makers_of(print, @trails, slab) == 0 }) {
+    every trail in @trails {
+      fit(trail, slab).missing() > 0 or (any kept in next.trails { identical(kept, trail) })
+    }
+  }
+
+  chalked = @chalk.map(print => slab.prints[print])
+  laid = try threaded(animal, chalked, slab, survey(@trails, slab).unexplained(slab))
+  trails = @trails.filter(trail => count_claimed(trail, chalked) < enough_chalk)
+  Layout { trails: trails + [laid], chalk: @chalk }
 }

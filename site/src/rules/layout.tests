@@ -12,3 +12,14 @@ test "a maker takes a print's chalk, and a template that's only passing over it 
   expect Layout { trails: [maker], chalk: [0, 1] }.tidied(small_slab()).chalk == []
   expect Layout { trails: [maker, maker], chalk: [0, 1] }.tidied(small_slab()).chalk == []
 }
+
+test "laying lifts each template that claimed four of the chalked prints, and no other" {
+  // At these strides, a template is on the middle four prints, or on the middle two.
+  (on_four, on_two) = (allosaur(stride: 188.0), allosaur(stride: 170.0))
+  before = [on_four, on_two, on_four]
+  (chalk, kept) = each(([1, 2, 3, 4], [on_two][..]), ([0, 1, 2, 3], before[..]))
+  next = Layout { trails: before, chalk }.laid_through_chalk(:allosaur, small_slab())
+    else panic("it was refused")
+  expect next.trails[..next.trails.size - 1] == kept
+  expect survey(next.trails, small_slab()).explained() == 6
+}

@@ -43,10 +43,14 @@ pub fn threaded(animal: Animal, chalked: [Print], slab: Slab, free: [Point]) -> 
   trails.min_by(trail => (not is_good(trail, slab, free), not follows_toes(trail, slab)))
 }
 
-fn claims_all(trail: Trail, prints: [Print]) -> Bool {
+pub fn count_claimed(trail: Trail, prints: [Print]) -> Int {
+  claim result == prints.count(print => claims(trail, print))
+
   feet = trail.feet()
-  prints.all(print => feet.any(foot => sits_on(foot, print)))
+  prints.count(print => feet.any(foot => sits_on(foot, print)))
 }
+
+fn claims_all(trail: Trail, prints: [Print]) -> Bool { count_claimed(trail, prints) == prints.size }
 
 // Finds each way of giving every place a foot of its own. The two that are furthest apart come
 // first, and then those that are furthest from both, so that each says as much as it can.

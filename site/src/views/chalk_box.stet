@@ -1,7 +1,8 @@
-// The chalk's buttons, and its count.
+// The chalk's buttons, its count, and any refusal to lay a template through it.
 import icons { Icon }
 import ../chalking
 import ../game
+import ../words
 
 pub view ChalkBox() {
   live count = game.layout.chalk.size
@@ -18,5 +19,8 @@ pub view ChalkBox() {
     </button>
     <p id="chalked" role="status">"{@count.with_noun("print", "prints")} chalked"</p>
     <button class="ghost small" disabled={@count == 0} on.click={game.rub_out()}>"Rub out"</button>
+    if chalking.refused is some(animal) {
+      <p class="refusal" role="alert">{words.refusal(animal, @count)}</p>
+    }
   </div>
 }

@@ -1,4 +1,5 @@
 // The templates to choose from. Each card shows a stretch of its animal's rhythm.
+import ../chalking
 import ../dragging
 import ../game
 import ../rules/animals { Animal }
@@ -35,7 +36,9 @@ view Card(animal: Animal) {
 
   // The browser sends a click at the end of a drag too. One from the keyboard has a count of 0.
   fn click(event: PointerEvent) {
-    if @carry != :dropped or event.click_count == 0 { game.lay(animal, stage.middle_of_view()) }
+    if @carry != :dropped or event.click_count == 0 {
+      if chalking.can_lay { chalking.lay(animal) } else { game.lay(animal, stage.middle_of_view()) }
+    }
     @carry = :idle
   }
 
