@@ -1,6 +1,7 @@
 // What the page says about the templates.
 import ./ghosts/walker { speed }
 import ./rules/animals { Animal }
+import ./rules/layout { enough_chalk }
 import ./rules/survey { Fit, Survey }
 import ./rules/trail { Trail }
 
@@ -39,10 +40,15 @@ pub fn refusal(animal: Animal, chalked: Int) -> Text {
   "The {animal.title.lower_ascii()} can't be laid through these {chalked} prints."
 }
 
-// Says what to do next.
-pub fn advice(survey: Survey, chosen: Int?) -> Str {
+// Says what to do next. `chalked` is the count of chalked prints, if the chalk is in hand.
+pub fn advice(survey: Survey, chosen: Int?, chalked: Int?) -> Str {
+  if chalked is some(count) and survey.explained() < survey.claimants.size {
+    if count >= enough_chalk { return "Pick an animal's card, to lay it through the chalk." }
+    return "Tap four prints that one animal may have left, or use the arrows and Space."
+  }
+
   if survey.fits.is_empty() {
-    return "Pick a template that looks like some of the prints, to lay it on the slab."
+    return "Pick a template that looks like some of the prints, or chalk four of one trail first."
   }
 
   if survey.is_solved() {
@@ -60,6 +66,6 @@ pub fn advice(survey: Survey, chosen: Int?) -> Str {
   } else if survey.fits.any(fit => fit.missing() > 0) {
     "A template still has feet on bare rock. Press it to pick it up again."
   } else {
-    "Who left the rest? Pick another template."
+    "Who left the rest? Pick another template, or chalk four prints of one trail."
   }
 }

@@ -29,6 +29,11 @@ pub view Help(on.close) {
         <strong>"Bend"</strong>" it by the diamond. When it's nearly right, it settles into place."
       </li>
     </ol>
+    <p>
+      <strong>"Or use chalk."</strong>
+      " Press Chalk, and tap four or more prints that you think belong together. A second tap rubs one clean. Then pick an animal's card, and its template is laid through them, if it can be. Chalk is only a note, and goes from a print once a trail explains it."
+    </p>
+    <p>"With chalk in hand, the arrow keys go from print to print, and Space chalks one."</p>
     <Legend/>
     <details>
       <summary>"Keys"</summary>

@@ -30,12 +30,14 @@ pub view Notebook() {
 }
 
 view Work() {
+  live chalked = if game.holds_chalk { some(game.layout.chalk.size) } else { none }
+
   <ChalkBox/>
   <p class="advice" role="status">
     if hints.clue is some(clue) {
       {words.clue(clue.trail)}
     } else {
-      {words.advice(game.surveyed, game.chosen)}
+      {words.advice(game.surveyed, game.chosen, @chalked)}
     }
   </p>
   <ul class="laid" aria-label="Templates on the slab" tabindex="-1">

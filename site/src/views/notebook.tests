@@ -1,5 +1,5 @@
 import test_tabs { css, open_tab }
-import ../player { drag, hold, is_drawn_at, solve, trace_trail }
+import ../player { chalk, drag, hold, is_drawn_at, place_of, solve, trace_trail }
 import ../rules/helpers { point }
 import ../rules/puzzle { Puzzle }
 
@@ -84,4 +84,38 @@ test "a template that is laid during a drag isn't taken over by it" {
   tab.pointer_up()
   expect tab.texts(css(".laid strong")) == ["Allosaur", "Hopper"]
   expect is_drawn_at(tab, ".hopper .bow", 600.0, 490.0)
+}
+
+test "the advice offers the chalk and then says how to use it, and the help explains it" {
+  tab = open_tab("/")
+  expect tab.has_text(css(".advice"), "or chalk four")
+  tab.click("Chalk")
+  for place in [(865, 570), (788, 517), (692, 504), (613, 454)] {
+    expect tab.has_text(css(".advice"), "Tap four prints")
+    chalk(tab, [place])
+  }
+
+  expect tab.has_text(css(".advice"), "Pick an animal's card")
+  tab.click("Lay Allosaur template")
+  tab.click("Chalk")
+  expect tab.has_text(css(".advice"), "or chalk four")
+  tab.click("How to play")
+  tab.click(css("summary"))
+  expect tab.has_text(css("dialog"), "Or use chalk.")
+    and tab.has_text(css(".keys"), "Chalk a print")
+}
+
+test "chalk changes neither the tally nor a hint" {
+  (plain, chalked) = (open_tab("/?slab=76"), open_tab("/?slab=76", browser: "other"))
+  chalked.click("Chalk")
+  chalk(chalked, [(704, 714), (866, 536)])
+  for button in ["Hint", "Lay it for me", "Hint"] {
+    for tab in [plain, chalked] { tab.click(button) }
+    expect chalked.texts(css("#tally, .laid li")) == plain.texts(css("#tally, .laid li"))
+    if button != "Hint" { continue }
+    expect chalked.texts(css(".advice")) == plain.texts(css(".advice"))
+    for n in 1..=4 {
+      expect place_of(chalked, ".clue:nth-child({n})") == place_of(plain, ".clue:nth-child({n})")
+    }
+  }
 }
