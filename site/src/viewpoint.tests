@@ -1,6 +1,6 @@
-import test_tabs { BoundingBox, BrowserTab, css, open_blank_tab }
+import test_tabs { BoundingBox, BrowserTab, css, open_blank_tab, wait }
 import ./near_misses { put_on_slab }
-import ./player { solve }
+import ./player { board, chalk, expect_chalk, solve }
 import ./rules/animals { Animal }
 import ./rules/handling { Change, changed }
 import ./rules/puzzle { Puzzle }
@@ -158,4 +158,80 @@ test "on a phone the slab stands on end, and the pointer and the arrows still ag
 
   solve(tab, 1)
   expect tab.is_visible("2 animals crossed the riverbed")
+}
+
+test "from 320 pixels wide, the title takes two lines at most" {
+  set_time_limit(120s)
+  tab = open_at_size(320, 568)
+  tab.set_frame_rate(4)
+  for width in widths {
+    tab.resize(width, 568)
+    expect (width, tab.bounding_box(css("h1")).height < 40.0) == (width, true)
+    expect not tab.overflows_horizontally(css(".masthead, h1"))
+  }
+}
+
+const phones = [
+  (320, 568), (340, 640), (360, 640), (375, 667), (390, 664), (390, 800), (430, 740), (430, 932),
+  (568, 320), (667, 375), (844, 390),
+]
+
+fn expect_in_sight(tab: BrowserTab, targets: [Text], width: Int, height: Int) {
+  notebook = tab.bounding_box(css(".notebook"))
+  for target in targets {
+    box = tab.bounding_box(target)
+    is_in_sight = lies_inside(box, window(width, height)) and lies_inside(box, notebook)
+    expect (width, height, target, is_in_sight) == (width, height, target, true)
+  }
+}
+
+test "on a phone, the chalk's button, its count and the longest refusal show without scrolling" {
+  set_time_limit(120s)
+  tab = open_at_size(320, 568)
+  tab.visit("/?slab=7")
+  tab.click("Chalk")
+  chalk(
+    tab,
+    Puzzle(7).slab.prints[..10]
+      .map(print => (print.at.x.to_int_clamped(), print.at.y.to_int_clamped())),
+  )
+  tab.click("Lay Lame raptor template")
+  for (width, height) in phones {
+    tab.resize(width, height)
+    expect_in_sight(tab, ["Chalk", css("#chalked"), "Rub out", css(".refusal")], width, height)
+  }
+}
+
+test "on a phone, prints are chalked and a trail is laid through them by touch, zoomed in or not" {
+  set_time_limit(120s)
+  ((width, height), is_zoomed) = (each((320, 568), (390, 800)), each(false, true))
+  tab = open_at_size(width, height)
+  tab.visit("/?slab=42")
+  tab.tap("Chalk")
+  if is_zoomed { tab.tap("Zoom in") }
+  wait(1s)
+  scene = tab.bounding_box(css(".scenery"))
+  places = [(741, 376), (737, 347), (643, 386), (643, 360)]
+  for (x, y) in places {
+    tab.finger_down(board(), F64(x), F64(y))
+    tab.finger_up()
+  }
+
+  tab.tap("Lay Allosaur template")
+  wait(1s)
+  expect_chalk(tab, places)
+  expect tab.texts(css(".refusal")) == ["The allosaur can't be laid through these 4 prints."]
+  expect_in_sight(tab, ["Chalk", css("#chalked"), css(".refusal")], width, height)
+  expect tab.bounding_box(css(".scenery")) == scene
+  frame = inset(tab.bounding_box(css(".zoomable-frame")), 0.1)
+  expect lies_inside(frame, window(width, height))
+    and (is_zoomed or lies_inside(inset(scene, 0.2), frame))
+  expect lies_inside(tab.bounding_box(css(".tray")), window(width, height))
+  expect not tab.bounding_boxes(css("button")).any(button => button.overlaps(frame))
+
+  tab.tap("Lay Hopper template")
+  expect tab.texts(css("#tally, .laid small")) == ["22 of 91 prints explained", "Fits 22 prints"]
+  expect_chalk(tab, [])
+  tab.tap("Undo")
+  expect_chalk(tab, places)
 }

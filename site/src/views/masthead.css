@@ -10,3 +10,10 @@ h1 { margin: 0 auto 0 0; font-size: 1.5rem; font-weight: 500; letter-spacing: 0;
   /* The words are still there for a screen reader. */
   .word { position: absolute; width: 1px; height: 1px; overflow: hidden; clip-path: inset(50%); }
 }
+
+/* The buttons give the title room for two words a line. */
+@media (width < 22.5rem) {
+  .masthead { gap: 0.1rem; }
+  h1 { font-size: 0.95rem; }
+  button { width: 2rem; }
+}

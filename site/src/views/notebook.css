@@ -35,9 +35,15 @@ li small { margin-inline-start: auto; color: var(--muted-foreground); font-size:
 .mark { display: grid; place-items: center; flex: none; width: 1rem; height: 1rem; border: 1.5px solid var(--tint); border-radius: 50%; color: var(--card); font-size: 0.65rem; }
 .sound .mark { background: var(--tint); }
 
-/* Under the slab, only the top of the notebook shows, so what to do next comes first. */
+/* On a phone that's on its side, the chalk has to show without scrolling. */
+@media (max-height: 34rem) {
+  .notebook { padding-top: 0.6rem; }
+  .notebook > :global(.chalk-box) { order: -1; }
+}
+
+/* Under the slab, only the top of the notebook shows, so the chalk and what to do next come first. */
 @media (max-aspect-ratio: 4/5) {
-  .notebook { gap: 0.5rem; margin: 0 0.5rem 0.5rem; padding: 0.6rem 0.9rem 1rem; }
-  .advice, .notebook > :global(.findings) { order: -1; }
+  .notebook { gap: 0.5rem; margin: 0 0.5rem 0.5rem; padding: 0.4rem 0.7rem 1rem; }
+  .advice, .notebook > :global(.chalk-box), .notebook > :global(.findings) { order: -1; }
   hgroup { order: 1; margin-top: 0.6rem; }
 }

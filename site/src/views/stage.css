@@ -41,7 +41,7 @@
 
 /* viewpoint.stet has to agree with this query, and with the turn. */
 @media (max-aspect-ratio: 4/5) {
-  .stage { height: min(150vw + 2.5rem, 100svh - var(--outside-stage, 11.5rem)); }
+  .stage { height: min(150vw + 2.5rem, 100svh - var(--outside-stage, 13.25rem)); }
   .picture { width: min(100cqw, 100cqh / 1.5); aspect-ratio: 2 / 3; }
   .layers { inset: 50% auto auto 50%; width: 150%; aspect-ratio: 3 / 2; translate: -50% -50%; rotate: 90deg; }
 
@@ -53,5 +53,5 @@
 
 /* The tray has two rows here. */
 @media (width < 22.5rem) {
-  .stage { --outside-stage: 13rem; }
+  .stage { --outside-stage: 15.6rem; }
 }

@@ -23,6 +23,9 @@ small { color: var(--muted-foreground); font-size: 0.72rem; }
 @media (max-width: 62rem), (max-height: 34rem) {
   .tray { gap: 0.25rem; padding: 0 0.5rem 0.5rem; }
   .pattern { padding: 0.25rem 0.1rem; }
+
+  /* A card that has been tapped stays hovered, and would rise over a slab that's zoomed. */
+  .pattern:hover { translate: none; }
   svg { height: min(7cqw, 2.4rem); }
   strong { font-size: clamp(0.66rem, 2.7cqw, 0.9rem); }
   small { display: none; }
