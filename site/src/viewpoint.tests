@@ -235,3 +235,23 @@ test "on a phone, prints are chalked and a trail is laid through them by touch, 
   tab.tap("Undo")
   expect_chalk(tab, places)
 }
+
+test "on a laptop, Turn around and Next slab stay in sight, however many templates are laid" {
+  set_time_limit(120s)
+  (width, height) = each((1280, 720), (1024, 640), (1440, 820))
+  tab = open_blank_tab()
+  if each(false, true) { tab.add_touch_screen() }
+  tab.resize(width, height)
+  tab.visit("/?slab=7")
+  tab.set_frame_rate(4)
+  answer = Puzzle(7).answer
+  loose = answer.map(trail => changed(trail, Change { turn: 20.0 }))
+  for trails in [answer[..5], loose[..5], loose + answer] {
+    put_on_slab(tab, 7, trails)
+    tab.press("n")
+    expect_in_sight(tab, ["Chalk", "Lift template 1", "Turn around"], width, height)
+  }
+
+  put_on_slab(tab, 7, answer)
+  expect_in_sight(tab, ["Show templates", "Next slab"], width, height)
+}

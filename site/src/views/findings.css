@@ -10,3 +10,9 @@ small { color: var(--muted-foreground); font-size: 0.8rem; }
 .buttons { display: flex; flex-wrap: wrap; gap: 0.5rem; }
 .buttons > button { flex: auto; }
 .buttons > a { flex: 100%; }
+
+/* As in notebook.css, the list gives way so that the buttons stay in sight. */
+@media (min-height: 40rem) and (aspect-ratio > 4/5) {
+  .findings { min-height: 0; }
+  ul { overflow-y: auto; }
+}

@@ -35,6 +35,23 @@ li small { margin-inline-start: auto; color: var(--muted-foreground); font-size:
 .mark { display: grid; place-items: center; flex: none; width: 1rem; height: 1rem; border: 1.5px solid var(--tint); border-radius: 50%; color: var(--card); font-size: 0.65rem; }
 .sound .mark { background: var(--tint); }
 
+/* Beside the slab, a long list scrolls by itself, so that the buttons under it stay in sight. */
+@media (min-height: 40rem) and (aspect-ratio > 4/5) {
+  .laid:has(li) { min-height: 3.4rem; overflow-y: auto; }
+  li > button { outline-offset: -2px; }
+}
+
+/* On a laptop, this leaves room for a row for each animal. */
+@media (max-height: 50rem) and (aspect-ratio > 4/5) {
+  .notebook { gap: 0.45rem; padding-block: 0.8rem; }
+  h2 { font-size: 1.35rem; }
+  .tally p { margin: 0; }
+  progress { margin-bottom: 0.3rem; }
+  .advice { margin: 0; font-size: 0.92rem; line-height: 1.25; }
+  .laid { gap: 0; }
+  li > .plain { padding-block: 0.2rem; }
+}
+
 /* On a phone that's on its side, the chalk has to show without scrolling. */
 @media (max-height: 34rem) {
   .notebook { padding-top: 0.6rem; }
