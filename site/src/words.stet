@@ -42,7 +42,8 @@ pub fn refusal(animal: Animal, chalked: Int) -> Text {
 
 // Says what to do next. `chalked` is the count of chalked prints, if the chalk is in hand.
 pub fn advice(survey: Survey, chosen: Int?, chalked: Int?) -> Str {
-  if chalked is some(count) and survey.explained() < survey.claimants.size {
+  makers = List.filled_by(survey.claimants.size, print => survey.makers(print))
+  if chalked is some(count) and makers.count(found => found == 0) >= enough_chalk {
     if count >= enough_chalk { return "Pick an animal's card, to lay it through the chalk." }
     return "Tap four prints that one animal may have left, or use the arrows and Space."
   }

@@ -1,4 +1,5 @@
 import test_tabs { css, open_tab }
+import ../near_misses { Attempt, put_on_slab }
 import ../player { chalk, drag, hold, is_drawn_at, place_of, solve, trace_trail }
 import ../rules/helpers { point }
 import ../rules/puzzle { Puzzle }
@@ -118,4 +119,13 @@ test "chalk changes neither the tally nor a hint" {
       expect place_of(chalked, ".clue:nth-child({n})") == place_of(plain, ".clue:nth-child({n})")
     }
   }
+}
+
+test "with chalk in hand and no print left to chalk, the advice says what's wrong instead" {
+  (attempt, advice) =
+    each((Attempt.last_doubled, "circled prints"), (Attempt.spare_on_rock, "Lift it off"))
+  tab = open_tab("/")
+  put_on_slab(tab, 1, attempt.trails(1))
+  tab.click("Chalk")
+  expect tab.has_text(css(".advice"), advice)
 }
