@@ -9,6 +9,9 @@ night falls, and the animals walk across again in outline.
 3. Pull the other ring to turn it and stretch its stride, and the diamond to bend it. When it's
    nearly right it settles into place, and turns to follow the toes.
 
+Or take up the chalk, tap four prints that seem to belong together, and click an animal's card to lay
+its template through them.
+
 Sliders and keys do the same, and the help lists the keys. Eight slabs bring in bends, pools, broken
 rock and wear, and 991 more lie downriver. A slab's address gives everyone the same one. Your work
 is saved in the browser, and the shelf, under "Slabs", leads back to it.
@@ -84,10 +87,16 @@ On any screen from 320 pixels wide:
 - The title takes two lines at most.
 - On a phone, "Chalk", its count and a refusal can be seen without scrolling.
 
+On a laptop, from 640 pixels high, the notebook's list scrolls by itself if it has to, so that "Turn
+around" and "Next slab" stay in sight.
+
 ## Limits
 
 - A browser that's killed may lose its last minute of moves.
 - A move can be lost if two tabs save within a few milliseconds.
+- A foot claims a print from 11 cm, but an animal that can't come within 6 cm of all the chalk may be
+  refused. The search can also miss a way to lack no print that only just works.
+- A tab that's still running a version from before chalk drops all the chalk when it saves.
 - In a window that's nearly square and under about 370 pixels wide, the notebook leaves the slab very
   little room, and "Zoom in" is cut off.
 
@@ -104,14 +113,16 @@ judge that works them out in other ways (rules/model.tests).
   and each print is trodden by just one of them. There's such a parade exactly when the trails explain
   the slab and no template is in hand. That the page passes in the trails and the slab that it shows,
   and draws what comes back, is only tested.
-- **A save** changes nothing if the slab's saved trails aren't those that the player was looking at.
-  Otherwise it keeps the trails that it's given, and marks the slab as solved exactly when they
-  explain it or it was marked before. It changes no other slab's work or mark. The compiler checks
-  that the page saves through one function alone. What that function is given and how a save is read
-  back are only tested. A mark that's read from storage is believed.
+- **A save** changes nothing if the slab's saved trails and chalk aren't those that the player was
+  looking at. Otherwise it keeps the trails that it's given, and the chalk that's on prints with no
+  maker. It marks the slab as solved exactly when the trails explain it or it was marked before, so
+  chalk has no say in that. It changes no other slab's work or mark. The compiler checks that the page
+  saves through one function alone. What that function is given and how a save is read back are only
+  tested. A mark that's read from storage is believed.
 - **The shelf's list** has just the slabs from 9 to 999 that are begun or marked as solved, once each
-  and in order. So any slab with a saved template or a mark is listed, unless it's one of the first
-  eight. That the shelf draws the cards and that list, what each says and where it leads are only tested.
+  and in order. So any slab with a saved template, chalk or a mark is listed, unless it's one of the
+  first eight. That the shelf draws the cards and that list, what each says and where it leads are only
+  tested.
 - **The tally** is the number of prints that have just one maker, which is a trail that claims the
   print and lacks none. It's full on a solved slab. That the notebook and the shelf show it
   is only tested.
@@ -128,6 +139,13 @@ judge that works them out in other ways (rules/model.tests).
   way to it is the player's own find of that trail if there is one, or else a loose one of that
   animal, and then the one in hand if that will do. What counts as a find or as loose, and laying the
   trail, are only tested.
+- **Chalk** is kept on just those chalked prints that have no maker, once each. Chalking or rubbing one
+  print changes no other, and no template. That the page shows only the chalk that's kept, and which
+  print a tap picks, are only tested.
+- **If a template is laid through chalk,** it's the card's animal, and claims every chalked print. The
+  search checks that of its answer on every call. Just the templates that claimed four or more of those
+  prints are lifted, and never one that lacks no print. That one is laid when it should be, that it's
+  the best one, and that a refusal changes nothing on the page are only tested.
 
 That every slab that's shown has an answer is checked each time a slab is made, and a test makes all
 999.
@@ -139,31 +157,38 @@ That every slab that's shown has an answer is checked each time a slab is made, 
 - **That the page agrees with the rules.** Right answers and near misses are put on a few slabs, and
   the animals, the advice and the shelf are read back. So is every outline of eleven slabs, and every
   print of five. Each named slab is solved with a pointer.
-- **The rest of the page:** dragging, touch, the keys, undo, addresses, two tabs at once, a save from
+- **The rest of the page:** dragging, touch, chalking, the keys, undo, addresses, two tabs at once, a save from
   the first version, damaged saves, a shelf with all 991 listed, and the layout at six sizes.
 - **The tray's names, and that no button is on the slab,** at 114 sizes from 320x320 to 1920x1180, in
   one font. Every slab's shore is checked to lie inside the space that's kept clear.
 - **That a straight template settles on a curved trail** once its rings are on the prints. It has to
   do so 7 times in 8 on the first 200 slabs, and on one trail that bends each way.
+- **That an animal within 6 cm of the chalk is never refused,** on 1,500 trails, many of them at their
+  limits, with every print the full 6 cm off.
+- **That four prints of a slab's own trail give that whole trail,** facing the way of its toes. It has
+  to do so 99 times in 100 on the first 200 slabs. In one run of 15,000 on all 999, it never missed.
+- **That the arrows lead from any print to any other,** on all 999 slabs.
+- **That chalk changes no tally or hint.** The code that works those out is never given the chalk.
 - **That the ghosts' feet land on their trails.** Their speeds come from Alexander's formula for
   trackways, with hip heights that are made up.
 
-The colors and the ghosts' shapes were only judged by eye.
+The colors, the ghosts' shapes, and that chalk looks like chalk and hides no toes were only judged by
+eye.
 
 ## The code
 
 | In site/src | What it has |
 |-|-|
-| rules/ | Trails, the verdict (survey.stet), the parade (solution.stet), what's saved (logbook.stet), moving and settling a template, and making slabs |
+| rules/ | Trails, the verdict (survey.stet), the parade (solution.stet), what's saved (logbook.stet), moving and settling a template, chalk (layout.stet) and the search for a trail through it (threading.stet, pinning.stet), and making slabs |
 | ghosts/ | The animals' bodies, and how they move as they walk |
-| game.stet and the files beside it | The state, dragging, keys, hints, saving and wording |
+| game.stet and the files beside it | The state, dragging, chalking, keys, hints, saving and wording |
 | views/ | The drawings and the controls, each with its style sheet |
 
 A slab is made from its number, so a change to the rhythms, the recipes or the terrain changes the
-slabs under people's saved templates. The fingerprints in rules/puzzle.tests notice that.
+slabs under people's saved templates and chalk. The fingerprints in rules/puzzle.tests notice that.
 
-The page uses Stet's look, zoomable, undo, dialog, shortcuts, tooltips and icons. It leaves out
-extra/gestures, since zoomable already pans and pinches, and a template's handles need the pointer's
+The page uses Stet's look, zoomable, undo, dialog, shortcuts, tooltips and icons. It uses
+extra/gestures only to tell a tap from a pan or a pinch, since a template's handles need the pointer's
 place and not its motion. It has no toasts, since the notebook's advice should stay until it's been
 followed. The shelf's list isn't an extra/data_table, since it's only links in one order, and a table
 is given all its rows, which would mean making every listed slab for its tally.
