@@ -164,9 +164,9 @@ That every slab that's shown has an answer is checked each time a slab is made, 
 - **That a straight template settles on a curved trail** once its rings are on the prints. It has to
   do so 7 times in 8 on the first 200 slabs, and on one trail that bends each way.
 - **That an animal within 6 cm of the chalk is never refused,** on 1,500 trails, many of them at their
-  limits, with every print the full 6 cm off.
+  limits, with every print the full 6 cm off. One run of 300,000 had no refusal either.
 - **That four prints of a slab's own trail give that whole trail,** facing the way of its toes. It has
-  to do so 99 times in 100 on the first 200 slabs. In one run of 15,000 on all 999, it never missed.
+  to do so 99 times in 100 on the first 200 slabs. In one run of 15,000 on all 999, it missed once.
 - **That the arrows lead from any print to any other,** on all 999 slabs.
 - **That chalk changes no tally or hint.** The code that works those out is never given the chalk.
 - **That the ghosts' feet land on their trails.** Their speeds come from Alexander's formula for

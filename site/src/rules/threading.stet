@@ -8,8 +8,9 @@ import ./slab { Print, Rock, Slab }
 import ./survey { claims, reach, sits_on }
 import ./trail { Trail }
 
-// Two prints say nothing of a trail's bend, so the search begins from each of these.
-const first_bends = [0.0, 4.0, -4.0, 8.0, -8.0]
+// Two prints say nothing of a trail's bend, so the search begins from each of these. At a stride
+// limit, only those on one side of the true bend will do, and that one has to be within `leeway`.
+const first_bends = [0.0, 2.0, -2.0, 4.0, -4.0, 6.0, -6.0, 8.0, -8.0]
 
 // A chalked print is tried with each foot that's this near it, while the bend is still a guess.
 const leeway = 90.0

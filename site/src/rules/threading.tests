@@ -55,6 +55,16 @@ test "no animal is refused whose feet could come within 6 centimeters of every c
   }
 }
 
+test "a long trail is found at its longest stride and a sharp bend" {
+  chalked = [
+    (640.6, 439.0), (1108.7, 303.5), (764.7, 510.5), (867.9, 419.0), (914.1, 399.1), (817.0, 504.1),
+    (101.7, 323.4), (1073.4, 333.7), (566.7, 516.8), (450.6, 420.0), (67.6, 188.3), (242.9, 327.4),
+    (205.7, 313.5), (687.6, 437.4), (265.6, 435.7), (415.1, 402.5), (508.8, 512.9), (321.5, 459.3),
+    (1001.1, 455.3), (1050.5, 421.9),
+  ].map(((x, y)) => hollow(x, y))
+  expect threaded(:sauropod, chalked, Slab { ..small_slab(), prints: chalked }, []) is not none
+}
+
 test "a print that least squares would leave out of reach is brought within it" {
   trail = Trail(:hopper, point(600.0, 400.0), 90.0, 90.0, 0.0)
   var chalked = trail.feet()
