@@ -39,6 +39,7 @@ view Card(animal: Animal) {
     if @carry != :dropped or event.click_count == 0 {
       if chalking.can_lay { chalking.lay(animal) } else { game.lay(animal, stage.middle_of_view()) }
     }
+
     @carry = :idle
   }
 
