@@ -70,6 +70,19 @@ With chalk:
 - Each chalking, rubbing out or laying is one step for Undo, which brings back any chalk that a move
   took. Chalk is saved and shared as templates are, and any that can't be read is left out.
 
+After "Who's left?":
+
+- The notebook says how many trails are still to find, and each card how many of those are its
+  animal's. The cards' numbers always add up to the notebook's.
+- The trails that are counted are those of the slab's own answer. One is found once each of its prints
+  has a maker, whichever animal's template that is. So a loose template finds nothing, nor does one
+  that's a print short, and two on the same prints count once. The numbers move with the tally.
+- A card with none left is gray and has no number. It can still be laid, since an answer that uses its
+  animal is accepted like any other.
+- It can't be turned off, and lasts until the slab is changed or the page is reloaded. It isn't saved,
+  and each tab asks for itself. None of it shows while the animals walk.
+- Asking changes no template, chalk, tally or save, and is no step for Undo.
+
 On the shelf:
 
 - A slab is begun if a template or chalk lies on it and it has never been solved.
@@ -83,6 +96,8 @@ On the shelf:
 On any screen from 320 pixels wide:
 
 - The slab and the whole tray show at once, and each of the tray's names is whole and inside its card.
+- A card's number is inside it too, covers no name, and takes no room from the slab.
+- In the list of who crossed, no line breaks between a number and its unit.
 - No button covers any part of a print. The zoom buttons have a strip under the slab or beside it.
 - The title takes two lines at most.
 - On a phone, "Chalk", its count and a refusal can be seen without scrolling.
