@@ -249,8 +249,11 @@ test "on a laptop, Turn around and Next slab stay in sight, however many templat
   for trails in [answer[..5], loose[..5], loose + answer] {
     put_on_slab(tab, 7, trails)
     tab.press("n")
-    expect_in_sight(tab, ["Chalk", "Lift template 1", "Turn around"], width, height)
+    expect_in_sight(tab, ["Who's left?", "Chalk", "Lift template 1", "Turn around"], width, height)
   }
+
+  tab.click("Who's left?")
+  expect_in_sight(tab, [css("#who-is-left"), "Lift template 1", "Turn around"], width, height)
 
   put_on_slab(tab, 7, answer)
   expect_in_sight(tab, ["Show templates", "Next slab"], width, height)

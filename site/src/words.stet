@@ -36,6 +36,11 @@ pub fn clue(trail: Trail) -> Text {
   "The marked prints are one {maker}'s. It was heading {compass(trail.heading)}. Ask again to have its trail laid."
 }
 
+pub fn still_to_find(count: Int) -> Text {
+  if count == 0 { return "Every trail is found" }
+  "{count.with_noun("trail", "trails")} still to find"
+}
+
 pub fn refusal(animal: Animal, chalked: Int) -> Text {
   "The {animal.title.lower_ascii()} can't be laid through these {chalked} prints."
 }

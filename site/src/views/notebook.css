@@ -19,6 +19,13 @@ h2 { font-size: 1.65rem; font-weight: 500; letter-spacing: 0; }
 .tally strong { color: var(--foreground); font-size: 1.3rem; font-variant-numeric: tabular-nums; }
 progress { width: 100%; }
 
+/* The question shares a row with the bar, since a laptop has no height to spare. */
+.tally:has(#who-is-left) { grid-template-columns: minmax(0, 1fr) auto; align-items: center; gap: 0 0.6rem; }
+.tally:has(#who-is-left) progress { margin: 0; }
+#tally { grid-column: 1 / -1; }
+#who-is-left { display: grid; align-items: center; min-height: 2rem; color: var(--foreground); outline: none; }
+#who-is-left button { padding-inline: 0.55rem; }
+
 /* The least height keeps the list still while the words change. */
 .advice { flex: none; min-height: 4.4rem; font: italic 1rem/1.35 var(--font-heading); }
 

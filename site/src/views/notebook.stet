@@ -1,5 +1,6 @@
 // The column beside the slab: how far along it is, and how each template lies.
 import icons { Icon }
+import ../asking
 import ../game
 import ../hints
 import ../rules/recipes { recipe }
@@ -24,9 +25,21 @@ pub view Notebook() {
     <div class="tally">
       <p id="tally"><strong>"{@explained}"</strong>" of {@total} prints explained"</p>
       <progress aria-labelledby="tally" max={@total} value={@explained}></progress>
+      if not game.is_parading { <WhoIsLeft/> }
     </div>
     if game.parade is some(solution) { <Findings solution={solution}/> } else { <Work/> }
   </aside>
+}
+
+// The line takes the focus when the button goes, so a screen reader reads it and keeps its place.
+view WhoIsLeft() {
+  <div id="who-is-left" role="status" tabindex="-1">
+    if asking.left is some(left) {
+      {words.still_to_find(left.size)}
+    } else {
+      <button class="small" on.click={asking.ask()}>"Who's left?"</button>
+    }
+  </div>
 }
 
 view Work() {

@@ -1,0 +1,167 @@
+import test_tabs { BrowserTab, css, open_tab }
+import ./near_misses { put_on_slab }
+import ./player { chalk, expect_chalk, hold, holds_chalk, open_with_chalk, place_of, trace_trail }
+import ./rules/helpers { point }
+import ./rules/puzzle { Puzzle }
+
+with test_tabs
+
+fn open_and_ask(number: Int) -> BrowserTab {
+  tab = open_tab("/?slab={number}")
+  tab.click("Who's left?")
+  tab
+}
+
+fn lay_by_hint(tab: BrowserTab) {
+  tab.click("Hint")
+  tab.click("Lay it for me")
+}
+
+fn expect_unasked(tab: BrowserTab) {
+  expect tab.texts(css("#who-is-left button")) == ["Who's left?"]
+}
+
+fn expect_left(tab: BrowserTab, line: Str) {
+  expect tab.texts(css("#who-is-left")) == [line] and not tab.is_visible("Who's left?")
+}
+
+test "asking says who's left, saves nothing and is no step, and a loose template finds nothing" {
+  tab = open_tab("/")
+  expect_unasked(tab)
+  tab.click("Who's left?")
+  expect_left(tab, "2 trails still to find")
+  expect tab.is_disabled("Undo") and tab.stored_keys(:local) == []
+  tab.click("Slabs")
+  expect tab.texts(css(".shelf small"))[0] == "31 prints"
+  tab.click("Close")
+
+  tab.click("Lay Allosaur template")
+  expect tab.has_text(css(".laid small"), "missing")
+  expect_left(tab, "2 trails still to find")
+}
+
+test "asking leaves the templates, the chalk, the save, Undo, Redo and what's in hand as they were" {
+  tab = open_with_chalk(76)
+  lay_by_hint(tab)
+  chalk(tab, [(866, 536)])
+  for title in ["Hopper", "Crocodile"] { tab.click("Lay {title} template") }
+  tab.click("Undo")
+  has_chalk = each(false, true)
+  tab.click(if has_chalk { "Chalk" } else { css(".laid .hopper .plain") })
+  work = css("#tally, .advice, .laid li, .reading")
+  (shown, saved) = (tab.texts(work), tab.stored(:local, "riverbed"))
+
+  tab.click("Who's left?")
+  expect tab.texts(work) == shown and tab.stored(:local, "riverbed") == saved
+  expect holds_chalk(tab) == has_chalk and tab.is_enabled("Redo")
+  expect_chalk(tab, [(866, 536)])
+  tab.click("Undo")
+  expect tab.texts(css(".laid strong")) == ["Sauropod"]
+}
+
+test "hints bring the numbers down, and Undo and lifting bring them up again" {
+  tab = open_and_ask(5)
+  expect_left(tab, "5 trails still to find")
+  lay_by_hint(tab)
+  expect tab.texts(css("#tally")) == ["16 of 63 prints explained"]
+  expect_left(tab, "4 trails still to find")
+  lay_by_hint(tab)
+  expect tab.texts(css("#tally")) == ["32 of 63 prints explained"]
+  expect_left(tab, "3 trails still to find")
+  tab.click("Undo")
+  expect_left(tab, "4 trails still to find")
+  tab.click("Lift all templates")
+  expect_left(tab, "5 trails still to find")
+}
+
+test "a trail that's found by hand counts until it's moved off, as it does in the tally" {
+  tab = open_and_ask(1)
+  trace_trail(tab, Puzzle(1).answer[0])
+  expect_left(tab, "1 trail still to find")
+  film = (place_of(tab, ".ring.back") + place_of(tab, ".bow")) * 0.5
+  hold(tab, film, film + point(0.0, -200.0))
+  expect tab.texts(css("#tally")) == ["0 of 31 prints explained"]
+  expect_left(tab, "2 trails still to find")
+  tab.pointer_up()
+  expect_left(tab, "2 trails still to find")
+}
+
+test "a trail that's laid through chalk counts, and a refusal changes no number" {
+  tab = open_and_ask(3)
+  expect_left(tab, "3 trails still to find")
+  tab.click("Chalk")
+  chalk(tab, [(803, 71), (637, 123), (458, 266), (297, 501)])
+  tab.click("Lay Iguanodon template")
+  expect tab.texts(css("#tally")) == ["16 of 44 prints explained"]
+  expect_left(tab, "2 trails still to find")
+
+  second = [(1053, 238), (837, 353), (531, 450), (235, 331)]
+  chalk(tab, second)
+  tab.click("Lay Lame raptor template")
+  expect tab.count(css(".refusal")) == 1 and tab.texts(css(".laid strong")) == ["Iguanodon"]
+  expect_chalk(tab, second)
+  expect_left(tab, "2 trails still to find")
+
+  tab.click("Lay Iguanodon template")
+  expect tab.texts(css("#tally")) == ["34 of 44 prints explained"]
+  expect_left(tab, "1 trail still to find")
+}
+
+test "two templates on the very same prints count once" {
+  tab = open_tab("/?slab=3")
+  first = Puzzle(3).answer.first_where(trail => trail.feet()
+      .any(foot => { foot.at.distance_to(point(803.0, 71.0)) < 4.0 }))
+    else panic("no trail has that print")
+  put_on_slab(tab, 3, [first, first])
+  tab.reload()
+  tab.click("Who's left?")
+  expect tab.texts(css("#tally")) == ["0 of 44 prints explained"]
+  expect_left(tab, "2 trails still to find")
+}
+
+test "nothing is asked or told while the animals walk, and after that every trail is found" {
+  tab = open_tab("/")
+  asks_first = each(true, false)
+  if asks_first { tab.click("Who's left?") }
+  for _ in 0..2 { lay_by_hint(tab) }
+  expect tab.count(css(".ghost-animal")) == 2
+  expect tab.count(css("#who-is-left")) == 0
+  tab.click("Show templates")
+  if not asks_first { tab.click("Who's left?") }
+  expect_left(tab, "Every trail is found")
+}
+
+test "each tab asks for itself, counts another's finds, and forgets with a reload or another slab" {
+  (tab, other) = (open_and_ask(76), open_tab("/?slab=76"))
+  expect_left(tab, "6 trails still to find")
+  expect_unasked(other)
+  lay_by_hint(other)
+  expect_left(tab, "5 trails still to find")
+  expect_unasked(other)
+
+  if each(true, false) {
+    tab.reload()
+  } else {
+    tab.click("Slabs")
+    tab.click(css(".shelf a[href$='=2']"))
+    expect_unasked(tab)
+    tab.back()
+  }
+
+  expect tab.texts(css("#tally")) == ["16 of 77 prints explained"]
+  expect_unasked(tab)
+}
+
+test "the keyboard alone can ask, and the focus stays with the answer" {
+  tab = open_tab("/?slab=7")
+  if each(false, true) { tab.press("c") }
+  for _ in 0..20 {
+    if not tab.is_focused("Who's left?") { tab.press("tab") }
+  }
+
+  tab.press(each("enter", "space"))
+  expect_left(tab, "6 trails still to find")
+  expect tab.is_focused(css("#who-is-left"))
+  tab.press("tab")
+  expect tab.is_focused("Chalk")
+}
