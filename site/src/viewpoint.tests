@@ -114,6 +114,50 @@ test "from 320 pixels wide, the whole tray shows, with each name whole, readable
   }
 }
 
+test "from 320 pixels wide, each card's number is readable, in its card and clear of its name" {
+  set_time_limit(300s)
+  height = each(heights)
+  tab = open_at_size(320, height)
+  tab.set_frame_rate(4)
+  tab.visit("/?slab=7")
+  tab.click("Who's left?")
+  for width in widths {
+    tab.resize(width, height)
+    expect (width, cards_with_bad_numbers(tab)) == (width, [])
+    expect not tab.overflows_horizontally(css("html, .to-find, .notebook"))
+  }
+}
+
+fn cards_with_bad_numbers(tab: BrowserTab) -> List<Text> {
+  cards = tab.bounding_boxes(css(".tray button"))
+  names = tab.bounding_boxes(css(".tray strong"))
+  numbers = tab.bounding_boxes(css(".to-find"))
+  var bad = List<Text>()
+  for i, animal in Animal.all {
+    number = numbers[i]
+    if number.height < 18.0 or not lies_inside(number, cards[i]) or number.overlaps(names[i]) {
+      bad.push(animal.title)
+    }
+  }
+
+  bad
+}
+
+// The slab's widths were measured before the cards had numbers.
+test "the cards' numbers take no room from the slab or the names" {
+  set_time_limit(120s)
+  (width, height, slab_width) =
+    each((320, 568, 212.2), (390, 800, 365.3), (844, 390, 369.3), (1280, 720, 784.9))
+  tab = open_at_size(width, height)
+  tab.visit("/?slab=7")
+  expect tab.bounding_box(css(".scenery")).width >= slab_width
+  tab.press_in("Who's left?", "enter")
+  expect tab.texts(css(".to-find")) == List.filled(6, Text("1"))
+  expect tab.bounding_box(css(".scenery")).width >= slab_width
+  expect cards_with_bad_numbers(tab) == [] and names_outside_their_cards(tab) == []
+  expect not tab.overflows_horizontally(css(".tray, .tray strong, .to-find"))
+}
+
 test "on a phone, no zoom button hides a print" {
   set_time_limit(120s)
   (width, height) = each((390, 800), (360, 640), (320, 568))

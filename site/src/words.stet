@@ -41,6 +41,11 @@ pub fn still_to_find(count: Int) -> Text {
   "{count.with_noun("trail", "trails")} still to find"
 }
 
+// What a screen reader says for a card's number, or for its being gray.
+pub fn left_on_card(count: Int) -> Text {
+  if count == 0 { "None left to find" } else { still_to_find(count) }
+}
+
 pub fn refusal(animal: Animal, chalked: Int) -> Text {
   "The {animal.title.lower_ascii()} can't be laid through these {chalked} prints."
 }

@@ -34,6 +34,10 @@ pub view Help(on.close) {
       " Press Chalk, and tap four or more prints that you think belong together. A second tap rubs one clean. Then pick an animal's card, and its template is laid through them, if it can be. Chalk is only a note, and goes from a print once a trail explains it."
     </p>
     <p>"With chalk in hand, the arrow keys go from print to print, and Space chalks one."</p>
+    <p>
+      <strong>"Stuck?"</strong>
+      " Press \"Who's left?\" in the notebook. It says how many trails are still to find, and each card shows how many of them are its animal's. A card with none left turns gray."
+    </p>
     <Legend/>
     <details>
       <summary>"Keys"</summary>

@@ -21,7 +21,7 @@ progress { width: 100%; }
 
 /* The question shares a row with the bar, since a laptop has no height to spare. */
 .tally:has(#who-is-left) { grid-template-columns: minmax(0, 1fr) auto; align-items: center; gap: 0 0.6rem; }
-.tally:has(#who-is-left) progress { margin: 0; }
+.tally:has(#who-is-left) > * { margin: 0; }
 #tally { grid-column: 1 / -1; }
 #who-is-left { display: grid; align-items: center; min-height: 2rem; color: var(--foreground); outline: none; }
 #who-is-left button { padding-inline: 0.55rem; }

@@ -1,11 +1,14 @@
 // The templates to choose from. Each card shows a stretch of its animal's rhythm.
+import ../asking
 import ../chalking
 import ../dragging
 import ../game
 import ../rules/animals { Animal }
 import ../rules/geometry { Point }
 import ../rules/trail { Foot, Trail }
+import ../rules/unfound { share_of }
 import ../viewpoint { point_in_window }
+import ../words
 import ./soles { sole, sole_placement }
 import ./stage
 
@@ -20,6 +23,7 @@ pub view Tray() {
 // A card is clicked, or dragged onto the slab with a mouse. A finger on it scrolls the page.
 view Card(animal: Animal) {
   var carry = Carry.idle
+  live to_find = asking.left.map(left => share_of(animal, left))
 
   fn move(event: PointerEvent) {
     if @carry is :idle | :dropped { return }
@@ -45,7 +49,10 @@ view Card(animal: Animal) {
 
   <button
     class="plain pattern {animal.name}"
+    // A gray card still works, since any answer that explains the slab is accepted.
+    class.gray={@to_find == 0}
     aria-label="Lay {animal.title} template"
+    aria-description={@to_find.map(count => words.left_on_card(count))}
     on.pointerdown={@carry = if event.touch or event.button != 0 { :idle } else { :pressed }}
     on.pointermove={move(event)}
     on.pointerup={
@@ -61,6 +68,7 @@ view Card(animal: Animal) {
     <Rhythm animal={animal}/>
     <strong>{animal.title}</strong>
     <small>{animal.gait}</small>
+    if @to_find is some(count) and count > 0 { <span class="to-find">"{count}"</span> }
   </button>
 }
 
