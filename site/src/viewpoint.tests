@@ -302,3 +302,24 @@ test "on a laptop, Turn around and Next slab stay in sight, however many templat
   put_on_slab(tab, 7, answer)
   expect_in_sight(tab, ["Show templates", "Next slab"], width, height)
 }
+
+test "in the list of who crossed, no line breaks between a number and its unit" {
+  set_time_limit(120s)
+  tab = open_at_size(320, 568)
+  tab.set_frame_rate(4)
+  tab.visit("/?slab=8")
+  for _ in 0..5 {
+    tab.click("Hint")
+    tab.click("Lay it for me")
+  }
+
+  expect tab.texts(css(".measure")).count(text => text.ends_with(" km/h")) == 5
+  expect tab.texts(css(".measure")).count(text => text.ends_with(" m")) == 5
+  for (width, height) in phones[..] + [(1280, 720)] {
+    tab.resize(width, height)
+
+    // A line is under 17 pixels high, so a measure that's taller is on two.
+    broken = tab.bounding_boxes(css(".measure")).count(measure => measure.height > 17.0)
+    expect (width, height, broken) == (width, height, 0)
+  }
+}

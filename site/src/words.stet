@@ -18,10 +18,7 @@ pub fn bend(degrees: F64) -> Text {
   "{degrees.abs().to_fixed(1)}°/m {if degrees < 0.0 { "left" } else { "right" }}"
 }
 
-pub fn journey(trail: Trail) -> Text {
-  kilometers_an_hour = speed(trail) * 0.036
-  "{trail.animal.moved} {compass(trail.heading)} at about {kilometers_an_hour.to_fixed(0)} km/h, with a stride of {meters(trail.stride)}."
-}
+pub fn pace(trail: Trail) -> Text { "{(speed(trail) * 0.036).to_fixed(0)} km/h" }
 
 pub fn standing(fit: Fit, survey: Survey) -> Text {
   prints = fit.claimed().with_noun("print", "prints")

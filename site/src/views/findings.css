@@ -6,6 +6,7 @@ ul { display: grid; gap: 0.55rem; margin: 0 0 auto; padding: 0; list-style: none
 li { display: grid; margin: 0; line-height: 1.3; }
 strong { color: var(--tint); font: 600 1rem var(--font-heading); }
 small { color: var(--muted-foreground); font-size: 0.8rem; }
+.measure { white-space: nowrap; }
 
 .buttons { display: flex; flex-wrap: wrap; gap: 0.5rem; }
 .buttons > button { flex: auto; }

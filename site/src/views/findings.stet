@@ -3,6 +3,7 @@ import icons { Icon }
 import ../game
 import ../rules/recipes { last_slab }
 import ../rules/solution { Solution }
+import ../rules/trail { Trail }
 import ../words
 import ./parade
 
@@ -15,7 +16,7 @@ pub view Findings(solution: Solution) {
       for i, fit in solution.crossings key i {
         <li class={fit.trail.animal.name}>
           <strong>{fit.trail.animal.title}</strong>
-          <small>{words.journey(fit.trail)}</small>
+          <Journey trail={fit.trail}/>
         </li>
       }
     </ul>
@@ -35,4 +36,14 @@ pub view Findings(solution: Solution) {
       </a>
     </div>
   </div>
+}
+
+view Journey(trail: Trail) {
+  <small>
+    "{trail.animal.moved} {words.compass(trail.heading)} at about "
+    <span class="measure">{words.pace(trail)}</span>
+    ", with a stride of "
+    <span class="measure">{words.meters(trail.stride)}</span>
+    "."
+  </small>
 }
