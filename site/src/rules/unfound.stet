@@ -3,18 +3,13 @@
 import ./animals { Animal }
 import ./clues { clue_to }
 import ./puzzle { Puzzle }
-import ./survey { Survey, claims, explains, fit, makers_of, survey }
+import ./slab { Slab }
+import ./survey { Survey, claims, explains, fit, makers_are_counted, makers_of, survey }
 import ./trail { Trail }
 
-// Gives the animal of each trail that has a print with no maker.
+// Gives the animal of each trail that a hint could still be about.
 pub fn unfound(puzzle: Puzzle, found: Survey) -> List<Animal> {
   require found.claimants.size == puzzle.slab.prints.size
-
-  spec left = puzzle.answer.filter(trail => {
-    any i, print in puzzle.slab.prints { claims(trail, print) and found.makers(i) == 0 }
-  })
-
-  claim result == left.map(trail => trail.animal)
 
   puzzle.answer
     .filter(trail => clue_to(trail, puzzle, found) is not none)
@@ -30,22 +25,54 @@ pub proof fn cards_add_up(left: [Animal]) {
   if left.size > 0 { cards_add_up(left[..left.size - 1]) }
 }
 
+spec fn is_found(trail: Trail, laid: [Trail], slab: Slab) -> Bool {
+  every print in slab.prints { not claims(trail, print) or makers_of(print, laid, slab) > 0 }
+}
+
+// A trail is still to find until each of its prints has a maker.
+pub proof fn unfound_is_true(puzzle: Puzzle, laid: [Trail]) {
+  claim unfound(puzzle, survey(laid, puzzle.slab))
+    == puzzle.answer
+      .filter(trail => not is_found(trail, laid, puzzle.slab))
+      .map(trail => trail.animal)
+
+  spec found = survey(laid, puzzle.slab)
+  prove every i, print in puzzle.slab.prints {
+    found.makers(i) == makers_of(print, laid, puzzle.slab)
+  } by {
+    makers_are_counted(laid, puzzle.slab, i)
+  }
+
+  prove every trail in puzzle.answer {
+    (clue_to(trail, puzzle, found) is none) == is_found(trail, laid, puzzle.slab)
+  }
+}
+
 // Nobody is told that every trail is found while a print has no maker, or is sent looking for more
 // on a slab that they've solved, even if their answer isn't the slab's own.
-pub proof fn nobody_is_misled(puzzle: Puzzle, trails: [Trail]) {
-  spec left = unfound(puzzle, survey(trails, puzzle.slab))
+pub proof fn nobody_is_misled(puzzle: Puzzle, laid: [Trail]) {
+  spec left = unfound(puzzle, survey(laid, puzzle.slab))
   claim left.is_empty()
-    == (every print in puzzle.slab.prints { makers_of(print, trails, puzzle.slab) > 0 })
-  claim if explains(trails, puzzle.slab) { left.is_empty() }
+    == (every print in puzzle.slab.prints { makers_of(print, laid, puzzle.slab) > 0 })
+  claim if explains(laid, puzzle.slab) { left.is_empty() }
+
+  unfound_is_true(puzzle, laid)
 }
 
 // A template that lacks a print changes no number. Nor does one whose prints all had a maker.
-pub proof fn spare_finds_nothing(puzzle: Puzzle, trails: [Trail], spare: Trail) {
-  require fit(spare, puzzle.slab).missing() > 0
-    or (every print in puzzle.slab.prints {
-      not claims(spare, print) or makers_of(print, trails, puzzle.slab) > 0
-    })
+pub proof fn spare_finds_nothing(puzzle: Puzzle, laid: [Trail], spare: Trail, with_spare: [Trail]) {
+  require identical(with_spare, laid + [spare])
+  require fit(spare, puzzle.slab).missing() > 0 or is_found(spare, laid, puzzle.slab)
+  claim unfound(puzzle, survey(with_spare, puzzle.slab))
+    == unfound(puzzle, survey(laid, puzzle.slab))
 
-  claim unfound(puzzle, survey(trails + [spare], puzzle.slab))
-    == unfound(puzzle, survey(trails, puzzle.slab))
+  unfound_is_true(puzzle, laid)
+  unfound_is_true(puzzle, with_spare)
+  prove every print in puzzle.slab.prints {
+    (makers_of(print, with_spare, puzzle.slab) > 0) == (makers_of(print, laid, puzzle.slab) > 0)
+  }
+
+  prove every trail in puzzle.answer {
+    is_found(trail, with_spare, puzzle.slab) == is_found(trail, laid, puzzle.slab)
+  }
 }
