@@ -4,7 +4,7 @@ import ./animals { Animal }
 import ./clues { clue_to }
 import ./puzzle { Puzzle }
 import ./slab { Slab }
-import ./survey { Survey, claims, explains, fit, makers_are_counted, makers_of, survey }
+import ./survey { Survey, claims, explains, fit, makers_of, survey }
 import ./trail { Trail }
 
 // Gives the animal of each trail that a hint could still be about.
@@ -39,8 +39,6 @@ pub proof fn unfound_is_true(puzzle: Puzzle, laid: [Trail]) {
   spec found = survey(laid, puzzle.slab)
   prove every i, print in puzzle.slab.prints {
     found.makers(i) == makers_of(print, laid, puzzle.slab)
-  } by {
-    makers_are_counted(laid, puzzle.slab, i)
   }
 
   prove every trail in puzzle.answer {
@@ -66,6 +64,7 @@ pub proof fn spare_finds_nothing(puzzle: Puzzle, laid: [Trail], spare: Trail, wi
   claim unfound(puzzle, survey(with_spare, puzzle.slab))
     == unfound(puzzle, survey(laid, puzzle.slab))
 
+  // Both lists go only by which prints have a maker, and the spare doesn't change that.
   unfound_is_true(puzzle, laid)
   unfound_is_true(puzzle, with_spare)
   prove every print in puzzle.slab.prints {
