@@ -10,7 +10,8 @@ night falls, and the animals walk across again in outline.
    nearly right it settles into place, and turns to follow the toes.
 
 Or take up the chalk, tap four prints that seem to belong together, and click an animal's card to lay
-its template through them.
+its template through them. If you're stuck, "Who's left?" says whose trails are still to find, and a
+hint gives one away.
 
 Sliders and keys do the same, and the help lists the keys. Eight slabs bring in bends, pools, broken
 rock and wear, and 991 more lie downriver. A slab's address gives everyone the same one. Your work
@@ -154,6 +155,11 @@ judge that works them out in other ways (rules/model.tests).
   way to it is the player's own find of that trail if there is one, or else a loose one of that
   animal, and then the one in hand if that will do. What counts as a find or as loose, and laying the
   trail, are only tested.
+- **Who's left** is the animal of each trail in the slab's own answer that has a print with no maker,
+  and the six cards' numbers add up to the count of those. None is left exactly when every print has a
+  maker, so none is on a solved slab, whatever the answer. Adding a template that lacks a print, or
+  whose prints all had a maker, changes no number. That the notebook and the cards show those numbers,
+  how long they last, and that asking changes nothing else are only tested.
 - **Chalk** is kept on just those chalked prints that have no maker, once each. Chalking or rubbing one
   print changes no other, and no template. That the page shows only the chalk that's kept, and which
   print a tap picks, are only tested.
@@ -174,8 +180,10 @@ That every slab that's shown has an answer is checked each time a slab is made, 
   print of five. Each named slab is solved with a pointer.
 - **The rest of the page:** dragging, touch, chalking, the keys, undo, addresses, two tabs at once, a save from
   the first version, damaged saves, a shelf with all 991 listed, and the layout at six sizes.
-- **The tray's names, and that no button is on the slab,** at 114 sizes from 320x320 to 1920x1180, in
-  one font. Every slab's shore is checked to lie inside the space that's kept clear.
+- **The tray's names and numbers, and that no button is on the slab,** at 114 sizes from 320x320 to
+  1920x1180, in one font. Every slab's shore is checked to lie inside the space that's kept clear.
+- **That the numbers take no room from the slab,** at four sizes, and that a number stays with its unit,
+  at twelve. A card's number is given to screen readers as its description, but none has been tried.
 - **That a straight template settles on a curved trail** once its rings are on the prints. It has to
   do so 7 times in 8 on the first 200 slabs, and on one trail that bends each way.
 - **That an animal within 6 cm of the chalk is never refused,** on 1,500 trails, many of them at their
@@ -194,9 +202,9 @@ eye.
 
 | In site/src | What it has |
 |-|-|
-| rules/ | Trails, the verdict (survey.stet), the parade (solution.stet), what's saved (logbook.stet), moving and settling a template, chalk (layout.stet) and the search for a trail through it (threading.stet, pinning.stet), and making slabs |
+| rules/ | Trails, the verdict (survey.stet), the parade (solution.stet), what's saved (logbook.stet), who's left (unfound.stet), moving and settling a template, chalk (layout.stet) and the search for a trail through it (threading.stet, pinning.stet), and making slabs |
 | ghosts/ | The animals' bodies, and how they move as they walk |
-| game.stet and the files beside it | The state, dragging, chalking, keys, hints, saving and wording |
+| game.stet and the files beside it | The state, dragging, chalking, keys, hints, asking who's left, saving and wording |
 | views/ | The drawings and the controls, each with its style sheet |
 
 A slab is made from its number, so a change to the rhythms, the recipes or the terrain changes the
