@@ -118,55 +118,53 @@ around" and "Next slab" stay in sight.
 
 ## What's proved
 
-Every proof about prints takes three things on trust: where a trail's feet fall, whether a foot
-reaches a print, and whether a point is inside an outline. Those are only tested, against a plain
-judge that works them out in other ways (rules/model.tests).
+The proofs are about the rules, and they all leave out two things:
 
-- **The verdict** is "solved" exactly when every print is claimed by one trail, and every foot is on
-  a print or off the bare rock. So no answer is accepted with a print left over or shared, and none
-  is refused for differing from the slab's own.
-- **The animals** can only be drawn from trails that explain a slab. Each walks one of those trails,
-  and each print is trodden by just one of them. There's such a parade exactly when the trails explain
-  the slab and no template is in hand. That the page passes in the trails and the slab that it shows,
-  and draws what comes back, is only tested.
-- **A save** changes nothing if the slab's saved trails and chalk aren't those that the player was
-  looking at. Otherwise it keeps the trails that it's given, and the chalk that's on prints with no
-  maker. It marks the slab as solved exactly when the trails explain it or it was marked before, so
-  chalk has no say in that. It changes no other slab's work or mark. The compiler checks that the page
-  saves through one function alone. What that function is given and how a save is read back are only
-  tested. A mark that's read from storage is believed.
+- **The page.** That it gives the rules the right slab, templates and chalk, and shows what they
+  answer, is only tested.
+- **The geometry.** Where a trail's feet fall, whether a foot reaches a print, and whether a point is
+  inside an outline are only tested, against a judge that works them out in other ways
+  (rules/model.tests).
+
+Below, a template is *loose* if it has a foot on bare rock with no print. A print's *maker* is a
+template that claims it and isn't loose.
+
+- **The verdict** is "solved" exactly when every print is claimed by one template, and none is loose.
+  So no answer is accepted with a print left over or shared, and none is refused for differing from
+  the slab's own.
+- **The animals** walk exactly when the slab is solved and no template is in hand. Each walks one of
+  the player's trails, and each print is trodden by just one of them.
+- **The tally** is the number of prints that have just one maker. It's full on a solved slab.
+- **A save** keeps the templates, and the chalk that's on prints with no maker. It changes nothing if
+  the slab's saved work isn't what the player was looking at. It marks the slab as solved exactly when
+  the templates solve it or it was marked before, and it changes no other slab's work or mark. The
+  compiler checks that the page saves in no other way. Reading a save back is only tested, and a mark
+  that's read is believed. Two tabs that save at the same instant aren't covered (see Limits).
 - **The shelf's list** has just the slabs from 9 to 999 that are begun or marked as solved, once each
-  and in order. So any slab with a saved template, chalk or a mark is listed, unless it's one of the
-  first eight. That the shelf draws the cards and that list, what each says and where it leads are only
-  tested.
-- **The tally** is the number of prints that have just one maker, which is a trail that claims the
-  print and lacks none. It's full on a solved slab. That the notebook and the shelf show it
-  is only tested.
-- **No trail** is ever outside its animal's stride limits or bent too sharply, whether it was dragged
-  or read from storage. A stride, a bend and a place that are within the limits are kept as they were
-  given. That a heading is kept is only tested, as are the limits' numbers.
-- **If a template settles,** it's still the same animal, is on at least four prints, lacks none, and
-  doesn't walk against their toes, taken together. It takes only prints that it's offered, and a print
-  that has a maker isn't offered. One that already lacked none keeps just the prints that it had. That
-  it settles and turns when it should, how far it slips, and that the page offers it the right prints
-  are only tested.
+  and in order. So every slab with saved work is either listed or one of the first eight.
+- **No template** is ever outside its animal's stride limits or bent too sharply, whether it was
+  dragged or read from a save. A stride, a bend and a place that are within the limits are kept as they
+  were given. That a heading is kept is only tested, as are the limits' numbers.
+- **If a template settles,** it's still the same animal, is on at least four prints, isn't loose, and
+  doesn't walk against their toes, taken together. It takes no print that has another maker, and one
+  that wasn't loose keeps just the prints that it had. That it settles and turns when it should, and
+  how far it slips, are only tested.
 - **A hint** can be had exactly while some print has no maker. It's about a trail of the slab's own
-  answer, and marks from one to four of that trail's prints that have no maker. The template that gives
-  way to it is the player's own find of that trail if there is one, or else a loose one of that
-  animal, and then the one in hand if that will do. What counts as a find or as loose, and laying the
-  trail, are only tested.
-- **Who's left** is the animal of each trail in the slab's own answer that has a print with no maker,
-  and the six cards' numbers add up to the count of those. None is left exactly when every print has a
-  maker, so none is on a solved slab, whatever the answer. Adding a template that lacks a print, or
-  whose prints all had a maker, changes no number. That the notebook and the cards show those numbers,
-  how long they last, and that asking changes nothing else are only tested.
-- **Chalk** is kept on just those chalked prints that have no maker, once each. Chalking or rubbing one
-  print changes no other, and no template. That the page shows only the chalk that's kept, and which
-  print a tap picks, are only tested.
+  answer, and marks from one to four of that trail's prints that have no maker.
+- **A hint's trail** replaces the player's own find of that trail, if there is one. Otherwise it can
+  replace only a template of that animal that doesn't fit, and does if that one is in hand. That it
+  does when none is in hand is only tested, as is what counts as a find or a fit.
+- **Who's left** counts each trail of the slab's own answer that has a print with no maker, and the six
+  cards' numbers add up to that count. It's zero exactly when every print has a maker, as on any solved
+  slab. Adding a loose template, or one whose prints all had a maker, changes no number. That each
+  trail is counted on the right card, and that asking changes nothing else, are only tested.
+- **Chalk** stays on a print only while it has no maker, and no other chalk is lost when the slab is
+  saved. Chalking or rubbing one print changes no other, and no template. Which print a tap picks is
+  only tested.
 - **If a template is laid through chalk,** it's the card's animal, and claims every chalked print. The
-  search checks that of its answer on every call. Just the templates that claimed four or more of those
-  prints are lifted, and never one that lacks no print. That one is laid when it should be, that it's
-  the best one, and that a refusal changes nothing on the page are only tested.
+  search checks that on every call. It lifts just the templates that claimed four or more of those
+  prints, and these are always loose ones. That one is laid when it should be, and that it's the best
+  one, are only tested.
 
 That every slab that's shown has an answer is checked each time a slab is made, and a test makes all
 999.
