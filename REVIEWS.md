@@ -50,3 +50,64 @@ README.md allows each of these, but they could hurt a player.
 - What has to stay in sight, at 72 laptop sizes and 23 phone sizes.
 
 Not tried: a killed browser, a screen reader, and any browser but Chromium.
+
+## 2027-01-09, again, at 2ef9eee
+
+This looked where the review above didn't. The code hasn't changed, so that review's two bugs still
+stand. I found no wrong verdict, tally or count, and three more bugs, all seen in Chromium.
+
+### Bugs
+
+1. **A pinch that begins on a found trail drags it off its prints and doesn't zoom, and that's saved.**
+   - Input: on a touch screen at 390x800, on slab 1, tap "Hint" and "Lay it for me", for 12 of 31. Put one
+     finger on the allosaur's foot at pixel (171, 333), and another at (221, 283) 10 ms later. Spread
+     them, by 48 pixels each across and 48 up or down.
+   - Right: the slab zooms, and the trail stays. The same pinch does just that on bare rock, or with chalk
+     in hand. The player asked only to look closer, and had no template in hand.
+   - Seen: there's no zoom. The allosaur is "On 0 prints, 12 missing", and the tally is 0 of 31. Undo can
+     mend it, but not after a reload. It also happens if it's the second finger that lands on the foot.
+   - It's common on a crowded slab. On slab 7, with five trails found, 12 of 40 pinches at random places
+     each knocked a trail off.
+2. **A ring that waits at the scene's edge makes its template jump at the slightest pull.**
+   - Input: at 1280x720, on slab 56, press H six times and N three times, for 58 of 85 with the iguanodon
+     in hand. Press its R ring, at pixel (422, 568), move one pixel to the right, and let go.
+   - Right: it stays on its prints, as it does when the same is done to its L ring. One pixel is 1.5 cm,
+     and the README says that a template that's nearly right settles into place.
+   - Seen: its stride goes from 1.21 m to 1.12 m, and it turns by 3°. It's "On 6 prints, 7 missing", and
+     the tally is 45 of 85. That's saved.
+   - It's rare. By the rules alone, such a pull spoils 17 of the 5,000 trails that hints lay, as on slabs
+     134, 136 and 149. None is on the first eight slabs, and no ring that's on its own foot did it.
+3. **In a high-contrast theme, the row of the template in hand has no name.**
+   - Input: with forced colors on (I used Chromium's emulation), on slab 5, press H four times and then N.
+   - Right: the row says "Sauropod", as the other row does.
+   - Seen: the name is white on white in a light theme, and black on black in a dark one.
+
+### For the owner to decide
+
+- **A double click on "Hint" gives the whole trail away.** It counts as asking twice, by mouse or by touch,
+  so the player never gets to use the four marks. On slab 1, two double clicks solve the slab, and its
+  "Solved" mark stays after Undo.
+- **A double click on a card, with chalk, also lays a loose template.** On slab 1, press H twice, chalk
+  (275, 632), (482, 533), (762, 455) and (969, 357), and double-click the iguanodon. The tally is 31 of 31,
+  but no animals walk, and the advice is to slide the spare onto a trail.
+- **A killed browser does lose moves,** as Limits says. Killed 1 second after two trails were laid, it lost
+  both. After 10 seconds, or on an ordinary quit, it kept them.
+
+### Tried, and found sound
+
+- 2,520 random steps with up to three fingers or two mouse buttons, with keys, canceled touches and the
+  screen turned in mid-drag. After each run of 70, no drag was stuck, a tap still chalked, and a new tab
+  showed the same work.
+- 12,205 layings through chalk on slabs 1 to 200, by each four prints in a row of a trail and by all of its
+  prints. On half the slabs, the earlier trails were already found. Each gave the whole trail.
+- 1,404 runs of 24 steps of a key's or a slider's size, away from a found trail. None kept snapping back.
+- Keys behind both dialogs, Enter held on "Hint" and on a card, a capital H, long presses with chalk, and
+  Escape during a drag from the tray or on a slider.
+- Double clicks on the dialogs' buttons, two of the shelf's cards and "Next slab", and 100 templates on a slab.
+- Playing on with storage blocked or full, which keeps the work until the page is left. A frozen tab, and
+  storage cleared from another tab.
+- Tabbing through the shelf's list, and the names and descriptions in Chromium's accessibility tree.
+- A default font of 20 or 24 pixels. All that I noticed is that a phone's page can then be wider than its
+  screen, as 398 pixels at 390.
+
+Not tried: a real phone, a real screen reader, and any browser but Chromium.
