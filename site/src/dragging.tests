@@ -1,4 +1,7 @@
 import test_tabs { BrowserTab, css, open_blank_tab, wait }
+import ./near_misses { put_on_slab }
+import ./rules/helpers { point }
+import ./rules/puzzle { Puzzle }
 
 with test_tabs
 
@@ -53,4 +56,59 @@ test "one finger alone drags a found trail off its prints" {
   tab.finger_move(window(), 123.0, 381.0)
   tab.finger_up()
   expect tab.texts(css("#tally")) == ["0 of 31 prints explained"] and tab.is_disabled("Zoom out")
+}
+
+// The hopper has its ring and its diamond only while it's in hand. The margin is beside the scene.
+table Spot   | x: F64 | y: F64 {
+  margin     | -40.0  | 400.0
+  print      | 275.0  | 632.0
+  found_foot | 865.0  | 570.0
+  ring       | 830.0  | 214.0
+  diamond    | 600.0  | 200.0
+}
+
+// Everything that a pinch has to leave as it was.
+fn work(tab: BrowserTab) -> (Text, Text?, List<Text>) {
+  (tab.screen(), tab.stored(:local, "riverbed"), tab.texts(css(".laid [aria-pressed=true]")))
+}
+
+test "two fingers only zoom, wherever they land, whatever is in hand, and however late the second" {
+  set_time_limit(300s)
+  (in_hand, first) = (each("nothing", "hopper", "chalk"), each(Spot.all))
+  tab = open_blank_tab()
+  tab.resize(1280, 600)
+  tab.set_frame_rate(4)
+  tab.visit("/")
+  put_on_slab(tab, 1, [Trail(:hopper, point(600.0, 200.0), 90.0, 115.0, 0.0), Puzzle(1).answer[0]])
+  if in_hand == "hopper" { tab.press("n") }
+  if in_hand == "chalk" { tab.press("c") }
+  (before, scene) = (work(tab), tab.bounding_box(css(".scenery")))
+  pixels =
+    Spot.all.map(spot => point(scene.x, scene.y) + point(spot.x, spot.y) * (scene.width / 1200.0))
+
+  for second in Spot.all.filter(spot => spot != first) {
+    (one, other) = (pixels[Int(first)], pixels[Int(second)])
+
+    // These fingers don't move at all, so neither may be taken for a tap.
+    tab.finger_down(window(), one.x, one.y)
+    tab.finger_down(window(), other.x, other.y, finger: 2)
+    tab.finger_up(finger: 2)
+    tab.finger_up()
+    expect (second, work(tab)) == (second, before)
+
+    // The first finger is well on its way, and then the second goes a fifth further from it.
+    moved = one + point(0.0, if first == :margin { 0.0 } else { 30.0 })
+    spread = other + (other - moved) * 0.2
+    tab.finger_down(window(), one.x, one.y)
+    tab.finger_move(window(), moved.x, moved.y)
+    tab.finger_down(window(), other.x, other.y, finger: 2)
+    tab.finger_move(window(), spread.x, spread.y, finger: 2)
+    tab.finger_up(finger: 2)
+    tab.finger_move(window(), one.x + 20.0, one.y)
+    tab.finger_up()
+    expect tab.bounding_box(css(".scenery")).width.is_near(scene.width * 1.2, 2.0)
+    tab.click("Show all")
+    wait(1s)
+    expect (second, work(tab)) == (second, before)
+  }
 }
