@@ -51,6 +51,13 @@ The brief left these open, and they were decided so:
   in a different answer. A hint mends it.
 - Undo doesn't outlast a reload or a change of slab, so "Lift all templates" is then final.
 
+With a pointer:
+
+- Two fingers on the slab are always a pinch, whatever they land on and however late the second comes.
+  A template that the first had begun to move goes back, and whatever was in hand is in hand again. If
+  one finger lifts, the other only pans.
+- A pinch changes no template, chalk, tally or save, and is no step for Undo.
+
 With chalk:
 
 - "Chalk", or C, takes it up and lets go of the template in hand. The same again, Escape, choosing a
@@ -178,6 +185,8 @@ That every slab that's shown has an answer is checked each time a slab is made, 
   print of five. Each named slab is solved with a pointer.
 - **The rest of the page:** dragging, touch, chalking, the keys, undo, addresses, two tabs at once, a save from
   the first version, damaged saves, a shelf with all 991 listed, and the layout at six sizes.
+- **That a pinch only zooms,** with each finger on the water, a print, a found trail, a ring or the
+  diamond, and with a template, the chalk or nothing in hand. The fingers are emulated.
 - **The tray's names and numbers, and that no button is on the slab,** at 114 sizes from 320x320 to
   1920x1180, in one font. Every slab's shore is checked to lie inside the space that's kept clear.
 - **That the numbers take no room from the slab,** at four sizes, and that a number stays with its unit,

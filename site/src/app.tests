@@ -174,18 +174,6 @@ test "a touch that is interrupted puts the template back" {
   expect is_drawn_at(tab, ".bow", 600.0, 400.0)
 }
 
-test "a second finger doesn't take the template from the first" {
-  tab = open_tab("/")
-  tab.click("Lay Allosaur template")
-  tab.finger_down(board(), 500.0, 400.0)
-  tab.finger_down(board(), 700.0, 400.0, finger: 2)
-  tab.finger_move(board(), 700.0, 600.0, finger: 2)
-  tab.finger_up(finger: 2)
-  tab.finger_move(board(), 500.0, 200.0)
-  tab.finger_up()
-  expect is_drawn_at(tab, ".bow", 600.0, 200.0)
-}
-
 test "a template follows the pointer when the slab is zoomed" {
   tab = open_tab("/")
   tab.click("Lay Allosaur template")

@@ -9,8 +9,19 @@ import ./rules/trail { Trail }
 
 pub type Grip = sheet | ring(Ring) | bow
 
-// `resting` is where the template lay before, which is none for one from the tray.
-data Drag { pointer: Int, grip: Grip, start: Trail, resting: Trail?, from: Point }
+// `resting` is where the template lay before, which is none for one from the tray. `chosen_before`
+// is the template that was in hand until this one was taken.
+data Drag {
+  pointer: Int,
+  grip: Grip,
+  start: Trail,
+  resting: Trail?,
+  from: Point,
+  chosen_before: Int?,
+}
+
+// The template may have been lifted, or another chosen, while the pointer was down.
+fn Drag.has_template(self) -> Bool { game.resting_trail == @resting }
 
 var drag: Drag? = none
 
@@ -23,29 +34,28 @@ task drop_for_parade {
   @drag = none
 }
 
-// A second finger is ignored.
 pub fn grab(index: Int, grip: Grip, pointer: Int, at: Point) {
   if @is_dragging { return }
+  chosen_before = game.chosen
   game.choose(index)
-  begin(grip, pointer, at)
+  begin(grip, pointer, at, chosen_before)
 }
 
 pub fn grab_from_tray(animal: Animal, pointer: Int, at: Point) {
   if @is_dragging { return }
+  chosen_before = game.chosen
   game.take_from_tray(animal, at)
-  begin(:sheet, pointer, at)
+  begin(:sheet, pointer, at, chosen_before)
 }
 
-fn begin(grip: Grip, pointer: Int, from: Point) {
+fn begin(grip: Grip, pointer: Int, from: Point, chosen_before: Int?) {
   start = game.chosen_trail else return
-  @drag = Drag { pointer, grip, start, resting: game.resting_trail, from }
+  @drag = Drag { pointer, grip, start, resting: game.resting_trail, from, chosen_before }
 }
 
 pub fn move(pointer: Int, to: Point) {
   held = @drag else return
-
-  // The template may have been lifted, or another chosen, while the pointer was down.
-  if held.pointer != pointer or game.resting_trail != held.resting { return }
+  if held.pointer != pointer or not held.has_template() { return }
   shift = to - held.from
   game.move_to(match held.grip {
     :sheet => changed(held.start, Change { shift })
@@ -66,4 +76,11 @@ pub fn release(pointer: Int) {
 pub fn cancel() {
   @drag = none
   game.put_back()
+}
+
+// The press was half of a pinch, so it's as if the template had never been touched.
+pub fn take_back() {
+  held = @drag else return
+  cancel()
+  if held.has_template() { game.choose(held.chosen_before) }
 }

@@ -1,5 +1,6 @@
-import test_tabs { BrowserTab, css, open_blank_tab, wait }
+import test_tabs { BrowserTab, css, open_blank_tab, open_tab, wait }
 import ./near_misses { put_on_slab }
+import ./player { board, is_drawn_at }
 import ./rules/helpers { point }
 import ./rules/puzzle { Puzzle }
 
@@ -111,4 +112,36 @@ test "two fingers only zoom, wherever they land, whatever is in hand, and howeve
     wait(1s)
     expect (second, work(tab)) == (second, before)
   }
+}
+
+test "one finger drags a template over a zoomed slab, and neither that nor two taps moves the slab" {
+  tab = open_tab("/")
+  tab.click("Lay Allosaur template")
+  tab.click("Zoom in")
+  wait(1s)
+  scene = tab.bounding_box(css(".scenery"))
+  tab.finger_down(board(), 500.0, 400.0)
+  tab.finger_move(board(), 520.0, 300.0)
+  expect is_drawn_at(tab, ".bow", 620.0, 300.0)
+  tab.finger_up()
+  for _ in 0..2 {
+    tab.finger_down(board(), 520.0, 300.0)
+    tab.finger_up()
+  }
+
+  wait(1s)
+  expect is_drawn_at(tab, ".bow", 620.0, 300.0) and tab.bounding_box(css(".scenery")) == scene
+}
+
+test "a pinch on a finished answer leaves its templates showing" {
+  tab = open_tab("/")
+  put_on_slab(tab, 1, Puzzle(1).answer)
+  tab.click("Show templates")
+  before = work(tab)
+  tab.finger_down(board(), 275.0, 632.0)
+  tab.finger_move(board(), 275.0, 700.0)
+  tab.finger_down(board(), 865.0, 570.0, finger: 2)
+  tab.finger_up()
+  tab.finger_up(finger: 2)
+  expect work(tab) == before
 }

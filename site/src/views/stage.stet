@@ -1,4 +1,5 @@
 // The slab with everything that lies on it, in a frame that can be zoomed.
+import page
 import extra/gestures { Pointers }
 import extra/zoomable { Zoom, Zoomable }
 import ../chalking
@@ -32,18 +33,37 @@ pub fn middle_of_view() -> Point { middle_of(@zoom) }
 pub fn focus() { Window.focus("templates") }
 
 pub view Stage() {
-  // A press on the rock becomes a pan, a pinch or a tap, and a tap chalks a print or lets go of the
-  // template. The frame takes the pointer, so the rest of the press is heard out here.
-  var on_rock = Pointers.new()
+  // A press becomes a drag, a pan, a pinch or a tap. A tap on the rock chalks a print or lets go of
+  // the template. The frame takes the pointer, so the rest of the press is heard out here.
+  var in_frame = Pointers.new()
+  var is_on_rock = false
   var zoom_at_press = Zoom.new()
 
-  fn press_rock(event: PointerEvent) {
-    @on_rock.press(in_window(event))
+  fn press(event: PointerEvent) {
+    if event.button != 0 or not is_in_frame(event) { return }
+    @in_frame.press(in_window(event))
     @zoom_at_press = @zoom
+    if @in_frame.count() > 1 { dragging.take_back() }
+  }
+
+  // The frame has to follow a finger that's dragging, in case another joins it. But the slab stays
+  // still until then.
+  fn hold_still(event: PointerEvent) {
+    if event.touch and dragging.is_dragging { @zoom = @zoom_at_press }
+  }
+
+  fn move(event: PointerEvent) {
+    _ = @in_frame.move(in_window(event))
+    hold_still(event)
+    if dragging.is_dragging { dragging.move(event.id, point_in_window(event) else return) }
   }
 
   fn release(event: PointerEvent) {
-    if not @on_rock.lift(in_window(event)) { return }
+    hold_still(event)
+    dragging.release(event.id)
+    is_rock_tapped = @in_frame.lift(in_window(event)) and @is_on_rock
+    @is_on_rock = false
+    if not is_rock_tapped { return }
     if not game.holds_chalk { return game.choose(none) }
     chalking.tap(point_in_window(event) else return)
 
@@ -51,13 +71,25 @@ pub view Stage() {
     @zoom = @zoom_at_press
   }
 
+  fn cancel(event: PointerEvent) {
+    dragging.cancel()
+    @in_frame.cancel(event)
+    @is_on_rock = false
+  }
+
   <div
     class="stage"
-    on.pointermove={_ = @on_rock.move(in_window(event))}
+    on.pointermove={move(event)}
     on.pointerup={release(event)}
-    on.pointercancel={@on_rock.cancel(event)}
+    on.pointercancel={cancel(event)}
   >
-    <Zoomable label="The slab" zoom={edit @zoom} most={4.0} fills={true}>
+    <Zoomable
+      label="The slab"
+      zoom={edit @zoom}
+      most={4.0}
+      fills={true}
+      on.pointerdown={press(event)}
+    >
       <div class="picture">
         <div class="layers" class.dusk={game.is_parading}>
           <Scenery slab={game.puzzle.slab} seed={game.number}/>
@@ -67,7 +99,7 @@ pub view Stage() {
           if game.parade is some(solution) {
             <Parade key={game.number} solution={solution}/>
           } else {
-            <Templates on.press_rock={press_rock(value)}/>
+            <Templates on.press_rock={@is_on_rock = true}/>
           }
         </div>
       </div>
@@ -80,7 +112,13 @@ fn in_window(event: PointerEvent) -> PointerEvent {
   PointerEvent { ..event, x: event.client_x, y: event.client_y }
 }
 
-view Templates(on.press_rock: PointerEvent) {
+// That leaves out the zoom buttons, and takes in any water beside the scene.
+fn is_in_frame(event: PointerEvent) -> Bool {
+  frame = page.rect(".zoomable-frame") else return false
+  0.0 <= event.client_x - frame.x < frame.width and 0.0 <= event.client_y - frame.y < frame.height
+}
+
+view Templates(on.press_rock) {
   // A template says which part of it was pressed, and the press then bubbles up to the <svg>.
   var pressed: (Int, Grip)? = none
 
@@ -91,8 +129,10 @@ view Templates(on.press_rock: PointerEvent) {
       dragging.grab(index, grip, event.id, point_under(event))
     }
 
-    // A press on the rock is left to the frame, which pans.
-    if dragging.is_dragging { event.stop_propagation() } else { on.press_rock(event) }
+    if not dragging.is_dragging { return on.press_rock() }
+
+    // The frame would pan. But it has to hear of a finger, which may be half of a pinch.
+    if not event.touch { event.stop_propagation() }
   }
 
   <svg
@@ -106,9 +146,8 @@ view Templates(on.press_rock: PointerEvent) {
     aria-label="A slab with {game.puzzle.slab.prints.size} footprints"
     on.keydown={keys.press_on_slab(event)}
     on.pointerdown={press(event)}
-    on.pointermove={dragging.move(event.id, point_under(event))}
-    on.pointerup={dragging.release(event.id)}
-    on.pointercancel={dragging.cancel()}
+    // With this, a drag is followed outside the slab too.
+    on.pointermove={}
   >
     for index, fit in game.surveyed.fits key index {
       if game.chosen != index {
