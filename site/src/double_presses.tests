@@ -1,5 +1,7 @@
-import test_tabs { BrowserTab, css, open_blank_tab, wait }
+import test_tabs { BoundingBox, BrowserTab, css, open_blank_tab, wait }
+import ./near_misses { put_on_slab }
 import ./rules/geometry { Point }
+import ./rules/puzzle { Puzzle }
 
 with test_tabs
 
@@ -15,32 +17,44 @@ fn open_with_hints(slab: Int, presses: Int, size: (Int, Int), pointer: Pointer) 
   tab
 }
 
-// This scrolls to the target, and gives its middle in pixels from the page's corner.
+fn middle(box: BoundingBox) -> Point {
+  Point { x: box.x + box.width / 2.0, y: box.y + box.height / 2.0 }
+}
+
 fn middle_of(tab: BrowserTab, target: Str) -> Point {
-  tab.hover(target)
-  (box, page) = (tab.bounding_box(target), tab.bounding_box(css(".page")))
-  Point { x: box.x - page.x + box.width / 2.0, y: box.y - page.y + box.height / 2.0 }
+  tab.hover(target)  // This scrolls to it.
+  middle(tab.bounding_box(target))
+}
+
+// A step has to name what's in front, and a place in that, where these tests know only the window.
+fn in_front(tab: BrowserTab, at: Point) -> (Text, F64, F64) {
+  target = if tab.count(css("dialog")) > 0 { css("dialog") } else { css(".page") }
+  box = tab.bounding_box(target)
+  (target, at.x - box.x, at.y - box.y)
 }
 
 fn press_once(tab: BrowserTab, at: Point, pointer: Pointer) {
+  (target, x, y) = in_front(tab, at)
   if pointer == :finger {
-    tab.finger_down(css(".page"), at.x, at.y)
+    tab.finger_down(target, x, y)
     tab.finger_up()
   } else {
-    tab.point_at(css(".page"), at.x, at.y)
+    tab.point_at(target, x, y)
     tab.pointer_down()
     tab.pointer_up()
   }
 }
 
+// A finger never comes down in just the same place.
 fn press_twice(tab: BrowserTab, at: Point, pointer: Pointer) {
   if pointer == :finger {
     press_once(tab, at, pointer)
     wait(150ms)
-    press_once(tab, at, pointer)
+    press_once(tab, at + Point { x: 3.0, y: 2.0 }, pointer)
   } else {
-    tab.point_at(css(".page"), at.x, at.y)
-    tab.double_click(css(".page"))
+    (target, x, y) = in_front(tab, at)
+    tab.point_at(target, x, y)
+    tab.double_click(target)
   }
 }
 
@@ -100,4 +114,86 @@ test "quick presses of Undo, Redo, the zoom buttons and the keys all count" {
   tab.press_in("Hint", "enter")
   tab.press("enter")
   expect_tally(tab, "29 of 63")
+}
+
+// These are still there after a press, and still do the same, so a second press counts.
+const repeating = ".tray *, .stage *, .controls *, [aria-pressed], [data-tip=Undo], [data-tip=Redo]"
+
+table Screen | trails: Size | button: Str | controls: Str {
+  working    | 4            | "Chalk"     | "button"
+  hinted     | 5            | "Hint"      | ".masthead button:has(.word)"
+  solved     | 6            | "Pause"     | ".findings button, .findings a"
+  on_shelf   | 4            | "Slabs"     | ".cards li:nth-child(n + 6) a"
+}
+
+fn Screen.show(self, tab: BrowserTab) {
+  put_on_slab(tab, 7, Puzzle(7).answer[..@trails])
+  tab.visit("/?slab=7")
+  tab.click(@button)
+  wait(1s)
+}
+
+test "a double press on any control that doesn't repeat does just what one press does" {
+  set_time_limit(300s)
+  (screen, pointer) = (each(Screen.all), each(Pointer.all))
+  tab = open_with_hints(7, 0, (1280, 720), pointer)
+  screen.show(tab)
+  boxes = tab.bounding_boxes(css(":is({screen.controls}):not(:disabled, {repeating})"))
+  for at in boxes.map(middle) {
+    var outcomes = List<(Text, Text?)>()
+    for is_double in [false, true] {
+      screen.show(tab)
+      if is_double { press_twice(tab, at, pointer) } else { press_once(tab, at, pointer) }
+      wait(1s)
+      outcomes.push((tab.screen(), tab.stored(:local, "riverbed")))
+    }
+
+    expect (at, outcomes[1]) == (at, outcomes[0])
+  }
+}
+
+test "a double press on any row changes no template, though the sliders may take the row's place" {
+  set_time_limit(120s)
+  pointer = each(Pointer.all)
+  tab = open_with_hints(7, 10, (1280, 640), pointer)
+  before = tab.stored(:local, "riverbed")
+  for row in 1..=5 {
+    press_twice(tab, middle_of(tab, css(".laid li:nth-child({row}) .plain")), pointer)
+    expect (row, tab.stored(:local, "riverbed")) == (row, before)
+    tab.press("escape")
+    wait(1s)
+  }
+}
+
+test "a double press that closes a dialog doesn't chalk the print that was behind it" {
+  set_time_limit(120s)
+  (dialog, pointer) = (each("Slabs", "How to play"), each(Pointer.all))
+  tab = open_with_hints(7, 0, (1280, 720), pointer)
+  tab.click("Chalk")
+  prints = tab.bounding_boxes(css(".print"))
+  tab.click(dialog)
+  wait(1s)
+
+  // The shelf is closed by this slab's own card, and the help by a press outside it.
+  way_out = if dialog == "Slabs" { middle_of(tab, css(".cards [aria-current]")) } else { Point {} }
+  behind = prints.map(middle).min_by(print => print.distance_to(way_out)) else panic("no prints")
+  press_twice(tab, behind, pointer)
+  wait(1s)
+  expect tab.texts(css("#chalked")) == ["0 prints chalked"]
+  press_once(tab, behind, pointer)
+  expect tab.texts(css("#chalked")) == ["1 print chalked"]
+}
+
+test "a slider works a second after it's brought up, and quick presses on it all count" {
+  set_time_limit(120s)
+  pointer = each(Pointer.all)
+  tab = open_with_hints(1, 4, (1280, 720), pointer)
+  button = middle_of(tab, "Show templates")
+  press_once(tab, button, pointer)
+  wait(1s)
+  for at in [button, button + Point { x: 6.0 }] {
+    before = tab.texts(css(".reading"))
+    press_once(tab, at, pointer)
+    expect tab.texts(css(".reading")) != before
+  }
 }
