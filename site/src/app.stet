@@ -1,4 +1,5 @@
 import widgets/tooltips { Tooltips }
+import ./double_presses
 import ./game
 import ./keys
 import ./progress
@@ -11,7 +12,13 @@ import ./views/tray { Tray }
 claim never uses Storage.set except [progress.save]
 
 view Page() {
-  <div class="page" class.night={game.is_parading} on.keydown={keys.press(event)}>
+  <div
+    class="page"
+    role="presentation"
+    class.night={game.is_parading}
+    on.keydown={keys.press(event)}
+    on.click={double_presses.note(event)}
+  >
     <Masthead/>
     <main>
       <Stage/>

@@ -1,5 +1,6 @@
 // Sliders for the chosen template. The stride's slider runs between the animal's limits.
 import icons { Icon }
+import ../double_presses { is_second_press }
 import ../game
 import ../rules/handling { Change, changed }
 import ../rules/trail { Trail, sharpest_bend }
@@ -42,6 +43,9 @@ pub view Controls(trail: Trail) {
 
 // `on.slide` is given the amount by which the value has changed.
 view Slider(label: Str, reading: Str, low: F64, high: F64, step: F64, now: F64, on.slide: F64) {
+  // The browser moves the thumb at any press, and can't always be stopped. It goes back to `now`.
+  var is_unwanted = false
+
   <label class="slider">
     <span>{label}</span>
     <span class="reading">{reading}</span>
@@ -53,12 +57,21 @@ view Slider(label: Str, reading: Str, low: F64, high: F64, step: F64, now: F64, 
       max={high}
       step={step}
       value={now}
-      on.input={on.slide(value - now)}
+      on.pointerdown={@is_unwanted = is_second_press(event)}
+      // Quick presses on a slider all count.
+      on.click={event.stop_propagation()}
+      on.input={if not @is_unwanted { on.slide(value - now) }}
       on.change={game.end_adjustment()}
       // A slider that's let go where it began sends no change.
-      on.pointerup={game.end_adjustment()}
+      on.pointerup={
+        @is_unwanted = false
+        game.end_adjustment()
+      }
       on.keydown={if event.key.starts_with("Arrow") { event.stop_propagation() }}
-      on.pointercancel={game.put_back()}
+      on.pointercancel={
+        @is_unwanted = false
+        game.put_back()
+      }
     />
   </label>
 }

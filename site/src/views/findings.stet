@@ -1,5 +1,6 @@
 // Who crossed, according to the player's own trails.
 import icons { Icon }
+import ../double_presses { is_second_click }
 import ../game
 import ../rules/recipes { last_slab }
 import ../rules/solution { Solution }
@@ -21,7 +22,7 @@ pub view Findings(solution: Solution) {
       }
     </ul>
     <div class="buttons">
-      <button class="small" on.click={parade.toggle_pause()}>
+      <button class="small" on.click={if not is_second_click(event) { parade.toggle_pause() }}>
         if parade.is_paused {
           <Icon name={icons.play}/>"Walk on"
         } else {

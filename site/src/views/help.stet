@@ -2,11 +2,17 @@
 import icons { Icon }
 import widgets/dialog { Dialog }
 import widgets/shortcuts
+import ../double_presses
 import ../keys
 import ./legend { Legend }
 
 pub view Help(on.close) {
-  <Dialog class="help" aria-label="How to play" on.close={on.close()}>
+  <Dialog
+    class="help"
+    aria-label="How to play"
+    on.close={on.close()}
+    on.click={double_presses.note(event)}
+  >
     <div class="heading">
       <h2>"How to play"</h2>
       <button class="ghost icon" aria-label="Close" on.click={on.close()}>

@@ -1,5 +1,6 @@
 // The title, and the buttons that concern the whole slab.
 import icons { Icon }
+import ../double_presses { is_second_click }
 import ../game
 import ../hints
 import ../progress
@@ -44,7 +45,8 @@ pub view Masthead() {
     >
       <Icon name={icons.eraser}/>
     </button>
-    <button disabled={not hints.can_help} on.click={hints.help()}>
+    // A double click would go on to "Lay it for me".
+    <button disabled={not hints.can_help} on.click={if not is_second_click(event) { hints.help() }}>
       <Icon name={icons.lightbulb}/>
       <span class="word">
         if hints.clue is none { "Hint" } else { "Lay it for me" }

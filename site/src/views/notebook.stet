@@ -1,6 +1,7 @@
 // The column beside the slab: how far along it is, and how each template lies.
 import icons { Icon }
 import ../asking
+import ../double_presses { is_second_click }
 import ../game
 import ../hints
 import ../rules/recipes { recipe }
@@ -86,7 +87,8 @@ view Entry(index: Int, fit: Fit) {
       class="ghost icon small"
       aria-label="Lift template {index + 1}"
       data-tip="Lift it off"
-      on.click={game.lift(index)}
+      // After one click, this is the next row's.
+      on.click={if not is_second_click(event) { game.lift(index) }}
     >
       <Icon name={icons.x}/>
     </button>

@@ -2,6 +2,7 @@
 import icons { Icon }
 import router
 import widgets/dialog { Dialog }
+import ../double_presses
 import ../game
 import ../progress
 import ../rules/geometry { scene_height, scene_width }
@@ -16,7 +17,12 @@ pub view Shelf(on.close) {
     on.close()
   }
 
-  <Dialog class="shelf" aria-label="Slabs" on.close={on.close()}>
+  <Dialog
+    class="shelf"
+    aria-label="Slabs"
+    on.close={on.close()}
+    on.click={double_presses.note(event)}
+  >
     <div class="heading">
       <h2>"Choose a slab"</h2>
       <button class="ghost icon" aria-label="Close" on.click={on.close()}>

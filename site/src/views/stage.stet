@@ -3,6 +3,7 @@ import page
 import extra/gestures { Pointers }
 import extra/zoomable { Zoom, Zoomable }
 import ../chalking
+import ../double_presses { is_second_press }
 import ../dragging { Grip }
 import ../game
 import ../hints
@@ -79,9 +80,12 @@ pub view Stage() {
 
   <div
     class="stage"
+    role="presentation"
     on.pointermove={move(event)}
     on.pointerup={release(event)}
     on.pointercancel={cancel(event)}
+    // Quick taps on the slab all count.
+    on.click={event.stop_propagation()}
   >
     <Zoomable
       label="The slab"
@@ -124,7 +128,7 @@ view Templates(on.press_rock) {
 
   fn press(event: PointerEvent) {
     part = @pressed.take()
-    if event.button != 0 { return }
+    if event.button != 0 or is_second_press(event) { return }
     if part is some((index, grip)) and not game.holds_chalk {
       dragging.grab(index, grip, event.id, point_under(event))
     }
