@@ -145,3 +145,16 @@ test "a pinch on a finished answer leaves its templates showing" {
   tab.finger_up(finger: 2)
   expect work(tab) == before
 }
+
+test "a found trail stays on its prints when its ring at the scene's edge is pulled by a pixel" {
+  tab = open_tab("/?slab=56")
+  tab.resize(1280, 720)
+  for key in "hhhhhhnnn".chars { tab.press("{key}") }
+  expect tab.texts(css("#tally")) == ["58 of 85 prints explained"]
+  tab.point_at(window(), 422.0, 568.0)
+  tab.pointer_down()
+  tab.point_at(window(), 423.0, 568.0)
+  tab.pointer_up()
+  expect tab.texts(css("#tally, .laid [aria-pressed=true]"))
+    == ["58 of 85 prints explained", "Iguanodon Fits 13 prints"]
+}
