@@ -3,8 +3,8 @@
 import ./game
 import ./rules/animals { Animal }
 import ./rules/geometry { Point }
-import ./rules/handling { Change, Ring, bowed, changed, pulled, ring_handle }
-import ./rules/settling { nearest }
+import ./rules/handling { Change, Ring, bowed, changed }
+import ./rules/settling { pulled_by }
 import ./rules/trail { Trail }
 
 pub type Grip = sheet | ring(Ring) | bow
@@ -60,10 +60,7 @@ pub fn move(pointer: Int, to: Point) {
   game.move_to(match held.grip {
     :sheet => changed(held.start, Change { shift })
     :bow => bowed(held.start, shift)
-    :ring(ring) => {
-      place = ring_handle(held.start, ring) + shift
-      pulled(held.start, ring, nearest(game.free_prints, place) else place)
-    }
+    :ring(ring) => pulled_by(held.start, ring, shift, game.free_prints)
   })
 }
 

@@ -1,7 +1,9 @@
 // Eases a template that is nearly right onto its prints, so that the puzzle is in seeing a trail
 // and not in having a steady hand. This only proposes a place, and the survey decides.
 import ./geometry { Point, dot, toward }
-import ./handling { Change, Ring, changed, ring_foot, turned_around, turned_hind_for_fore }
+import ./handling {
+  Change, Ring, changed, pulled, ring_foot, ring_handle, turned_around, turned_hind_for_fore,
+}
 import ./slab { Print, Slab }
 import ./survey { claims, fit, reach }
 import ./trail { Foot, Trail }
@@ -141,6 +143,12 @@ fn drawn_to(start: Trail, prints: [Point]) -> Trail {
   }
 
   trail
+}
+
+// Pulls a ring, which is drawn onto any free print that it comes near.
+pub fn pulled_by(trail: Trail, ring: Ring, shift: Point, free: [Point]) -> Trail {
+  place = ring_handle(trail, ring) + shift
+  pulled(trail, ring, nearest(free, place) else place)
 }
 
 pub fn nearest(points: [Point], to: Point, within: F64 = reach) -> Point? {

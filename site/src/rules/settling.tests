@@ -1,7 +1,7 @@
 import random
 import ./animals { Side }
 import ./handling { bowed, pulled }
-import ./helpers { allosaur, box, point, small_slab }
+import ./helpers { AnyTrail, allosaur, box, point, small_slab }
 import ./puzzle { Puzzle }
 import ./terrain { spread }
 
@@ -181,4 +181,47 @@ test "with its rings on a curved trail, a straight template settles at least 7 t
   }
 
   expect tries > 1000 and successes * 8 >= tries * 7
+}
+
+// A pixel is 1.5 centimeters on a laptop, and 3.3 on a phone.
+test "a slight pull moves a template only slightly, wherever its ring is and whatever is near it" (
+  any_trail: AnyTrail,
+  ring: Ring,
+  pull: (i8, i8),
+  to_print: (i8, i8),
+) {
+  trail = any_trail.trail()
+  shift = point(F64(pull.0), F64(pull.1)) * 0.03
+  print = ring_foot(trail, ring).at + point(F64(to_print.0), F64(to_print.1)) * 0.1
+  after = pulled_by(trail, ring, shift, each([], [print]))
+  for end in Ring.all {
+    moved = ring_foot(trail, end).at.distance_to(ring_foot(after, end).at)
+    expect moved <= 2.0 * shift.length() + 0.01
+  }
+}
+
+test "a ring that's pulled near a free print is drawn onto it" {
+  after = pulled_by(allosaur(), :front, point(0.0, 40.0), [point(845.0, 458.0)])
+  expect ring_foot(after, :front).at.distance_to(point(845.0, 458.0)) < 0.1
+}
+
+fn trails_spoiled_by_a_pixel(number: Int) -> Int {
+  puzzle = Puzzle(number)
+  slab = puzzle.slab
+  var spoiled = 0
+  for trail in puzzle.answer {
+    for ring in Ring.all {
+      for bearing in [0.0, 90.0, 180.0, 270.0] {
+        moved = pulled_by(trail, ring, toward(bearing) * 1.5, all_prints(slab))
+        after = fit(settled(moved, slab, all_prints(slab)) else moved, slab)
+        if after.missing() > 0 or after.covers != fit(trail, slab).covers { spoiled += 1 }
+      }
+    }
+  }
+
+  spoiled
+}
+
+test "each trail that a hint lays keeps its prints when either ring is pulled by a pixel" {
+  expect trails_spoiled_by_a_pixel(each(1, 2, 3, 4, 5, 6, 7, 8, 56, 134, 136, 149)) == 0
 }
