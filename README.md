@@ -57,6 +57,8 @@ With a pointer:
   A template that the first had begun to move goes back, and whatever was in hand is in hand again. If
   one finger lifts, the other only pans.
 - A pinch changes no template, chalk, tally or save, and is no step for Undo.
+- A ring whose foot is out of sight waits at the scene's edge. Any ring's foot follows the pull from
+  where it lay. A print with no maker draws it in, but by no more than it has been pulled.
 - The second half of a double click or tap does nothing to a control that the first half brought under
   the pointer. That takes in a slider, the next row's ×, the slab behind a dialog, and a button that
   has changed its name, as "Hint" does to "Lay it for me". Presses a second apart both count.
@@ -194,6 +196,8 @@ That every slab that's shown has an answer is checked each time a slab is made, 
   diamond, and with a template, the chalk or nothing in hand. The fingers are emulated.
 - **That a double click or tap does just what one does,** on each control that doesn't repeat, in four
   states of one slab at one size.
+- **That a slight pull on a ring is never a jump,** on generated trails. One of a pixel keeps each trail
+  of twelve slabs on its prints, and did so in one run on all 999.
 - **The tray's names and numbers, and that no button is on the slab,** at 114 sizes from 320x320 to
   1920x1180, in one font. Every slab's shore is checked to lie inside the space that's kept clear.
 - **That the numbers take no room from the slab,** at four sizes, and that a number stays with its unit,

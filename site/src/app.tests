@@ -93,7 +93,9 @@ test "a ring that has been slid out of sight can be pulled back from the edge" {
   tab.click("Lay Allosaur template")
   drag(tab, point(500.0, 400.0), point(1000.0, 200.0))
   expect is_drawn_at(tab, ".ring.front", 1170.0, 211.0)
-  drag(tab, point(1170.0, 211.0), point(875.0, 689.0))
+
+  // Its foot is 155 centimeters further east, and follows the pull from there.
+  drag(tab, point(1170.0, 211.0), point(720.0, 689.0))
   expect is_drawn_at(tab, ".ring.back", 875.0, 189.0)
     and is_drawn_at(tab, ".ring.front", 875.0, 689.0)
 }

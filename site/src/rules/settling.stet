@@ -1,9 +1,7 @@
 // Eases a template that is nearly right onto its prints, so that the puzzle is in seeing a trail
 // and not in having a steady hand. This only proposes a place, and the survey decides.
 import ./geometry { Point, dot, toward }
-import ./handling {
-  Change, Ring, changed, pulled, ring_foot, ring_handle, turned_around, turned_hind_for_fore,
-}
+import ./handling { Change, Ring, changed, pulled, ring_foot, turned_around, turned_hind_for_fore }
 import ./slab { Print, Slab }
 import ./survey { claims, fit, reach }
 import ./trail { Foot, Trail }
@@ -137,21 +135,21 @@ fn drawn_to(start: Trail, prints: [Point]) -> Trail {
   var trail = start
   for (extent, pull) in rounds {
     feet = trail.feet().filter(foot => foot.at.distance_to(trail.middle) <= extent)
-    pairings =
-      feet.filter_map(foot => Pairing { foot, print: try nearest(prints, foot.at, within: pull) })
+    pairings = feet.filter_map(foot => Pairing { foot, print: try nearest(prints, foot.at, pull) })
     trail = changed(trail, best_change(trail, pairings))
   }
 
   trail
 }
 
-// Pulls a ring, which is drawn onto any free print that it comes near.
+// Pulls a ring's foot from where it lies, even if the ring is waiting at the scene's edge. A free
+// print draws it in, but by no more than it has been pulled, so a slight pull is never a jump.
 pub fn pulled_by(trail: Trail, ring: Ring, shift: Point, free: [Point]) -> Trail {
-  place = ring_handle(trail, ring) + shift
-  pulled(trail, ring, nearest(free, place) else place)
+  place = ring_foot(trail, ring).at + shift
+  pulled(trail, ring, nearest(free, place, min(reach, shift.length())) else place)
 }
 
-pub fn nearest(points: [Point], to: Point, within: F64 = reach) -> Point? {
+fn nearest(points: [Point], to: Point, within: F64) -> Point? {
   points.filter(point => point.distance_to(to) <= within).min_by(point => point.distance_to(to))
 }
 
