@@ -3,6 +3,7 @@ import ../near_misses { Attempt, put_on_slab }
 import ../player { chalk, drag, hold, is_drawn_at, place_of, solve, trace_trail }
 import ../rules/helpers { point }
 import ../rules/puzzle { Puzzle }
+import ../rules/trail { Trail }
 
 with test_tabs
 
@@ -128,4 +129,38 @@ test "with chalk in hand and no print left to chalk, the advice says what's wron
   put_on_slab(tab, 1, attempt.trails(1))
   tab.click("Chalk")
   expect tab.has_text(css(".advice"), advice)
+}
+
+test "with a trail one print short, the advice is to move a template, and a hint mends it" {
+  tab = open_tab("/?slab=7")
+  others = Puzzle(7).answer.filter(trail => trail.animal != :allosaur)
+  put_on_slab(tab, 7, others)
+  expect tab.texts(css("#tally, .advice")) == [
+    "87 of 97 prints explained",
+    "Who left the rest? Pick another template, or chalk four prints of one trail.",
+  ]
+
+  put_on_slab(tab, 7, others + [Trail(:allosaur, point(664.668, 517.58), 143.425, 182.594, -1.03)])
+  expect tab.texts(css("#tally, .advice")) == [
+    "96 of 97 prints explained",
+    "Only 1 print is left, so a laid template may have to move. A hint can mend it.",
+  ]
+
+  tab.click("Hint")
+  tab.click("Lay it for me")
+  expect tab.count(css(".ghost-animal")) == 6
+}
+
+test "with two trails each a print short, the advice counts both prints" {
+  tab = open_tab("/?slab=6")
+  raptors = [
+    Trail(:raptor, point(802.0, 409.0), 81.1, 150.0, -3.46),
+    Trail(:raptor, point(793.0, 227.0), 122.3, 140.0, 2.71),
+  ]
+
+  put_on_slab(tab, 6, Puzzle(6).answer.filter(trail => trail.animal != :raptor) + raptors)
+  expect tab.texts(css("#tally, .advice")) == [
+    "70 of 72 prints explained",
+    "Only 2 prints are left, so a laid template may have to move. A hint can mend it.",
+  ]
 }
