@@ -48,7 +48,8 @@ The brief left these open, and they were decided so:
   and it shows that work.
 - A saved trail that can't be read is left out, and the rest of the save is kept.
 - A template that's one print short doesn't settle onto it, since that print could be another trail's
-  in a different answer. A hint mends it.
+  in a different answer. A hint mends it. So when only one to three prints have no maker, and nothing
+  else is wrong, the advice says that a laid template may have to move.
 - Undo doesn't outlast a reload or a change of slab, so "Lift all templates" is then final.
 
 With a pointer:

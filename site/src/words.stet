@@ -48,9 +48,10 @@ pub fn refusal(animal: Animal, chalked: Int) -> Text {
 }
 
 // Says what to do next. `chalked` is the count of chalked prints, if the chalk is in hand.
-pub fn advice(survey: Survey, chosen: Int?, chalked: Int?) -> Str {
+pub fn advice(survey: Survey, chosen: Int?, chalked: Int?) -> Text {
   makers = List.filled_by(survey.claimants.size, print => survey.makers(print))
-  if chalked is some(count) and makers.count(found => found == 0) >= enough_chalk {
+  left = makers.count(found => found == 0)
+  if chalked is some(count) and left >= enough_chalk {
     if count >= enough_chalk { return "Pick an animal's card, to lay it through the chalk." }
     return "Tap four prints that one animal may have left, or use the arrows and Space."
   }
@@ -73,6 +74,8 @@ pub fn advice(survey: Survey, chosen: Int?, chalked: Int?) -> Str {
     "Every print is explained, but a spare template has feet on bare rock. Lift it off."
   } else if survey.fits.any(fit => fit.missing() > 0) {
     "A template still has feet on bare rock. Press it to pick it up again."
+  } else if left < enough_chalk {
+    "Only {left.with_noun("print is", "prints are")} left, so a laid template may have to move. A hint can mend it."
   } else {
     "Who left the rest? Pick another template, or chalk four prints of one trail."
   }
