@@ -73,6 +73,7 @@ async function openTab(theme, slab) {
         for (const type of ["keyDown", "keyUp"]) await call("Input.dispatchKeyEvent", { type, key })
       }
     },
+    click: selector => run(target => document.querySelector(target).click(), selector),
     async look(selector) {
       await run(() => Promise.allSettled(document.getAnimations().map(motion => motion.finished)))
       return run(shadesOfWords, selector, (await call("Page.captureScreenshot")).data)
@@ -138,6 +139,19 @@ for (const theme of ["light", "dark"]) {
   expect(read === "Sauropod, Fits 16 prints, Sauropod, Fits 16 prints", `${theme}: the rows say ${read}`)
   expectLegible(rows, `${theme}, the rows`)
   expect(contrast(rows[0].ground, rows[2].ground) >= 3, `${theme}: the row in hand doesn't stand out`)
+
+  // Then every word of the page, with each thing that can be pressed, marked or grayed.
+  for (const [state, keys, button, selector] of [
+    ["a found template in hand", "", "#who-is-left button", ".page"],
+    ["a loose template in hand", "", ".tray button", ".page"],
+    ["the chalk in hand", "c", null, ".page:has(.chalking)"],
+    ["the animals walking", "nnnxhhhhhh", null, ".page:has(#parade)"],
+    ["the shelf", "", ".masthead button:nth-last-of-type(2)", "dialog"],
+  ]) {
+    await tab.press(keys)
+    if (button) await tab.click(button)
+    expectLegible(await tab.look(selector), `${theme}, with ${state}`)
+  }
 }
 
 send("Browser.close")
