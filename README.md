@@ -121,6 +121,9 @@ On any screen from 320 pixels wide:
 On a laptop, from 640 pixels high, the notebook's list scrolls by itself if it has to, so that "Turn
 around" and "Next slab" stay in sight.
 
+With forced colors, as in a high-contrast theme, the row of the template in hand has the theme's
+highlight, and every row's words can be read.
+
 ## Limits
 
 - A browser that's killed may lose its last minute of moves.
@@ -201,6 +204,8 @@ That every slab that's shown has an answer is checked each time a slab is made, 
   of twelve slabs on its prints, and did so in one run on all 999.
 - **The tray's names and numbers, and that no button is on the slab,** at 114 sizes from 320x320 to
   1920x1180, in one font. Every slab's shore is checked to lie inside the space that's kept clear.
+- **That words can be read with forced colors,** by their pixels, in Chromium's light and dark themes
+  (test/forced-colors.mjs). That leaves out the help, disabled buttons and the letters on the slab.
 - **That the numbers take no room from the slab,** at four sizes, and that a number stays with its unit,
   at twelve. A card's number is given to screen readers as its description, but none has been tried.
 - **That a straight template settles on a curved trail** once its rings are on the prints. It has to
@@ -223,14 +228,14 @@ eye.
 |-|-|
 | rules/ | Trails, the verdict (survey.stet), the parade (solution.stet), what's saved (logbook.stet), who's left (unfound.stet), moving and settling a template, chalk (layout.stet) and the search for a trail through it (threading.stet, pinning.stet), and making slabs |
 | ghosts/ | The animals' bodies, and how they move as they walk |
-| game.stet and the files beside it | The state, dragging, chalking, keys, hints, asking who's left, saving and wording |
+| game.stet and the files beside it | The state, dragging, double presses, chalking, keys, hints, asking who's left, saving and wording |
 | views/ | The drawings and the controls, each with its style sheet |
 
 A slab is made from its number, so a change to the rhythms, the recipes or the terrain changes the
 slabs under people's saved templates and chalk. The fingerprints in rules/puzzle.tests notice that.
 
 The page uses Stet's look, zoomable, undo, dialog, shortcuts, tooltips and icons. It uses
-extra/gestures only to tell a tap from a pan or a pinch, since a template's handles need the pointer's
+extra/gestures only to count fingers and tell a tap from a pan, since a template's handles need the pointer's
 place and not its motion. It has no toasts, since the notebook's advice should stay until it's been
 followed. The shelf's list isn't an extra/data_table, since it's only links in one order, and a table
 is given all its rows, which would mean making every listed slab for its tally.

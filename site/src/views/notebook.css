@@ -71,3 +71,11 @@ li small { margin-inline-start: auto; color: var(--muted-foreground); font-size:
   .advice, .notebook > :global(.chalk-box), .notebook > :global(.findings) { order: -1; }
   hgroup { order: 1; margin-top: 0.6rem; }
 }
+
+/* With forced colors, the look gives a pressed button's words the color that goes on a highlight. */
+@media (forced-colors: active) {
+  li > [aria-pressed="true"].plain { background: Highlight; }
+  [aria-pressed="true"] small { color: inherit; }
+  [aria-pressed="true"] .mark { border-color: currentColor; background: none; color: inherit; }
+  li > .plain { padding-inline-end: 0.4rem; }
+}
