@@ -59,7 +59,8 @@ With a pointer:
   one finger lifts, the other only pans.
 - A pinch changes no template, chalk, tally or save, and is no step for Undo.
 - A ring whose foot is out of sight waits at the scene's edge. Any ring's foot follows the pull from
-  where it lay. A print with no maker draws it in, but by no more than it has been pulled.
+  where it lay, so a ring from the edge comes in behind the pointer. A print with no maker draws a ring
+  in, but by no more than it has been pulled.
 - The second half of a double click or tap does nothing to a control that the first half brought under
   the pointer. That takes in a slider, the next row's ×, the slab behind a dialog, and a button that
   has changed its name, as "Hint" does to "Lay it for me". Presses a second apart both count.
@@ -235,7 +236,7 @@ A slab is made from its number, so a change to the rhythms, the recipes or the t
 slabs under people's saved templates and chalk. The fingerprints in rules/puzzle.tests notice that.
 
 The page uses Stet's look, zoomable, undo, dialog, shortcuts, tooltips and icons. It uses
-extra/gestures only to count fingers and tell a tap from a pan, since a template's handles need the pointer's
-place and not its motion. It has no toasts, since the notebook's advice should stay until it's been
-followed. The shelf's list isn't an extra/data_table, since it's only links in one order, and a table
+extra/gestures only to count fingers and tell a tap from a pan, since a template's handles need the
+pointer's place and not its motion. It has no toasts, since the notebook's advice should stay until it's
+been followed. The shelf's list isn't an extra/data_table, since it's only links in one order, and a table
 is given all its rows, which would mean making every listed slab for its tally.
