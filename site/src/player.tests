@@ -51,7 +51,7 @@ pub fn trace_trail(tab: BrowserTab, trail: Trail, slip: Point = Point { x: 3.0, 
   (west, east) = if one.x < other.x { (one, other) } else { (other, one) }
   slide_to(tab, west + slip)
 
-  // A ring at the edge isn't on its foot, so it takes one pull to bring it in and another to place it.
+  // A ring at the edge isn't on its foot, so one pull brings it in and another places it.
   is_at_edge = not place_of(tab, ".ring.front").is_in_scene(margin: -30.5)
   for _ in 0..if is_at_edge { 2 } else { 1 } {
     if is_loose(tab) { drag(tab, place_of(tab, ".ring.front"), east - slip) }
