@@ -1,9 +1,10 @@
 import test_tabs { BrowserTab, css, open_tab, wait }
-import ./near_misses { put_on_slab }
-import ./player { board, drag, hold, is_drawn_at, place_of, press_at, solve, trace_trail }
 import ./rules/geometry { Point }
 import ./rules/helpers { is_at, point }
 import ./rules/puzzle { Puzzle }
+import ./testing/player { board, drag, press_at, trace_trail }
+import ./testing/reading { is_drawn_at, place_of }
+import ./testing/tabs { put_on_slab }
 import ./views/soles { sole }
 
 with test_tabs

@@ -1,9 +1,9 @@
 import test_tabs { BrowserTab, css, open_tab }
-import ./near_misses { put_on_slab }
-import ./player { chalk, expect_chalk, hold, holds_chalk, open_with_chalk, place_of, trace_trail }
-import ./rules/animals { Animal }
 import ./rules/helpers { point }
 import ./rules/puzzle { Puzzle }
+import ./testing/player { chalk, hold, trace_trail }
+import ./testing/reading { expect_chalk, holds_chalk, place_of }
+import ./testing/tabs { open_with_chalk, put_on_slab }
 
 with test_tabs
 

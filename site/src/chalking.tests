@@ -1,11 +1,10 @@
-import test_tabs { css, open_blank_tab, open_tab, wait }
-import ./near_misses { put_on_slab }
-import ./player {
-  board, chalk, drag, expect_chalk, hold, holds_chalk, is_drawn_at, open_with_chalk, place_of,
-}
+import test_tabs { css, open_tab, wait }
 import ./rules/handling { Change, changed }
 import ./rules/helpers { point }
 import ./rules/puzzle { Puzzle }
+import ./testing/player { board, chalk, drag, hold }
+import ./testing/reading { expect_chalk, holds_chalk, is_drawn_at, place_of }
+import ./testing/tabs { open_page, open_with_chalk, put_on_slab }
 
 with test_tabs
 
@@ -184,9 +183,7 @@ test "a tab that slept through another's chalk doesn't write over it" {
 test "saved chalk that's on no print, or on one that has a maker, is left out" {
   allosaur = `{"animal":"allosaur","middle":{"x":651.97,"y":479.27},"heading":290.16,"stride":183.94,"bend":0}`
   work = "\{\"trails\":[{allosaur}],\"chalk\":[0,30,30,31,\"x\"],\"print_count\":99}"
-  tab = open_blank_tab()
-  tab.store(:local, "riverbed", "\{\"slabs\":[[1,{work}]]}")
-  tab.visit("/")
+  tab = open_page(saved: "\{\"slabs\":[[1,{work}]]}")
   expect tab.texts(css("#chalked, #tally")) == ["12 of 31 prints explained", "1 print chalked"]
   tab.click("Rub out")
   expect_chalk(tab, [])

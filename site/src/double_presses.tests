@@ -1,21 +1,11 @@
-import test_tabs { BoundingBox, BrowserTab, css, open_blank_tab, wait }
-import ./near_misses { put_on_slab }
-import ./rules/geometry { Point }
+import test_tabs { BoundingBox, BrowserTab, css, wait }
 import ./rules/puzzle { Puzzle }
+import ./testing/player { press_times }
+import ./testing/tabs { open_page, put_on_slab }
 
 with test_tabs
 
 type Pointer = mouse | finger
-
-fn open_with_hints(slab: Int, presses: Int, size: (Int, Int), pointer: Pointer) -> BrowserTab {
-  tab = open_blank_tab()
-  if pointer == :finger { tab.add_touch_screen() }
-  tab.resize(size.0, size.1)
-  tab.set_frame_rate(4)
-  tab.visit("/?slab={slab}")
-  for _ in 0..presses { tab.press("h") }
-  tab
-}
 
 fn middle(box: BoundingBox) -> Point {
   Point { x: box.x + box.width / 2.0, y: box.y + box.height / 2.0 }
@@ -70,7 +60,9 @@ test "a double press on Show templates shows them as they were" {
     (7, 12, (1920, 1080), Pointer.mouse, "97 of 97"),
   )
 
-  tab = open_with_hints(slab, hints, size, pointer)
+  tab = open_page(slab: slab, size: size, has_touch: pointer == :finger)
+  tab.set_frame_rate(4)
+  press_times(tab, "h", hints)
   before = tab.stored(:local, "riverbed")
   press_twice(tab, middle_of(tab, "Show templates"), pointer)
   expect_tally(tab, tally)
@@ -83,7 +75,9 @@ test "a double press on Show templates shows them as they were" {
 test "a double press on a row's cross lifts only that row's template" {
   set_time_limit(120s)
   pointer = each(Pointer.all)
-  tab = open_with_hints(5, 6, (1280, 720), pointer)
+  tab = open_page(slab: 5, size: (1280, 720), has_touch: pointer == :finger)
+  tab.set_frame_rate(4)
+  press_times(tab, "h", 6)
   cross = middle_of(tab, "Lift template 1")
   press_twice(tab, cross, pointer)
   expect_tally(tab, "29 of 63")
@@ -100,7 +94,9 @@ test "a double press on a row's cross lifts only that row's template" {
 test "quick presses of Undo, Redo, the zoom buttons and the keys all count" {
   set_time_limit(120s)
   pointer = each(Pointer.all)
-  tab = open_with_hints(5, 6, (1280, 720), pointer)
+  tab = open_page(slab: 5, size: (1280, 720), has_touch: pointer == :finger)
+  tab.set_frame_rate(4)
+  press_times(tab, "h", 6)
   for (button, tally) in [("Undo", "16 of 63"), ("Redo", "45 of 63")] {
     press_twice(tab, middle_of(tab, button), pointer)
     expect_tally(tab, tally)
@@ -136,7 +132,8 @@ fn Screen.show(self, tab: BrowserTab) {
 test "a double press on any control that doesn't repeat does just what one press does" {
   set_time_limit(300s)
   (screen, pointer) = (each(Screen.all), each(Pointer.all))
-  tab = open_with_hints(7, 0, (1280, 720), pointer)
+  tab = open_page(slab: 7, size: (1280, 720), has_touch: pointer == :finger)
+  tab.set_frame_rate(4)
   screen.show(tab)
   boxes = tab.bounding_boxes(css(":is({screen.controls}):not(:disabled, {repeating})"))
   for at in boxes.map(middle) {
@@ -155,7 +152,9 @@ test "a double press on any control that doesn't repeat does just what one press
 test "a double press on any row changes no template, though the sliders may take the row's place" {
   set_time_limit(120s)
   pointer = each(Pointer.all)
-  tab = open_with_hints(7, 10, (1280, 640), pointer)
+  tab = open_page(slab: 7, size: (1280, 640), has_touch: pointer == :finger)
+  tab.set_frame_rate(4)
+  press_times(tab, "h", 10)
   before = tab.stored(:local, "riverbed")
   for row in 1..=5 {
     press_twice(tab, middle_of(tab, css(".laid li:nth-child({row}) .plain")), pointer)
@@ -168,7 +167,8 @@ test "a double press on any row changes no template, though the sliders may take
 test "a double press that closes a dialog doesn't chalk the print that was behind it" {
   set_time_limit(120s)
   (dialog, pointer) = (each("Slabs", "How to play"), each(Pointer.all))
-  tab = open_with_hints(7, 0, (1280, 720), pointer)
+  tab = open_page(slab: 7, size: (1280, 720), has_touch: pointer == :finger)
+  tab.set_frame_rate(4)
   tab.click("Chalk")
   prints = tab.bounding_boxes(css(".print"))
   tab.click(dialog)
@@ -187,7 +187,9 @@ test "a double press that closes a dialog doesn't chalk the print that was behin
 test "a slider works a second after it's brought up, and quick presses on it all count" {
   set_time_limit(120s)
   pointer = each(Pointer.all)
-  tab = open_with_hints(1, 4, (1280, 720), pointer)
+  tab = open_page(slab: 1, size: (1280, 720), has_touch: pointer == :finger)
+  tab.set_frame_rate(4)
+  press_times(tab, "h", 4)
   button = middle_of(tab, "Show templates")
   press_once(tab, button, pointer)
   wait(1s)

@@ -1,27 +1,20 @@
-import test_tabs { BrowserTab, css, open_blank_tab, open_tab, wait }
-import ./near_misses { put_on_slab }
-import ./player { board, is_drawn_at }
+import test_tabs { BrowserTab, css, open_tab, wait }
 import ./rules/helpers { point }
 import ./rules/puzzle { Puzzle }
+import ./testing/player { board, press_times }
+import ./testing/reading { is_drawn_at }
+import ./testing/tabs { open_page, put_on_slab }
 
 with test_tabs
 
 // A finger's place in this is in pixels from the window's corner.
 fn window() -> Text { css(".page") }
 
-// The allosaur has a foot at (171, 333), and (221, 283) is bare rock.
-fn phone_with_allosaur() -> BrowserTab {
-  tab = open_blank_tab()
-  tab.add_touch_screen()
-  tab.resize(390, 800)
-  tab.visit("/")
+// At 390x800, the first hint's allosaur has a foot at (171, 333), and (221, 283) is bare rock.
+test "a pinch with a finger on a found trail zooms, and leaves the trail where it is" {
+  tab = open_page(size: (390, 800), has_touch: true)
   tab.click("Hint")
   tab.click("Lay it for me")
-  tab
-}
-
-test "a pinch with a finger on a found trail zooms, and leaves the trail where it is" {
-  tab = phone_with_allosaur()
   var fingers = [(1, 171.0, 333.0), (2, 221.0, 283.0)]
   if each(false, true) { fingers.reverse() }
   for (finger, x, y) in fingers { tab.finger_down(window(), x, y, finger: finger) }
@@ -36,7 +29,9 @@ test "a pinch with a finger on a found trail zooms, and leaves the trail where i
 }
 
 test "a late second finger puts the template back, and the finger that's left doesn't move it" {
-  tab = phone_with_allosaur()
+  tab = open_page(size: (390, 800), has_touch: true)
+  tab.click("Hint")
+  tab.click("Lay it for me")
   tab.finger_down(window(), 171.0, 333.0)
   tab.finger_move(window(), 141.0, 363.0)
   wait(1s)
@@ -52,7 +47,9 @@ test "a late second finger puts the template back, and the finger that's left do
 }
 
 test "one finger alone drags a found trail off its prints" {
-  tab = phone_with_allosaur()
+  tab = open_page(size: (390, 800), has_touch: true)
+  tab.click("Hint")
+  tab.click("Lay it for me")
   tab.finger_down(window(), 171.0, 333.0)
   tab.finger_move(window(), 123.0, 381.0)
   tab.finger_up()
@@ -76,10 +73,8 @@ fn work(tab: BrowserTab) -> (Text, Text?, List<Text>) {
 test "two fingers only zoom, wherever they land, whatever is in hand, and however late the second" {
   set_time_limit(300s)
   (in_hand, first) = (each("nothing", "hopper", "chalk"), each(Spot.all))
-  tab = open_blank_tab()
-  tab.resize(1280, 600)
+  tab = open_page(size: (1280, 600))
   tab.set_frame_rate(4)
-  tab.visit("/")
   put_on_slab(tab, 1, [Trail(:hopper, point(600.0, 200.0), 90.0, 115.0, 0.0), Puzzle(1).answer[0]])
   if in_hand == "hopper" { tab.press("n") }
   if in_hand == "chalk" { tab.press("c") }
@@ -147,9 +142,9 @@ test "a pinch on a finished answer leaves its templates showing" {
 }
 
 test "a found trail stays on its prints when its ring at the scene's edge is pulled by a pixel" {
-  tab = open_tab("/?slab=56")
-  tab.resize(1280, 720)
-  for key in "hhhhhhnnn".chars { tab.press("{key}") }
+  tab = open_page(slab: 56, size: (1280, 720))
+  press_times(tab, "h", 6)
+  press_times(tab, "n", 3)
   expect tab.texts(css("#tally")) == ["58 of 85 prints explained"]
   tab.point_at(window(), 422.0, 568.0)
   tab.pointer_down()

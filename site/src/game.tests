@@ -1,8 +1,9 @@
-import test_tabs { css, open_blank_tab, open_tab }
-import ./near_misses { put_on_slab }
-import ./player { drag, hold, is_drawn_at, place_of, press_at, slide_to, solve }
+import test_tabs { css, open_tab }
 import ./rules/handling { Change, changed }
 import ./rules/helpers { point }
+import ./testing/player { hold, press_at, slide_to, solve }
+import ./testing/reading { is_drawn_at, place_of }
+import ./testing/tabs { open_page, put_on_slab }
 
 with test_tabs
 
@@ -181,9 +182,7 @@ test "a template that another tab lifts in the middle of a drag stays lifted" {
 }
 
 test "the game can be played when what was saved is damaged, or nothing can be saved" {
-  tab = open_blank_tab()
-  tab.store(:local, "riverbed", `{"slabs": 7`)
-  tab.visit("/")
+  tab = open_page(saved: `{"slabs": 7`)
   tab.set_storage_full(true)
   tab.click("Lay Hopper template")
   tab.click("Lay Sauropod template")

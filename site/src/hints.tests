@@ -1,9 +1,9 @@
 import test_tabs { css, open_tab }
-import ./near_misses { put_on_slab }
-import ./player { drag, is_drawn_at, place_of, trace_trail }
 import ./rules/helpers { point }
 import ./rules/puzzle { Puzzle }
-import ./rules/trail { Trail }
+import ./testing/player { drag, trace_trail }
+import ./testing/reading { is_drawn_at, place_of }
+import ./testing/tabs { put_on_slab }
 
 with test_tabs
 

@@ -1,28 +1,25 @@
-import test_tabs { BrowserTab, css, open_tab, wait }
-import ./near_misses { put_on_slab }
-import ./player { expect_chalk, hold, holds_chalk, is_drawn_at, place_of }
+import test_tabs { css, open_tab, wait }
 import ./rules/animals { Animal }
 import ./rules/helpers { point }
 import ./rules/picking { print_near, print_toward }
 import ./rules/puzzle { Puzzle }
 import ./rules/slab { Slab }
 import ./rules/trail { Trail }
+import ./testing/player { hold, press_times }
+import ./testing/reading { expect_chalk, holds_chalk, is_drawn_at, place_of }
+import ./testing/tabs { open_page, put_on_slab }
 
 with test_tabs
-
-fn press_each(tab: BrowserTab, key: Str, times: Int) {
-  for _ in 0..times { tab.press(key) }
-}
 
 test "the keys slide, turn, stretch and bend the template in hand" {
   tab = open_tab("/")
   tab.click("Lay Allosaur template")
-  press_each(tab, "up", 10)
-  press_each(tab, "left", 2)
+  press_times(tab, "up", 10)
+  press_times(tab, "left", 2)
   expect is_drawn_at(tab, ".bow", 588.0, 340.0)
-  press_each(tab, "q", 4)
-  press_each(tab, "w", 20)
-  press_each(tab, "d", 3)
+  press_times(tab, "q", 4)
+  press_times(tab, "w", 20)
+  press_times(tab, "d", 3)
   expect tab.texts(css(".reading")) == ["84° east", "2.10 m", "1.5°/m right"]
   tab.press("delete")
   expect tab.count(css(".template")) == 0
@@ -48,11 +45,11 @@ test "steps toward a trail settle on it, and steps away from it get free" {
   tab.click("Hint")
   tab.click("Lay it for me")
   tab.press("n")
-  press_each(tab, "up", 6)
+  press_times(tab, "up", 6)
   expect tab.texts(css("#tally")) == ["0 of 31 prints explained"]
 
   // From 36 centimeters off, the second step comes near enough.
-  press_each(tab, "down", 2)
+  press_times(tab, "down", 2)
   expect tab.texts(css("#tally")) == ["12 of 31 prints explained"]
 }
 
@@ -179,8 +176,7 @@ test "all 97 prints of slab 7 can be chalked with the keyboard alone, and each c
 test "the cursor goes the way of the arrow, and stays in sight on a slab that's zoomed" {
   set_time_limit(120s)
   (width, height) = each((1280, 720), (390, 800))
-  tab = open_tab("/?slab=7")
-  tab.resize(width, height)
+  tab = open_page(slab: 7, size: (width, height))
   tab.press("c")
   tab.press("space")
   before = tab.bounding_box(css(".cursor"))
@@ -190,7 +186,7 @@ test "the cursor goes the way of the arrow, and stays in sight on a slab that's 
 
   for _ in 0..2 { tab.click("Zoom in") }
   for key in ["left", "up", "right", "down"] {
-    press_each(tab, key, 8)
+    press_times(tab, key, 8)
     wait(1s)
     expect tab.bounding_box(css(".cursor")).overlaps(tab.bounding_box(css(".zoomable-frame")))
   }

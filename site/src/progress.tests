@@ -1,4 +1,5 @@
-import test_tabs { BrowserTab, css, open_blank_tab }
+import test_tabs { css }
+import ./testing/tabs { open_page }
 
 with test_tabs
 
@@ -10,15 +11,8 @@ const first_save = """
   ],"was_solved":true}]],"latest":1}
   """
 
-fn open_with(saved: Str) -> BrowserTab {
-  tab = open_blank_tab()
-  tab.store(:local, "riverbed", saved)
-  tab.visit("/")
-  tab
-}
-
 test "what the first version saved still solves its slab, and outlasts work on another" {
-  tab = open_with(first_save)
+  tab = open_page(saved: first_save)
   expect tab.is_visible("2 animals crossed the riverbed")
   tab.click("Next slab")
   tab.click("Lay Hopper template")
@@ -30,7 +24,7 @@ test "what the first version saved still solves its slab, and outlasts work on a
 
 test "a trail that can't be read doesn't cost the work on another slab" {
   long_step = `{"animal":"hopper","middle":{"x":600,"y":400},"heading":90,"stride":141,"bend":0}`
-  tab = open_with(first_save.replace("]],", "],[2,\{\"trails\":[{long_step}]}]],"))
+  tab = open_page(saved: first_save.replace("]],", "],[2,\{\"trails\":[{long_step}]}]],"))
   expect tab.count(css(".ghost-animal")) == 2
   tab.click("Lift all templates")
   tab.reload()
@@ -41,7 +35,7 @@ test "a trail that can't be read doesn't cost the work on another slab" {
 test "a saved trail that is past its limits is never laid" {
   (within, beyond, others, explained) =
     each(("183.94", "210.01", 1, 19), ("114.67", "104.99", 1, 12), ("-0.0", "8.01", 0, 0))
-  tab = open_with(first_save.replace(within, beyond))
+  tab = open_page(saved: first_save.replace(within, beyond))
   expect tab.count(css(".template")) == others and tab.count(css(".ghost-animal")) == 0
   expect tab.texts(css("#tally")) == ["{explained} of 31 prints explained"]
 }
@@ -50,7 +44,7 @@ test "the shelf lists neither a slab whose only trail can't be read, nor one tha
   sound =
     `{"trails":[{"animal":"hopper","middle":{"x":600,"y":400},"heading":90,"stride":140,"bend":0}]}`
   damaged = sound.replace("140", "141")
-  tab = open_with("\{\"slabs\":[[76,{damaged}],[999,{sound}],[1000,{sound}]]}")
+  tab = open_page(saved: "\{\"slabs\":[[76,{damaged}],[999,{sound}],[1000,{sound}]]}")
   tab.click("Slabs")
   expect tab.texts(css(".entry strong")) == ["Slab 999"]
 
@@ -63,7 +57,7 @@ test "the shelf lists neither a slab whose only trail can't be read, nor one tha
 
 test "a save that was only partly read is set aside before it's written over" {
   damaged = first_save.replace("183.94", "210.01")
-  tab = open_with(damaged)
+  tab = open_page(saved: damaged)
   tab.click("Lay Hopper template")
   expect tab.stored(:local, "riverbed.replaced") == damaged
 }

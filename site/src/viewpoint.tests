@@ -1,25 +1,18 @@
-import test_tabs { BoundingBox, BrowserTab, css, open_blank_tab, wait }
-import ./near_misses { put_on_slab }
-import ./player { board, chalk, expect_chalk, solve }
+import test_tabs { BoundingBox, BrowserTab, css, wait }
 import ./rules/animals { Animal }
 import ./rules/handling { Change, changed }
 import ./rules/puzzle { Puzzle }
+import ./testing/player { board, chalk, solve }
+import ./testing/reading { expect_chalk }
+import ./testing/tabs { open_page, put_on_slab }
 
 with test_tabs
 
 const screens = [(360, 640), (390, 800), (820, 1180), (844, 390), (1024, 768), (1920, 1080)]
 
-fn open_at_size(width: Int, height: Int) -> BrowserTab {
-  tab = open_blank_tab()
-  tab.add_touch_screen()
-  tab.resize(width, height)
-  tab.visit("/")
-  tab
-}
-
 test "the slab and the whole tray show at once, on any screen" {
   (width, height) = each(screens)
-  tab = open_at_size(width, height)
+  tab = open_page(size: (width, height), has_touch: true)
   tab.click("Lay Allosaur template")
   expect not tab.overflows_horizontally(css("html"))
   (slab, tray) = (tab.bounding_box(css(".scenery")), tab.bounding_box(css(".tray")))
@@ -31,9 +24,8 @@ test "the slab and the whole tray show at once, on any screen" {
 test "nothing in the notebook is cut off at the side, on any screen" {
   set_time_limit(120s)
   (width, height) = each(screens)
-  tab = open_at_size(width, height)
+  tab = open_page(slab: 7, size: (width, height), has_touch: true)
   tab.set_frame_rate(4)
-  tab.visit("/?slab=7")
   answer = Puzzle(7).answer
   loose = answer.map(trail => changed(trail, Change { turn: 20.0 }))
   for trails in [loose, answer + answer, answer] {
@@ -45,7 +37,7 @@ test "nothing in the notebook is cut off at the side, on any screen" {
 }
 
 test "on a tablet, a lame raptor's row still shows the button that lifts it" {
-  tab = open_at_size(1024, 768)
+  tab = open_page(size: (1024, 768), has_touch: true)
   tab.click("Lay Lame raptor template")
   (button, notebook) = (tab.bounding_box("Lift template 1"), tab.bounding_box(css(".notebook")))
   expect button.x + button.width <= notebook.x + notebook.width
@@ -85,7 +77,7 @@ fn names_outside_their_cards(tab: BrowserTab) -> List<Text> {
 
 test "on a small screen, each of the tray's names lies inside its card" {
   (width, height) = each((320, 568), (360, 640), (520, 600), (844, 390))
-  expect names_outside_their_cards(open_at_size(width, height)) == []
+  expect names_outside_their_cards(open_page(size: (width, height), has_touch: true)) == []
 }
 
 // The widths are close together where room is short. With the heights, they give each layout.
@@ -98,7 +90,7 @@ const heights = [320, 480, 568, 640, 800, 1180]
 test "from 320 pixels wide, the whole tray shows, with each name whole, readable and in its card" {
   set_time_limit(300s)
   height = each(heights)
-  tab = open_at_size(320, height)
+  tab = open_page(size: (320, height), has_touch: true)
   tab.set_frame_rate(4)
   for width in widths {
     tab.resize(width, height)
@@ -117,9 +109,8 @@ test "from 320 pixels wide, the whole tray shows, with each name whole, readable
 test "from 320 pixels wide, each card's number is readable, in its card and clear of its name" {
   set_time_limit(300s)
   height = each(heights)
-  tab = open_at_size(320, height)
+  tab = open_page(slab: 7, size: (320, height), has_touch: true)
   tab.set_frame_rate(4)
-  tab.visit("/?slab=7")
   tab.click("Who's left?")
   for width in widths {
     tab.resize(width, height)
@@ -148,8 +139,7 @@ test "the cards' numbers take no room from the slab or the names" {
   set_time_limit(120s)
   (width, height, slab_width) =
     each((320, 568, 212.2), (390, 800, 365.3), (844, 390, 369.3), (1280, 720, 784.9))
-  tab = open_at_size(width, height)
-  tab.visit("/?slab=7")
+  tab = open_page(slab: 7, size: (width, height), has_touch: true)
   expect tab.bounding_box(css(".scenery")).width >= slab_width
   tab.press_in("Who's left?", "enter")
   expect tab.texts(css(".to-find")) == List.filled(6, Text("1"))
@@ -161,7 +151,7 @@ test "the cards' numbers take no room from the slab or the names" {
 test "on a phone, no zoom button hides a print" {
   set_time_limit(120s)
   (width, height) = each((390, 800), (360, 640), (320, 568))
-  tab = open_at_size(width, height)
+  tab = open_page(size: (width, height), has_touch: true)
   for number in [76, 8, 112] {
     tab.visit("/?slab={number}")
     prints = tab.bounding_boxes(css(".print"))
@@ -176,7 +166,7 @@ test "on a phone, no zoom button hides a print" {
 test "from 320 pixels wide, the whole scene shows, and no button covers any of it" {
   set_time_limit(300s)
   height = each(heights)
-  tab = open_at_size(320, height)
+  tab = open_page(size: (320, height), has_touch: true)
   tab.set_frame_rate(4)
   for width in widths {
     tab.resize(width, height)
@@ -189,7 +179,7 @@ test "from 320 pixels wide, the whole scene shows, and no button covers any of i
 }
 
 test "on a phone the slab stands on end, and the pointer and the arrows still agree with it" {
-  tab = open_at_size(390, 800)
+  tab = open_page(size: (390, 800), has_touch: true)
   slab = tab.bounding_box(css(".scenery"))
   expect slab.height > slab.width
 
@@ -206,7 +196,7 @@ test "on a phone the slab stands on end, and the pointer and the arrows still ag
 
 test "from 320 pixels wide, the title takes two lines at most" {
   set_time_limit(120s)
-  tab = open_at_size(320, 568)
+  tab = open_page(size: (320, 568), has_touch: true)
   tab.set_frame_rate(4)
   for width in widths {
     tab.resize(width, 568)
@@ -231,8 +221,7 @@ fn expect_in_sight(tab: BrowserTab, targets: [Text], width: Int, height: Int) {
 
 test "on a phone, the chalk's button, its count and the longest refusal show without scrolling" {
   set_time_limit(120s)
-  tab = open_at_size(320, 568)
-  tab.visit("/?slab=7")
+  tab = open_page(slab: 7, size: (320, 568), has_touch: true)
   tab.click("Chalk")
   chalk(
     tab,
@@ -249,8 +238,7 @@ test "on a phone, the chalk's button, its count and the longest refusal show wit
 test "on a phone, prints are chalked and a trail is laid through them by touch, zoomed in or not" {
   set_time_limit(120s)
   ((width, height), is_zoomed) = (each((320, 568), (390, 800)), each(false, true))
-  tab = open_at_size(width, height)
-  tab.visit("/?slab=42")
+  tab = open_page(slab: 42, size: (width, height), has_touch: true)
   tab.tap("Chalk")
   if is_zoomed { tab.tap("Zoom in") }
   wait(1s)
@@ -283,10 +271,7 @@ test "on a phone, prints are chalked and a trail is laid through them by touch, 
 test "on a laptop, Turn around and Next slab stay in sight, however many templates are laid" {
   set_time_limit(120s)
   (width, height) = each((1280, 720), (1024, 640), (1440, 820))
-  tab = open_blank_tab()
-  if each(false, true) { tab.add_touch_screen() }
-  tab.resize(width, height)
-  tab.visit("/?slab=7")
+  tab = open_page(slab: 7, size: (width, height), has_touch: each(false, true))
   tab.set_frame_rate(4)
   answer = Puzzle(7).answer
   loose = answer.map(trail => changed(trail, Change { turn: 20.0 }))
@@ -305,9 +290,8 @@ test "on a laptop, Turn around and Next slab stay in sight, however many templat
 
 test "in the list of who crossed, no line breaks between a number and its unit" {
   set_time_limit(120s)
-  tab = open_at_size(320, 568)
+  tab = open_page(slab: 8, size: (320, 568), has_touch: true)
   tab.set_frame_rate(4)
-  tab.visit("/?slab=8")
   for _ in 0..5 {
     tab.click("Hint")
     tab.click("Lay it for me")

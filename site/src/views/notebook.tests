@@ -1,9 +1,11 @@
 import test_tabs { css, open_tab }
-import ../near_misses { Attempt, put_on_slab }
-import ../player { chalk, drag, hold, is_drawn_at, place_of, solve, trace_trail }
 import ../rules/helpers { point }
 import ../rules/puzzle { Puzzle }
 import ../rules/trail { Trail }
+import ../testing/near_misses { Attempt }
+import ../testing/player { chalk, drag, hold, trace_trail }
+import ../testing/reading { is_drawn_at, place_of }
+import ../testing/tabs { put_on_slab }
 
 with test_tabs
 

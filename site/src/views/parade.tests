@@ -1,8 +1,10 @@
 import test_tabs { css, open_blank_tab, open_tab, wait }
-import ../near_misses { Attempt, put_on_slab }
-import ../player { drag, place_of, press_at, solve, trace_trail }
 import ../rules/helpers { point }
 import ../rules/puzzle { Puzzle }
+import ../testing/near_misses { Attempt }
+import ../testing/player { drag, press_at, solve, trace_trail }
+import ../testing/reading { place_of }
+import ../testing/tabs { put_on_slab }
 
 with test_tabs
 

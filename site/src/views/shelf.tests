@@ -1,7 +1,7 @@
-import test_tabs { BrowserTab, css, open_blank_tab, open_tab }
-import ../near_misses { Attempt, put_on_slab }
-import ../player { solve }
-import ../rules/recipes { named_slabs }
+import test_tabs { BrowserTab, css, open_tab }
+import ../testing/near_misses { Attempt }
+import ../testing/player { solve }
+import ../testing/tabs { open_page, put_on_slab }
 
 with test_tabs
 
@@ -188,15 +188,10 @@ const solved_work = `{"was_solved":true}`
 const begun_work =
   `{"trails":[{"animal":"hopper","middle":{"x":600,"y":400},"heading":90,"stride":115,"bend":0}]}`
 
-fn open_full_shelf(work: Str, width: Int, height: Int) -> BrowserTab {
+// A save that has this work on every slab downriver.
+fn all_downriver(work: Str) -> Text {
   slabs = List.filled_by(991, i => "[{9 + i},{work}]")
-  tab = open_blank_tab()
-  tab.add_touch_screen()
-  tab.resize(width, height)
-  tab.store(:local, "riverbed", "\{\"slabs\":[{slabs.join(",")}]}")
-  tab.visit("/")
-  tab.click("Slabs")
-  tab
+  "\{\"slabs\":[{slabs.join(",")}]}"
 }
 
 fn is_in_sight(tab: BrowserTab, target: Str, height: Int) -> Bool {
@@ -208,7 +203,8 @@ test "with all 991 listed, a phone reaches the last entry and both buttons" {
   set_time_limit(120s)
   (work, width, height) =
     each((solved_work, 390, 800), (begun_work, 320, 568), (begun_work, 844, 390))
-  tab = open_full_shelf(work, width, height)
+  tab = open_page(size: (width, height), has_touch: true, saved: all_downriver(work))
+  tab.click("Slabs")
   expect is_in_sight(tab, "Close", height)
   tab.scroll_by(css(".shelf h2"), 0.0, 1500.0)
   expect is_in_sight(tab, "Somewhere downriver", height)
@@ -227,7 +223,8 @@ test "with all 991 listed, a phone reaches the last entry and both buttons" {
 
 test "a long list leaves no slab out as it's scrolled" {
   set_time_limit(120s)
-  tab = open_full_shelf(solved_work, 390, 800)
+  tab = open_page(size: (390, 800), has_touch: true, saved: all_downriver(solved_work))
+  tab.click("Slabs")
   var seen = Set<Text>()
   for _ in 0..200 {
     for shown in entries(tab) { seen.add(shown) }
@@ -240,7 +237,8 @@ test "a long list leaves no slab out as it's scrolled" {
 
 test "the keyboard gets past the entries that were drawn at first" {
   set_time_limit(120s)
-  tab = open_full_shelf(begun_work, 390, 800)
+  tab = open_page(size: (390, 800), has_touch: true, saved: all_downriver(begun_work))
+  tab.click("Slabs")
   tab.focus("Somewhere downriver")
   for _ in 9..=70 { tab.press("tab") }
   expect tab.is_focused(entry(70))

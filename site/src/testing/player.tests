@@ -1,22 +1,12 @@
 // Plays the page with a pointer, as a person would. Places are in the scene's centimeters.
-import test_tabs { BrowserTab, css, open_tab }
-import ./rules/geometry { Point }
-import ./rules/handling { ring_foot }
-import ./rules/puzzle { Puzzle }
-import ./rules/trail { Trail }
+import test_tabs { BrowserTab, css }
+import ../rules/geometry { Point }
+import ../rules/handling { ring_foot }
+import ../rules/puzzle { Puzzle }
+import ../rules/trail { Trail }
+import ./reading { place_of }
 
 pub fn board() -> Text { css("#templates") }
-
-// Reads where an element is drawn, from a transform that begins "translate(x y)".
-pub fn place_of(tab: BrowserTab, selector: Str) -> Point {
-  transform = tab.attribute(css(selector), "transform") else panic("it has no transform")
-  numbers = (transform.cut(')').0.strip_prefix("translate(") else "").split(' ').list()
-  Point { x: numbers[0].to_float() else panic("no x"), y: numbers[1].to_float() else panic("no y") }
-}
-
-pub fn is_drawn_at(tab: BrowserTab, selector: Str, x: F64, y: F64) -> Bool {
-  place_of(tab, selector).distance_to(Point { x, y }) < 2.0
-}
 
 pub fn hold(tab: BrowserTab, from: Point, to: Point) {
   tab.point_at(board(), from.x, from.y)
@@ -66,24 +56,10 @@ pub fn solve(tab: BrowserTab, number: Int) {
   for trail in Puzzle(number).answer { trace_trail(tab, trail) }
 }
 
-pub fn open_with_chalk(number: Int) -> BrowserTab {
-  tab = open_tab("/?slab={number}")
-  tab.click("Chalk")
-  tab
-}
-
-pub fn holds_chalk(tab: BrowserTab) -> Bool { tab.attribute("Chalk", "aria-pressed") == "true" }
-
 pub fn chalk(tab: BrowserTab, places: [(Int, Int)]) {
   for (x, y) in places { press_at(tab, Point { x: F64(x), y: F64(y) }) }
 }
 
-// Chalk is drawn at just these places, and the notebook counts them.
-pub fn expect_chalk(tab: BrowserTab, places: [(Int, Int)]) {
-  expect tab.texts(css("#chalked")) == ["{places.size.with_noun("print", "prints")} chalked"]
-  expect tab.count(css(".chalked")) == places.size
-  drawn = List.filled_by(places.size, i => place_of(tab, ".chalked:nth-child({i + 1})"))
-  for (x, y) in places {
-    expect drawn.any(mark => mark.distance_to(Point { x: F64(x), y: F64(y) }) < 1.0)
-  }
+pub fn press_times(tab: BrowserTab, key: Str, times: Int) {
+  for _ in 0..times { tab.press(key) }
 }

@@ -1,11 +1,9 @@
 // Answers that are right, or wrong in just one way.
-import json
-import test_tabs { BrowserTab }
-import ./rules/geometry { Point, toward }
-import ./rules/handling { Change, changed, turned_around }
-import ./rules/puzzle { Puzzle }
-import ./rules/recipes { SlabNumber }
-import ./rules/trail { Trail }
+import ../rules/geometry { Point, toward }
+import ../rules/handling { Change, changed, turned_around }
+import ../rules/puzzle { Puzzle }
+import ../rules/recipes { SlabNumber }
+import ../rules/trail { Trail }
 
 pub table Attempt | is_right: Bool {
   exact           | true
@@ -38,14 +36,3 @@ pub fn Attempt.trails(self, number: SlabNumber) -> List<Trail> {
 }
 
 fn spare(y: F64) -> Trail { Trail(:allosaur, Point { x: 600.0, y }, 90.0, 180.0, 0.0) }
-
-// The page hears of this as it would of another tab's work. A tab that's asleep doesn't hear.
-pub fn put_on_slab(
-  tab: BrowserTab,
-  number: SlabNumber,
-  trails: List<Trail>,
-  is_heard: Bool = true,
-) {
-  saved = "\{\"slabs\": [[{number}, \{\"trails\": {json.encode(trails)}}]]}"
-  tab.store(:local, "riverbed", saved, is_heard: is_heard)
-}
