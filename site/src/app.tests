@@ -1,9 +1,8 @@
-import test_tabs { BrowserTab, css, open_tab, wait }
-import ./rules/geometry { Point }
-import ./rules/helpers { is_at, point }
+import test_tabs { css, open_tab, wait }
+import ./rules/helpers { point }
 import ./rules/puzzle { Puzzle }
-import ./testing/player { board, drag, press_at, trace_trail }
-import ./testing/reading { is_drawn_at, place_of }
+import ./testing/player { board, carry_card, drag, hold, lay_by_hint, press_at, trace_trail }
+import ./testing/reading { is_drawn_at, place_of, save_of }
 import ./testing/tabs { put_on_slab }
 import ./views/soles { sole }
 
@@ -21,24 +20,6 @@ test "every print is drawn in its place, and shows its maker and its way unless 
     transform = tab.attribute(css(drawn), "transform") else ""
     expect transform.contains("rotate({print.heading.to_fixed(1)})")
     expect transform.contains("scale(-") == (print.side == :left)
-  }
-}
-
-fn corners_drawn(tab: BrowserTab, selector: Str) -> List<Point> {
-  numbers =
-    (tab.attribute(css(selector), "d") else "").words().list().filter_map(word => word.to_float())
-  List.filled_by(numbers.size / 2, i => point(numbers[2 * i], numbers[2 * i + 1]))
-}
-
-test "the shore, a pool and a break are drawn just where the rules excuse a print" {
-  tab = open_tab("/?slab=2")
-  rock = Puzzle(2).slab.rock
-  (selector, outline) =
-    each((".rock", rock.shore), (".pool", rock.pools[0]), (".broken", rock.breaks[0]))
-  drawn = corners_drawn(tab, selector)
-  expect drawn.size == outline.corners.size
-  for i, corner in drawn {
-    expect is_at(corner, outline.corners[i].x, outline.corners[i].y)
   }
 }
 
@@ -103,10 +84,7 @@ test "a ring that has been slid out of sight can be pulled back from the edge" {
 
 test "a card that is dragged onto the slab lays one template, where it's dropped" {
   tab = open_tab("/")
-  tab.hover("Lay Hopper template")
-  tab.pointer_down()
-  tab.point_at(board(), 400.0, 700.0)
-  tab.point_at(board(), 500.0, 180.0)
+  carry_card(tab, :hopper, point(500.0, 180.0))
   tab.pointer_up()
   expect tab.count(css(".template")) == 1 and is_drawn_at(tab, ".hopper .bow", 500.0, 180.0)
   tab.click("Lay Hopper template")
@@ -115,10 +93,7 @@ test "a card that is dragged onto the slab lays one template, where it's dropped
 
 test "a card's drag that is abandoned or undone leaves no template behind" {
   tab = open_tab("/")
-  tab.hover("Lay Hopper template")
-  tab.pointer_down()
-  tab.point_at(board(), 400.0, 700.0)
-  tab.point_at(board(), 500.0, 180.0)
+  carry_card(tab, :hopper, point(500.0, 180.0))
   is_abandoned = each(true, false)
   if is_abandoned { tab.press("escape") }
   tab.pointer_up()
@@ -131,36 +106,31 @@ test "any drag is saved only when it's dropped, and then as one step" {
   handle = each(".bow", ".ring.back", ".ring.front", "film", "card")
   tab = open_tab("/")
   tab.click("Lay Allosaur template")
-  before = tab.stored(:local, "riverbed")
+  before = save_of(tab)
   for is_abandoned in [true, false] {
     if handle == "card" {
-      tab.hover("Lay Hopper template")
+      carry_card(tab, :hopper, point(500.0, 180.0))
     } else {
       start = if handle == "film" { point(500.0, 400.0) } else { place_of(tab, handle) }
-      tab.point_at(board(), start.x, start.y)
+      hold(tab, start, point(400.0, 700.0))
+      tab.point_at(board(), 500.0, 180.0)
     }
 
-    tab.pointer_down()
-    tab.point_at(board(), 400.0, 700.0)
-    tab.point_at(board(), 500.0, 180.0)
-    expect tab.stored(:local, "riverbed") == before
+    expect save_of(tab) == before
     if is_abandoned { tab.press("escape") }
     tab.pointer_up()
-    expect (tab.stored(:local, "riverbed") == before) == is_abandoned
+    expect (save_of(tab) == before) == is_abandoned
     expect tab.count(css(".template")) == if handle == "card" and not is_abandoned { 2 } else { 1 }
   }
 
   tab.click("Undo")
-  expect tab.stored(:local, "riverbed") == before
+  expect save_of(tab) == before
 }
 
 test "a card can be carried over a solved slab, and the animals come back if it's abandoned" {
   tab = open_tab("/")
   put_on_slab(tab, 1, Puzzle(1).answer)
-  tab.hover("Lay Hopper template")
-  tab.pointer_down()
-  tab.point_at(css("#parade"), 400.0, 700.0)
-  tab.point_at(board(), 500.0, 180.0)
+  carry_card(tab, :hopper, point(500.0, 180.0))
   expect tab.count(css(".template")) == 3 and is_drawn_at(tab, ".hopper .bow", 500.0, 180.0)
   tab.press("escape")
   tab.pointer_up()
@@ -204,8 +174,7 @@ test "panning the slab doesn't let go of the template, and a double click on it 
 
 test "a drag that the animals interrupt doesn't block the next one" {
   tab = open_tab("/")
-  tab.click("Hint")
-  tab.click("Lay it for me")
+  lay_by_hint(tab)
   tab.click("Lay Iguanodon template")
   tab.click("Hint")
   tab.finger_down(board(), 500.0, 400.0)

@@ -1,8 +1,8 @@
 import test_tabs { BrowserTab, css, open_tab }
 import ./rules/helpers { point }
 import ./rules/puzzle { Puzzle }
-import ./testing/player { chalk, hold, trace_trail }
-import ./testing/reading { expect_chalk, holds_chalk, place_of }
+import ./testing/player { chalk, hold, lay_by_hint, trace_trail }
+import ./testing/reading { expect_chalk, expect_tally, film_of, holds_chalk, save_of }
 import ./testing/tabs { open_with_chalk, put_on_slab }
 
 with test_tabs
@@ -11,11 +11,6 @@ fn open_and_ask(number: Int) -> BrowserTab {
   tab = open_tab("/?slab={number}")
   tab.click("Who's left?")
   tab
-}
-
-fn lay_by_hint(tab: BrowserTab) {
-  tab.click("Hint")
-  tab.click("Lay it for me")
 }
 
 fn expect_unasked(tab: BrowserTab) {
@@ -72,10 +67,10 @@ test "asking leaves the templates, the chalk, the save, Undo, Redo and what's in
   has_chalk = each(false, true)
   tab.click(if has_chalk { "Chalk" } else { css(".laid .hopper .plain") })
   work = css("#tally, .advice, .laid li, .reading")
-  (shown, saved) = (tab.texts(work), tab.stored(:local, "riverbed"))
+  (shown, saved) = (tab.texts(work), save_of(tab))
 
   tab.click("Who's left?")
-  expect tab.texts(work) == shown and tab.stored(:local, "riverbed") == saved
+  expect tab.texts(work) == shown and save_of(tab) == saved
   expect holds_chalk(tab) == has_chalk and tab.is_enabled("Redo")
   expect_chalk(tab, [(866, 536)])
   tab.click("Undo")
@@ -86,10 +81,10 @@ test "hints bring the numbers down, and Undo and lifting bring them up again" {
   tab = open_and_ask(5)
   expect_left(tab, "5 trails still to find", [2, 1, 0, 2, 0, 0])
   lay_by_hint(tab)
-  expect tab.texts(css("#tally")) == ["16 of 63 prints explained"]
+  expect_tally(tab, "16 of 63")
   expect_left(tab, "4 trails still to find", [2, 1, 0, 1, 0, 0])
   lay_by_hint(tab)
-  expect tab.texts(css("#tally")) == ["32 of 63 prints explained"]
+  expect_tally(tab, "32 of 63")
   expect_left(tab, "3 trails still to find", [2, 1, 0, 0, 0, 0])
   tab.click("Undo")
   expect_left(tab, "4 trails still to find", [2, 1, 0, 1, 0, 0])
@@ -101,9 +96,9 @@ test "a trail that's found by hand counts until it's moved off, as it does in th
   tab = open_and_ask(1)
   trace_trail(tab, Puzzle(1).answer[0])
   expect_left(tab, "1 trail still to find", [0, 1, 0, 0, 0, 0])
-  film = (place_of(tab, ".ring.back") + place_of(tab, ".bow")) * 0.5
+  film = film_of(tab)
   hold(tab, film, film + point(0.0, -200.0))
-  expect tab.texts(css("#tally")) == ["0 of 31 prints explained"]
+  expect_tally(tab, "0 of 31")
   expect_left(tab, "2 trails still to find", [1, 1, 0, 0, 0, 0])
   tab.pointer_up()
   expect_left(tab, "2 trails still to find", [1, 1, 0, 0, 0, 0])
@@ -115,7 +110,7 @@ test "a trail that's laid through chalk counts, and a refusal changes no number"
   tab.click("Chalk")
   chalk(tab, [(803, 71), (637, 123), (458, 266), (297, 501)])
   tab.click("Lay Iguanodon template")
-  expect tab.texts(css("#tally")) == ["16 of 44 prints explained"]
+  expect_tally(tab, "16 of 44")
   expect_left(tab, "2 trails still to find", [0, 1, 0, 0, 1, 0])
 
   second = [(1053, 238), (837, 353), (531, 450), (235, 331)]
@@ -126,7 +121,7 @@ test "a trail that's laid through chalk counts, and a refusal changes no number"
   expect_left(tab, "2 trails still to find", [0, 1, 0, 0, 1, 0])
 
   tab.click("Lay Iguanodon template")
-  expect tab.texts(css("#tally")) == ["34 of 44 prints explained"]
+  expect_tally(tab, "34 of 44")
   expect_left(tab, "1 trail still to find", [0, 0, 0, 0, 1, 0])
 }
 
@@ -138,7 +133,7 @@ test "two templates on the very same prints count once" {
   put_on_slab(tab, 3, [first, first])
   tab.reload()
   tab.click("Who's left?")
-  expect tab.texts(css("#tally")) == ["0 of 44 prints explained"]
+  expect_tally(tab, "0 of 44")
   expect_left(tab, "2 trails still to find", [0, 1, 0, 0, 1, 0])
 }
 
@@ -172,7 +167,7 @@ test "each tab asks for itself, counts another's finds, and forgets with a reloa
     tab.back()
   }
 
-  expect tab.texts(css("#tally")) == ["16 of 77 prints explained"]
+  expect_tally(tab, "16 of 77")
   expect_unasked(tab)
 }
 

@@ -2,8 +2,10 @@ import test_tabs { css, open_tab, wait }
 import ./rules/handling { Change, changed }
 import ./rules/helpers { point }
 import ./rules/puzzle { Puzzle }
-import ./testing/player { board, chalk, drag, hold }
-import ./testing/reading { expect_chalk, holds_chalk, is_drawn_at, place_of }
+import ./testing/player { board, carry_card, chalk, drag, hold, lay_by_hint }
+import ./testing/reading {
+  expect_chalk, expect_tally, film_of, holds_chalk, is_drawn_at, place_of, save_of,
+}
 import ./testing/tabs { open_page, open_with_chalk, put_on_slab }
 
 with test_tabs
@@ -15,7 +17,8 @@ test "a tap chalks the nearest print within 40 centimeters, and a second rubs it
   expect tab.is_disabled("Undo")
   chalk(tab, [(172, 280)])
   expect_chalk(tab, [(172, 315)])
-  expect tab.texts(css("#chalked, #tally")) == ["0 of 31 prints explained", "1 print chalked"]
+  expect_tally(tab, "0 of 31")
+  expect tab.texts(css("#chalked")) == ["1 print chalked"]
   chalk(tab, [(172, 280)])
   expect_chalk(tab, [])
   tab.click("Undo")
@@ -78,9 +81,9 @@ test "a pinch chalks nothing, though one finger stays on a print" {
 test "a hint takes the chalk off its own prints, which can't be chalked again until it's undone" {
   tab = open_with_chalk(76)
   chalk(tab, [(704, 714), (866, 536)])
-  tab.click("Hint")
-  tab.click("Lay it for me")
-  expect tab.texts(css(".laid strong, #tally")) == ["16 of 77 prints explained", "Sauropod"]
+  lay_by_hint(tab)
+  expect_tally(tab, "16 of 77")
+  expect tab.texts(css(".laid strong")) == ["Sauropod"]
   expect_chalk(tab, [(866, 536)])
   expect holds_chalk(tab)
   chalk(tab, [(704, 714)])
@@ -98,7 +101,7 @@ test "a template takes a print's chalk when it's dropped there, and not as it's 
   tab.click("Chalk")
   chalk(tab, [(865, 570)])
   tab.press("n")
-  film = (place_of(tab, ".ring.back") + place_of(tab, ".bow")) * 0.5
+  film = film_of(tab)
   hold(tab, film, film - point(0.0, 100.0))
   expect tab.texts(css(".laid small")) == ["Fits 12 prints"]
   expect_chalk(tab, [(865, 570)])
@@ -129,9 +132,7 @@ test "the chalk is put down by its button, by a card's drag, and by changing or 
   match each("button", "drag", "change", "solve") {
     "button" => tab.click("Chalk")
     "drag" => {
-      tab.hover("Lay Hopper template")
-      tab.pointer_down()
-      tab.point_at(board(), 400.0, 700.0)
+      carry_card(tab, :hopper, point(400.0, 700.0))
       tab.pointer_up()
     }
     "change" => {
@@ -139,7 +140,7 @@ test "the chalk is put down by its button, by a card's drag, and by changing or 
       tab.click(css(".shelf li:nth-child(2) a"))
     }
     else => {
-      for button in ["Hint", "Lay it for me", "Hint", "Lay it for me"] { tab.click(button) }
+      for _ in 0..2 { lay_by_hint(tab) }
       expect tab.count(css(".ghost-animal")) == 2
       tab.click("Undo")
     }
@@ -174,7 +175,7 @@ test "a tab that slept through another's chalk doesn't write over it" {
   elsewhere.click("Chalk")
   chalk(elsewhere, [(866, 536)])
   tab = open_with_chalk(76)
-  tab.store(:local, "riverbed", elsewhere.stored(:local, "riverbed"), is_heard: false)
+  tab.store(:local, "riverbed", save_of(elsewhere), is_heard: false)
   if each(true, false) { chalk(tab, [(704, 714)]) } else { tab.click("Lay Hopper template") }
   expect_chalk(tab, [(866, 536)])
   expect tab.count(css(".template")) == 0 and tab.is_disabled("Undo")
@@ -184,7 +185,8 @@ test "saved chalk that's on no print, or on one that has a maker, is left out" {
   allosaur = `{"animal":"allosaur","middle":{"x":651.97,"y":479.27},"heading":290.16,"stride":183.94,"bend":0}`
   work = "\{\"trails\":[{allosaur}],\"chalk\":[0,30,30,31,\"x\"],\"print_count\":99}"
   tab = open_page(saved: "\{\"slabs\":[[1,{work}]]}")
-  expect tab.texts(css("#chalked, #tally")) == ["12 of 31 prints explained", "1 print chalked"]
+  expect_tally(tab, "12 of 31")
+  expect tab.texts(css("#chalked")) == ["1 print chalked"]
   tab.click("Rub out")
   expect_chalk(tab, [])
 }
@@ -194,15 +196,15 @@ const two_hops = [(741, 376), (737, 347), (643, 386), (643, 360)]
 test "a card that's refused changes nothing, and the right one lays its whole trail as one step" {
   tab = open_with_chalk(42)
   chalk(tab, two_hops)
-  before = tab.stored(:local, "riverbed")
+  before = save_of(tab)
   tab.click("Lay Allosaur template")
   expect tab.texts(css(".notebook .refusal"))
     == ["The allosaur can't be laid through these 4 prints."]
-  expect tab.count(css(".template")) == 0 and tab.stored(:local, "riverbed") == before
+  expect tab.count(css(".template")) == 0 and save_of(tab) == before
 
   tab.click("Lay Hopper template")
-  expect tab.texts(css("#tally, .laid strong, .laid small"))
-    == ["22 of 91 prints explained", "Hopper", "Fits 22 prints"]
+  expect_tally(tab, "22 of 91")
+  expect tab.texts(css(".laid strong, .laid small")) == ["Hopper", "Fits 22 prints"]
   expect_chalk(tab, [])
   expect holds_chalk(tab) and tab.count(css(".refusal")) == 0
   tab.press("n")
@@ -231,8 +233,9 @@ test "a wrong animal that reaches the chalk lies on it, until the next try takes
   tab = open_with_chalk(1)
   chalk(tab, four_steps)
   tab.click("Lay Hopper template")
-  tried = tab.texts(css("#tally, .laid strong, .laid small"))
-  expect tried[..2] == ["0 of 31 prints explained", "Hopper"] and tried[2].ends_with("missing")
+  tried = tab.texts(css(".laid strong, .laid small"))
+  expect_tally(tab, "0 of 31")
+  expect tried[0] == "Hopper" and tried[1].ends_with("missing")
   feet = List.filled_by(tab.count(css(".foot")), i => place_of(tab, ".foot:nth-of-type({i + 3})"))
   for (x, y) in four_steps {
     expect feet.any(foot => foot.distance_to(point(F64(x), F64(y))) <= 11.0)
@@ -242,7 +245,8 @@ test "a wrong animal that reaches the chalk lies on it, until the next try takes
   tab.click("Lay Allosaur template")
   expect tab.texts(css(".laid strong, .laid small")) == ["Allosaur", "Fits 12 prints"]
   tab.click("Undo")
-  expect tab.texts(css("#tally, .laid strong, .laid small")) == tried
+  expect_tally(tab, "0 of 31")
+  expect tab.texts(css(".laid strong, .laid small")) == tried
   expect_chalk(tab, four_steps)
 }
 
@@ -272,10 +276,7 @@ test "a card lays a plain template if it's dragged, or three prints are chalked,
   chalk(tab, two_hops)
   use = each("drag", "Undo", "Chalk")
   if use == "drag" {
-    tab.hover("Lay Hopper template")
-    tab.pointer_down()
-    tab.point_at(board(), 400.0, 700.0)
-    tab.point_at(board(), 600.0, 400.0)
+    carry_card(tab, :hopper, point(600.0, 400.0))
     tab.pointer_up()
   } else {
     tab.click(use)
@@ -297,7 +298,7 @@ test "chalk alone solves the slab that has only hollows" {
   ] {
     chalk(tab, places)
     tab.click("Lay {title} template")
-    expect tab.texts(css("#tally")) == ["{tally} of 63 prints explained"]
+    expect_tally(tab, "{tally} of 63")
   }
 
   expect tab.count(css(".ghost-animal")) == 5

@@ -1,6 +1,7 @@
 import test_tabs { BoundingBox, BrowserTab, css, wait }
 import ./rules/puzzle { Puzzle }
-import ./testing/player { press_times }
+import ./testing/player { press_times, window }
+import ./testing/reading { expect_tally, save_of }
 import ./testing/tabs { open_page, put_on_slab }
 
 with test_tabs
@@ -18,7 +19,7 @@ fn middle_of(tab: BrowserTab, target: Str) -> Point {
 
 // A step has to name what's in front, and a place in that, where these tests know only the window.
 fn in_front(tab: BrowserTab, at: Point) -> (Text, F64, F64) {
-  target = if tab.count(css("dialog")) > 0 { css("dialog") } else { css(".page") }
+  target = if tab.count(css("dialog")) > 0 { css("dialog") } else { window() }
   box = tab.bounding_box(target)
   (target, at.x - box.x, at.y - box.y)
 }
@@ -48,10 +49,6 @@ fn press_twice(tab: BrowserTab, at: Point, pointer: Pointer) {
   }
 }
 
-fn expect_tally(tab: BrowserTab, tally: Str) {
-  expect tab.texts(css("#tally")) == ["{tally} prints explained"]
-}
-
 test "a double press on Show templates shows them as they were" {
   set_time_limit(120s)
   (slab, hints, size, pointer, tally) = each(
@@ -63,10 +60,10 @@ test "a double press on Show templates shows them as they were" {
   tab = open_page(slab: slab, size: size, has_touch: pointer == :finger)
   tab.set_frame_rate(4)
   press_times(tab, "h", hints)
-  before = tab.stored(:local, "riverbed")
+  before = save_of(tab)
   press_twice(tab, middle_of(tab, "Show templates"), pointer)
   expect_tally(tab, tally)
-  expect tab.stored(:local, "riverbed") == before and tab.count(css(".template")) == hints / 2
+  expect save_of(tab) == before and tab.count(css(".template")) == hints / 2
   if slab == 1 {
     expect tab.texts(css(".reading")) == ["290° west", "1.84 m", "straight"]
   }
@@ -142,7 +139,7 @@ test "a double press on any control that doesn't repeat does just what one press
       screen.show(tab)
       if is_double { press_twice(tab, at, pointer) } else { press_once(tab, at, pointer) }
       wait(1s)
-      outcomes.push((tab.screen(), tab.stored(:local, "riverbed")))
+      outcomes.push((tab.screen(), save_of(tab)))
     }
 
     expect (at, outcomes[1]) == (at, outcomes[0])
@@ -155,10 +152,10 @@ test "a double press on any row changes no template, though the sliders may take
   tab = open_page(slab: 7, size: (1280, 640), has_touch: pointer == :finger)
   tab.set_frame_rate(4)
   press_times(tab, "h", 10)
-  before = tab.stored(:local, "riverbed")
+  before = save_of(tab)
   for row in 1..=5 {
     press_twice(tab, middle_of(tab, css(".laid li:nth-child({row}) .plain")), pointer)
-    expect (row, tab.stored(:local, "riverbed")) == (row, before)
+    expect (row, save_of(tab)) == (row, before)
     tab.press("escape")
     wait(1s)
   }

@@ -1,20 +1,16 @@
 import test_tabs { BrowserTab, css, open_tab, wait }
 import ./rules/helpers { point }
 import ./rules/puzzle { Puzzle }
-import ./testing/player { board, press_times }
-import ./testing/reading { is_drawn_at }
+import ./testing/player { board, lay_by_hint, press_times, window }
+import ./testing/reading { expect_tally, is_drawn_at, save_of }
 import ./testing/tabs { open_page, put_on_slab }
 
 with test_tabs
 
-// A finger's place in this is in pixels from the window's corner.
-fn window() -> Text { css(".page") }
-
 // At 390x800, the first hint's allosaur has a foot at (171, 333), and (221, 283) is bare rock.
 test "a pinch with a finger on a found trail zooms, and leaves the trail where it is" {
   tab = open_page(size: (390, 800), has_touch: true)
-  tab.click("Hint")
-  tab.click("Lay it for me")
+  lay_by_hint(tab)
   var fingers = [(1, 171.0, 333.0), (2, 221.0, 283.0)]
   if each(false, true) { fingers.reverse() }
   for (finger, x, y) in fingers { tab.finger_down(window(), x, y, finger: finger) }
@@ -22,7 +18,7 @@ test "a pinch with a finger on a found trail zooms, and leaves the trail where i
   tab.finger_move(window(), 269.0, 235.0, finger: 2)
   tab.finger_up()
   tab.finger_up(finger: 2)
-  expect tab.texts(css("#tally")) == ["12 of 31 prints explained"]
+  expect_tally(tab, "12 of 31")
   expect tab.is_enabled("Zoom out") and tab.count(css(".chosen")) == 0
   tab.click("Undo")
   expect tab.count(css(".template")) == 0
@@ -30,30 +26,30 @@ test "a pinch with a finger on a found trail zooms, and leaves the trail where i
 
 test "a late second finger puts the template back, and the finger that's left doesn't move it" {
   tab = open_page(size: (390, 800), has_touch: true)
-  tab.click("Hint")
-  tab.click("Lay it for me")
+  lay_by_hint(tab)
   tab.finger_down(window(), 171.0, 333.0)
   tab.finger_move(window(), 141.0, 363.0)
   wait(1s)
-  expect tab.texts(css("#tally")) == ["0 of 31 prints explained"]
+  expect_tally(tab, "0 of 31")
   tab.finger_down(window(), 221.0, 283.0, finger: 2)
   tab.finger_move(window(), 321.0, 183.0, finger: 2)
   tab.finger_up(finger: 2)
   tab.finger_move(window(), 100.0, 400.0)
   tab.finger_up()
-  expect tab.texts(css("#tally")) == ["12 of 31 prints explained"] and tab.is_enabled("Zoom out")
+  expect_tally(tab, "12 of 31")
+  expect tab.is_enabled("Zoom out")
   tab.reload()
-  expect tab.texts(css("#tally")) == ["12 of 31 prints explained"]
+  expect_tally(tab, "12 of 31")
 }
 
 test "one finger alone drags a found trail off its prints" {
   tab = open_page(size: (390, 800), has_touch: true)
-  tab.click("Hint")
-  tab.click("Lay it for me")
+  lay_by_hint(tab)
   tab.finger_down(window(), 171.0, 333.0)
   tab.finger_move(window(), 123.0, 381.0)
   tab.finger_up()
-  expect tab.texts(css("#tally")) == ["0 of 31 prints explained"] and tab.is_disabled("Zoom out")
+  expect_tally(tab, "0 of 31")
+  expect tab.is_disabled("Zoom out")
 }
 
 // The hopper has its ring and its diamond only while it's in hand. The margin is beside the scene.
@@ -67,7 +63,7 @@ table Spot   | x: F64 | y: F64 {
 
 // Everything that a pinch has to leave as it was.
 fn work(tab: BrowserTab) -> (Text, Text?, List<Text>) {
-  (tab.screen(), tab.stored(:local, "riverbed"), tab.texts(css(".laid [aria-pressed=true]")))
+  (tab.screen(), save_of(tab), tab.texts(css(".laid [aria-pressed=true]")))
 }
 
 test "two fingers only zoom, wherever they land, whatever is in hand, and however late the second" {
@@ -145,11 +141,11 @@ test "a found trail stays on its prints when its ring at the scene's edge is pul
   tab = open_page(slab: 56, size: (1280, 720))
   press_times(tab, "h", 6)
   press_times(tab, "n", 3)
-  expect tab.texts(css("#tally")) == ["58 of 85 prints explained"]
+  expect_tally(tab, "58 of 85")
   tab.point_at(window(), 422.0, 568.0)
   tab.pointer_down()
   tab.point_at(window(), 423.0, 568.0)
   tab.pointer_up()
-  expect tab.texts(css("#tally, .laid [aria-pressed=true]"))
-    == ["58 of 85 prints explained", "Iguanodon Fits 13 prints"]
+  expect_tally(tab, "58 of 85")
+  expect tab.texts(css(".laid [aria-pressed=true]")) == ["Iguanodon Fits 13 prints"]
 }

@@ -1,8 +1,8 @@
 import test_tabs { css, open_tab }
 import ./rules/handling { Change, changed }
 import ./rules/helpers { point }
-import ./testing/player { hold, press_at, slide_to, solve }
-import ./testing/reading { is_drawn_at, place_of }
+import ./testing/player { board, hold, press_at, slide_to, solve }
+import ./testing/reading { expect_tally, is_drawn_at, place_of }
 import ./testing/tabs { open_page, put_on_slab }
 
 with test_tabs
@@ -12,7 +12,7 @@ test "a whole drag is one step to undo, and a mere press is none" {
   expect tab.is_disabled("Undo") and tab.is_disabled("Redo")
   tab.click("Lay Allosaur template")
   hold(tab, point(500.0, 400.0), point(500.0, 300.0))
-  tab.point_at(css("#templates"), 500.0, 200.0)
+  tab.point_at(board(), 500.0, 200.0)
   tab.pointer_up()
   press_at(tab, point(500.0, 200.0))
   tab.click("Undo")
@@ -76,7 +76,7 @@ test "a solved slab survives a reload, and lifting everything can be undone" {
   tab.reload()
   expect tab.count(css(".ghost-animal")) == 2
   tab.click("Lift all templates")
-  expect tab.texts(css("#tally")) == ["0 of 31 prints explained"]
+  expect_tally(tab, "0 of 31")
   tab.click("Undo")
   expect tab.count(css(".ghost-animal")) == 2
 }
@@ -176,7 +176,7 @@ test "a template that another tab lifts in the middle of a drag stays lifted" {
   one.click("Lay Allosaur template")
   hold(one, point(500.0, 400.0), point(500.0, 300.0))
   other.click("Lift template 1")
-  one.point_at(css("#templates"), 500.0, 200.0)
+  one.point_at(board(), 500.0, 200.0)
   one.pointer_up()
   expect one.count(css(".template")) == 0
 }

@@ -1,8 +1,8 @@
 import test_tabs { css, open_tab }
 import ./rules/helpers { point }
 import ./rules/puzzle { Puzzle }
-import ./testing/player { drag, trace_trail }
-import ./testing/reading { is_drawn_at, place_of }
+import ./testing/player { drag, lay_by_hint, trace_trail }
+import ./testing/reading { expect_tally, is_drawn_at, place_of }
 import ./testing/tabs { put_on_slab }
 
 with test_tabs
@@ -40,8 +40,7 @@ test "a hint is about the template in hand, and its second step puts that templa
 test "a hint leaves another animal's loose template where it is" {
   tab = open_tab("/")
   tab.click("Lay Hopper template")
-  tab.click("Hint")
-  tab.click("Lay it for me")
+  lay_by_hint(tab)
   expect tab.texts(css(".laid strong")) == ["Hopper", "Allosaur"]
 }
 
@@ -50,8 +49,7 @@ test "of two loose templates of a kind, a hint takes the one in hand" {
   tab.click("Lay Iguanodon template")
   drag(tab, point(500.0, 400.0), point(500.0, 150.0))
   tab.click("Lay Iguanodon template")
-  tab.click("Hint")
-  tab.click("Lay it for me")
+  lay_by_hint(tab)
   tab.click(css(".laid li:not(.sound) .plain"))
   expect is_drawn_at(tab, ".bow", 600.0, 150.0)
 }
@@ -61,19 +59,14 @@ test "a hint finishes a trail that is one print short, and doesn't lay a second 
   put_on_slab(tab, 7, [Trail(:allosaur, point(664.668, 517.58), 143.425, 182.594, -1.03)])
   tab.press("n")
   expect tab.texts(css(".laid small")) == ["Fits 9 prints"]
-  tab.click("Hint")
-  tab.click("Lay it for me")
+  lay_by_hint(tab)
   expect tab.texts(css(".laid small")) == ["Fits 10 prints"]
-  expect tab.texts(css("#tally")) == ["10 of 97 prints explained"]
+  expect_tally(tab, "10 of 97")
 }
 
 test "hints alone solve a slab that has two of a kind" {
   tab = open_tab("/?slab=3")
-  for _ in 0..3 {
-    tab.click("Hint")
-    tab.click("Lay it for me")
-  }
-
+  for _ in 0..3 { lay_by_hint(tab) }
   expect tab.texts(css(".findings strong")) == ["Iguanodon", "Iguanodon", "Lame raptor"]
   expect tab.is_disabled("Hint")
 }

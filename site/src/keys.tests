@@ -5,8 +5,8 @@ import ./rules/picking { print_near, print_toward }
 import ./rules/puzzle { Puzzle }
 import ./rules/slab { Slab }
 import ./rules/trail { Trail }
-import ./testing/player { hold, press_times }
-import ./testing/reading { expect_chalk, holds_chalk, is_drawn_at, place_of }
+import ./testing/player { board, hold, lay_by_hint, press_times }
+import ./testing/reading { expect_chalk, expect_tally, holds_chalk, is_drawn_at, place_of, save_of }
 import ./testing/tabs { open_page, put_on_slab }
 
 with test_tabs
@@ -42,15 +42,14 @@ test "the keys turn a template around, undo that and redo it" {
 
 test "steps toward a trail settle on it, and steps away from it get free" {
   tab = open_tab("/")
-  tab.click("Hint")
-  tab.click("Lay it for me")
+  lay_by_hint(tab)
   tab.press("n")
   press_times(tab, "up", 6)
-  expect tab.texts(css("#tally")) == ["0 of 31 prints explained"]
+  expect_tally(tab, "0 of 31")
 
   // From 36 centimeters off, the second step comes near enough.
   press_times(tab, "down", 2)
-  expect tab.texts(css("#tally")) == ["12 of 31 prints explained"]
+  expect_tally(tab, "12 of 31")
 }
 
 test "a backward sauropod that steps onto its trail turns to follow the toes" {
@@ -70,7 +69,7 @@ test "Escape abandons a drag, and other keys wait for its end" {
   tab.press("x")
   expect is_drawn_at(tab, ".bow", 600.0, 200.0)
   tab.press("escape")
-  tab.point_at(css("#templates"), 500.0, 150.0)
+  tab.point_at(board(), 500.0, 150.0)
   tab.pointer_up()
   expect is_drawn_at(tab, ".bow", 600.0, 400.0)
 }
@@ -162,7 +161,7 @@ test "all 97 prints of slab 7 can be chalked with the keyboard alone, and each c
   }
 
   expect tab.texts(css("#chalked")) == ["97 prints chalked"] and tab.count(css(".chalked")) == 97
-  before = tab.stored(:local, "riverbed")
+  before = save_of(tab)
   for animal in Animal.all {
     tab.press_in("Lay {animal.title} template", "enter")
     expect tab.texts(css(".refusal"))
@@ -170,7 +169,7 @@ test "all 97 prints of slab 7 can be chalked with the keyboard alone, and each c
   }
 
   expect tab.texts(css("#chalked")) == ["97 prints chalked"] and tab.count(css(".template")) == 0
-  expect tab.stored(:local, "riverbed") == before
+  expect save_of(tab) == before
 }
 
 test "the cursor goes the way of the arrow, and stays in sight on a slab that's zoomed" {

@@ -1,4 +1,5 @@
 import test_tabs { css }
+import ./testing/reading { expect_tally, save_of }
 import ./testing/tabs { open_page }
 
 with test_tabs
@@ -37,7 +38,7 @@ test "a saved trail that is past its limits is never laid" {
     each(("183.94", "210.01", 1, 19), ("114.67", "104.99", 1, 12), ("-0.0", "8.01", 0, 0))
   tab = open_page(saved: first_save.replace(within, beyond))
   expect tab.count(css(".template")) == others and tab.count(css(".ghost-animal")) == 0
-  expect tab.texts(css("#tally")) == ["{explained} of 31 prints explained"]
+  expect_tally(tab, "{explained} of 31")
 }
 
 test "the shelf lists neither a slab whose only trail can't be read, nor one that there isn't" {
@@ -49,10 +50,10 @@ test "the shelf lists neither a slab whose only trail can't be read, nor one tha
   expect tab.texts(css(".entry strong")) == ["Slab 999"]
 
   // Only a move writes the save, even one that was only partly read.
-  before = tab.stored(:local, "riverbed") else ""
+  before = save_of(tab) else ""
   tab.click(css(".entry a"))
   expect tab.texts(css(".laid strong")) == ["Hopper"]
-  expect tab.stored(:local, "riverbed") == before and before.contains(damaged)
+  expect save_of(tab) == before and before.contains(damaged)
 }
 
 test "a save that was only partly read is set aside before it's written over" {

@@ -2,8 +2,8 @@ import test_tabs { BoundingBox, BrowserTab, css, wait }
 import ./rules/animals { Animal }
 import ./rules/handling { Change, changed }
 import ./rules/puzzle { Puzzle }
-import ./testing/player { board, chalk, solve }
-import ./testing/reading { expect_chalk }
+import ./testing/player { board, chalk, lay_by_hint, solve }
+import ./testing/reading { expect_chalk, expect_in_sight, expect_tally, is_in_window, lies_inside }
 import ./testing/tabs { open_page, put_on_slab }
 
 with test_tabs
@@ -41,17 +41,6 @@ test "on a tablet, a lame raptor's row still shows the button that lifts it" {
   tab.click("Lay Lame raptor template")
   (button, notebook) = (tab.bounding_box("Lift template 1"), tab.bounding_box(css(".notebook")))
   expect button.x + button.width <= notebook.x + notebook.width
-}
-
-fn lies_inside(inner: BoundingBox, outer: BoundingBox) -> Bool {
-  outer.x <= inner.x
-    and inner.x + inner.width <= outer.x + outer.width
-    and outer.y <= inner.y
-    and inner.y + inner.height <= outer.y + outer.height
-}
-
-fn window(width: Int, height: Int) -> BoundingBox {
-  BoundingBox { x: 0.0, y: 0.0, width: F64(width), height: F64(height) }
 }
 
 // The browser rounds its layout, so edges that only meet can seem to cross by a hair.
@@ -100,7 +89,7 @@ test "from 320 pixels wide, the whole tray shows, with each name whole, readable
     expect tab.bounding_boxes(css(".tray strong")).all(name => name.height >= 11.0)
     cards = tab.bounding_boxes(css(".tray button"))
     for i, card in cards {
-      expect lies_inside(card, window(width, height))
+      expect is_in_window(card, (width, height))
         and not cards[..i].any(other => other.overlaps(card))
     }
   }
@@ -174,7 +163,7 @@ test "from 320 pixels wide, the whole scene shows, and no button covers any of i
     covering = tab.bounding_boxes(css("button")).filter(button => button.overlaps(scene))
     expect (width, covering) == (width, [])
     expect lies_inside(scene, tab.bounding_box(css(".zoomable-frame")))
-    expect lies_inside(scene, window(width, height))
+    expect is_in_window(scene, (width, height))
   }
 }
 
@@ -210,15 +199,6 @@ const phones = [
   (568, 320), (667, 375), (844, 390),
 ]
 
-fn expect_in_sight(tab: BrowserTab, targets: [Text], width: Int, height: Int) {
-  notebook = tab.bounding_box(css(".notebook"))
-  for target in targets {
-    box = tab.bounding_box(target)
-    is_in_sight = lies_inside(box, window(width, height)) and lies_inside(box, notebook)
-    expect (width, height, target, is_in_sight) == (width, height, target, true)
-  }
-}
-
 test "on a phone, the chalk's button, its count and the longest refusal show without scrolling" {
   set_time_limit(120s)
   tab = open_page(slab: 7, size: (320, 568), has_touch: true)
@@ -231,7 +211,12 @@ test "on a phone, the chalk's button, its count and the longest refusal show wit
   tab.click("Lay Lame raptor template")
   for (width, height) in phones {
     tab.resize(width, height)
-    expect_in_sight(tab, ["Chalk", css("#chalked"), "Rub out", css(".refusal")], width, height)
+    expect_in_sight(
+      tab,
+      ["Chalk", css("#chalked"), "Rub out", css(".refusal")],
+      ".notebook",
+      (width, height),
+    )
   }
 }
 
@@ -253,16 +238,17 @@ test "on a phone, prints are chalked and a trail is laid through them by touch, 
   wait(1s)
   expect_chalk(tab, places)
   expect tab.texts(css(".refusal")) == ["The allosaur can't be laid through these 4 prints."]
-  expect_in_sight(tab, ["Chalk", css("#chalked"), css(".refusal")], width, height)
+  expect_in_sight(tab, ["Chalk", css("#chalked"), css(".refusal")], ".notebook", (width, height))
   expect tab.bounding_box(css(".scenery")) == scene
   frame = inset(tab.bounding_box(css(".zoomable-frame")), 0.1)
-  expect lies_inside(frame, window(width, height))
+  expect is_in_window(frame, (width, height))
     and (is_zoomed or lies_inside(inset(scene, 0.2), frame))
-  expect lies_inside(tab.bounding_box(css(".tray")), window(width, height))
+  expect is_in_window(tab.bounding_box(css(".tray")), (width, height))
   expect not tab.bounding_boxes(css("button")).any(button => button.overlaps(frame))
 
   tab.tap("Lay Hopper template")
-  expect tab.texts(css("#tally, .laid small")) == ["22 of 91 prints explained", "Fits 22 prints"]
+  expect_tally(tab, "22 of 91")
+  expect tab.texts(css(".laid small")) == ["Fits 22 prints"]
   expect_chalk(tab, [])
   tab.tap("Undo")
   expect_chalk(tab, places)
@@ -278,25 +264,31 @@ test "on a laptop, Turn around and Next slab stay in sight, however many templat
   for trails in [answer[..5], loose[..5], loose + answer] {
     put_on_slab(tab, 7, trails)
     tab.press("n")
-    expect_in_sight(tab, ["Who's left?", "Chalk", "Lift template 1", "Turn around"], width, height)
+    expect_in_sight(
+      tab,
+      ["Who's left?", "Chalk", "Lift template 1", "Turn around"],
+      ".notebook",
+      (width, height),
+    )
   }
 
   tab.click("Who's left?")
-  expect_in_sight(tab, [css("#who-is-left"), "Lift template 1", "Turn around"], width, height)
+  expect_in_sight(
+    tab,
+    [css("#who-is-left"), "Lift template 1", "Turn around"],
+    ".notebook",
+    (width, height),
+  )
 
   put_on_slab(tab, 7, answer)
-  expect_in_sight(tab, ["Show templates", "Next slab"], width, height)
+  expect_in_sight(tab, ["Show templates", "Next slab"], ".notebook", (width, height))
 }
 
 test "in the list of who crossed, no line breaks between a number and its unit" {
   set_time_limit(120s)
   tab = open_page(slab: 8, size: (320, 568), has_touch: true)
   tab.set_frame_rate(4)
-  for _ in 0..5 {
-    tab.click("Hint")
-    tab.click("Lay it for me")
-  }
-
+  for _ in 0..5 { lay_by_hint(tab) }
   expect tab.texts(css(".measure")).count(text => text.ends_with(" km/h")) == 5
   expect tab.texts(css(".measure")).count(text => text.ends_with(" m")) == 5
   for (width, height) in phones[..] + [(1280, 720)] {

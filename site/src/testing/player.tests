@@ -1,12 +1,16 @@
 // Plays the page with a pointer, as a person would. Places are in the scene's centimeters.
 import test_tabs { BrowserTab, css }
+import ../rules/animals { Animal }
 import ../rules/geometry { Point }
 import ../rules/handling { ring_foot }
 import ../rules/puzzle { Puzzle }
 import ../rules/trail { Trail }
-import ./reading { place_of }
+import ./reading { film_of, place_of }
 
 pub fn board() -> Text { css("#templates") }
+
+// A step on this takes its place in pixels from the window's corner.
+pub fn window() -> Text { css(".page") }
 
 pub fn hold(tab: BrowserTab, from: Point, to: Point) {
   tab.point_at(board(), from.x, from.y)
@@ -27,9 +31,23 @@ pub fn press_at(tab: BrowserTab, place: Point) {
 
 // Slides the chosen template by its film, until the back ring is here.
 pub fn slide_to(tab: BrowserTab, back_ring: Point) {
-  back = place_of(tab, ".ring.back")
-  film = (back + place_of(tab, ".bow")) * 0.5
-  drag(tab, film, film + back_ring - back)
+  film = film_of(tab)
+  drag(tab, film, film + back_ring - place_of(tab, ".ring.back"))
+}
+
+// Brings a card's template onto the slab and then to its place, and doesn't let go of it.
+pub fn carry_card(tab: BrowserTab, animal: Animal, to: Point) {
+  tab.hover("Lay {animal.title} template")
+  tab.pointer_down()
+
+  // The board isn't there while the animals walk.
+  tab.point_at(css(".scenery"), 400.0, 700.0)
+  tab.point_at(board(), to.x, to.y)
+}
+
+pub fn lay_by_hint(tab: BrowserTab) {
+  tab.click("Hint")
+  tab.click("Lay it for me")
 }
 
 // Lays a new template, and brings it roughly onto a trail by its film, a ring and its middle.

@@ -3,8 +3,8 @@ import ../rules/helpers { point }
 import ../rules/puzzle { Puzzle }
 import ../rules/trail { Trail }
 import ../testing/near_misses { Attempt }
-import ../testing/player { chalk, drag, hold, trace_trail }
-import ../testing/reading { is_drawn_at, place_of }
+import ../testing/player { board, chalk, drag, hold, lay_by_hint, trace_trail }
+import ../testing/reading { expect_tally, is_drawn_at, place_of }
 import ../testing/tabs { put_on_slab }
 
 with test_tabs
@@ -12,11 +12,11 @@ with test_tabs
 // The first slab has 12 prints of an allosaur, and 19 of an iguanodon.
 test "the tally, the list and the advice follow the work" {
   tab = open_tab("/")
-  expect tab.texts(css("#tally")) == ["0 of 31 prints explained"]
+  expect_tally(tab, "0 of 31")
   expect tab.has_text(css(".advice"), "Pick a template")
 
   trace_trail(tab, Puzzle(1).answer[0])
-  expect tab.texts(css("#tally")) == ["12 of 31 prints explained"]
+  expect_tally(tab, "12 of 31")
   expect tab.attribute(css("progress"), "value") == "12"
     and tab.attribute(css("progress"), "max") == "31"
   expect tab.texts(css(".laid .sound small")) == ["Fits 12 prints"]
@@ -24,8 +24,8 @@ test "the tally, the list and the advice follow the work" {
   expect tab.has_text(css(".advice"), "Who left the rest?")
 
   tab.click("Lift template 1")
-  expect tab.texts(css("#tally")) == ["0 of 31 prints explained"]
-    and tab.count(css(".template")) == 0
+  expect_tally(tab, "0 of 31")
+  expect tab.count(css(".template")) == 0
 }
 
 test "a template that misses says by how many feet, and explains nothing" {
@@ -46,7 +46,7 @@ test "two templates on one trail share its prints, and neither explains them" {
   // A template doesn't settle on prints that are taken, so this one has to be put there exactly.
   trace_trail(tab, Puzzle(1).answer[0], slip: point(0.0, 0.0))
   expect tab.texts(css(".laid small")) == ["On 12 prints, 12 shared", "On 12 prints, 12 shared"]
-  expect tab.texts(css("#tally")) == ["0 of 31 prints explained"]
+  expect_tally(tab, "0 of 31")
   expect tab.count(css(".sound")) == 0
   expect tab.count(css(".contested")) == 12 and tab.has_text(css(".advice"), "circled prints")
   for i, print in Puzzle(1).slab.prints.filter(print => print.maker == :allosaur) {
@@ -84,7 +84,7 @@ test "a template that is laid during a drag isn't taken over by it" {
   tab.click("Lay Allosaur template")
   hold(tab, point(500.0, 400.0), point(500.0, 200.0))
   tab.press_in("Lay Hopper template", "enter")
-  tab.point_at(css("#templates"), 500.0, 150.0)
+  tab.point_at(board(), 500.0, 150.0)
   tab.pointer_up()
   expect tab.texts(css(".laid strong")) == ["Allosaur", "Hopper"]
   expect is_drawn_at(tab, ".hopper .bow", 600.0, 490.0)
@@ -137,19 +137,16 @@ test "with a trail one print short, the advice is to move a template, and a hint
   tab = open_tab("/?slab=7")
   others = Puzzle(7).answer.filter(trail => trail.animal != :allosaur)
   put_on_slab(tab, 7, others)
-  expect tab.texts(css("#tally, .advice")) == [
-    "87 of 97 prints explained",
-    "Who left the rest? Pick another template, or chalk four prints of one trail.",
-  ]
+  expect_tally(tab, "87 of 97")
+  expect tab.texts(css(".advice"))
+    == ["Who left the rest? Pick another template, or chalk four prints of one trail."]
 
   put_on_slab(tab, 7, others + [Trail(:allosaur, point(664.668, 517.58), 143.425, 182.594, -1.03)])
-  expect tab.texts(css("#tally, .advice")) == [
-    "96 of 97 prints explained",
-    "Only 1 print is left, so a laid template may have to move. A hint can mend it.",
-  ]
+  expect_tally(tab, "96 of 97")
+  expect tab.texts(css(".advice"))
+    == ["Only 1 print is left, so a laid template may have to move. A hint can mend it."]
 
-  tab.click("Hint")
-  tab.click("Lay it for me")
+  lay_by_hint(tab)
   expect tab.count(css(".ghost-animal")) == 6
 }
 
@@ -161,8 +158,7 @@ test "with two trails each a print short, the advice counts both prints" {
   ]
 
   put_on_slab(tab, 6, Puzzle(6).answer.filter(trail => trail.animal != :raptor) + raptors)
-  expect tab.texts(css("#tally, .advice")) == [
-    "70 of 72 prints explained",
-    "Only 2 prints are left, so a laid template may have to move. A hint can mend it.",
-  ]
+  expect_tally(tab, "70 of 72")
+  expect tab.texts(css(".advice"))
+    == ["Only 2 prints are left, so a laid template may have to move. A hint can mend it."]
 }

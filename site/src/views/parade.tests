@@ -3,7 +3,7 @@ import ../rules/helpers { point }
 import ../rules/puzzle { Puzzle }
 import ../testing/near_misses { Attempt }
 import ../testing/player { drag, press_at, solve, trace_trail }
-import ../testing/reading { place_of }
+import ../testing/reading { expect_tally, place_of }
 import ../testing/tabs { put_on_slab }
 
 with test_tabs
@@ -15,7 +15,8 @@ test "the animals walk only once the last trail is found, and the notebook says 
   trace_trail(tab, Puzzle(1).answer[1])
   expect tab.count(css(".allosaur .ghost-animal")) == 1
     and tab.count(css(".iguanodon .ghost-animal")) == 1
-  expect tab.count(css(".glow")) == 31 and tab.texts(css("#tally")) == ["31 of 31 prints explained"]
+  expect tab.count(css(".glow")) == 31
+  expect_tally(tab, "31 of 31")
   expect tab.is_visible("2 animals crossed the riverbed")
   expect tab.texts(css(".findings small")) == [
     "Strode west at about 5 km/h, with a stride of 1.84 m.",

@@ -1,6 +1,7 @@
 import test_tabs { BrowserTab, css, open_tab }
 import ../testing/near_misses { Attempt }
-import ../testing/player { solve }
+import ../testing/player { lay_by_hint, solve }
+import ../testing/reading { expect_in_sight, save_of }
 import ../testing/tabs { open_page, put_on_slab }
 
 with test_tabs
@@ -49,15 +50,9 @@ test "the shelf says Solved of a right answer's slab alone, and never for a near
   }
 }
 
-fn lay_a_hint(tab: BrowserTab, number: Int) {
-  tab.visit("/?slab={number}")
-  tab.click("Hint")
-  tab.click("Lay it for me")
-}
-
 test "a begun slab's card gives its tally, until its templates are lifted" {
-  tab = open_tab("/")
-  lay_a_hint(tab, 2)
+  tab = open_tab("/?slab=2")
+  lay_by_hint(tab)
   tab.click("Slabs")
   expect tab.texts(css(".shelf small"))[..2] == ["31 prints", "20 of 48 prints explained"]
   tab.click("Close")
@@ -103,9 +98,11 @@ fn play_on_four_slabs() -> BrowserTab {
   tab = open_tab("/?slab=112")
   tab.set_frame_rate(4)
   tab.click("Lay Hopper template")
-  lay_a_hint(tab, 76)
-  for _ in recipe(9).animals { lay_a_hint(tab, 9) }
-  lay_a_hint(tab, 2)
+  for (number, trails) in [(76, 1), (9, recipe(9).animals.size), (2, 1)] {
+    tab.visit("/?slab={number}")
+    for _ in 0..trails { lay_by_hint(tab) }
+  }
+
   tab
 }
 
@@ -116,7 +113,7 @@ const begun_112 = "Slab 112 0 of 81 prints explained"
 test "the shelf lists the slabs downriver that are begun or solved, and leads back to them" {
   set_time_limit(120s)
   tab = play_on_four_slabs()
-  saved = tab.stored(:local, "riverbed")
+  saved = save_of(tab)
   tab.click("Slabs")
   expect entries(tab) == [solved_9, begun_76, begun_112]
   expect tab.texts(css(".cards small"))[..2] == ["31 prints", "20 of 48 prints explained"]
@@ -127,7 +124,7 @@ test "the shelf lists the slabs downriver that are begun or solved, and leads ba
   expect tab.texts(css(".laid li")) == ["Sauropod Fits 16 prints"]
   tab.click("Slabs")
   expect tab.texts(css(".shelf [aria-current] strong")) == ["Slab 76"]
-  expect tab.stored(:local, "riverbed") == saved
+  expect save_of(tab) == saved
 }
 
 test "a slab that's cleared leaves the list until that's undone, unless it has been solved" {
@@ -145,11 +142,11 @@ test "a slab that's cleared leaves the list until that's undone, unless it has b
 
 test "an open shelf follows the work of other tabs" {
   set_time_limit(120s)
-  (tab, one, other) = (open_tab("/"), open_tab("/?slab=112"), open_tab("/"))
+  (tab, one, other) = (open_tab("/"), open_tab("/?slab=112"), open_tab("/?slab=76"))
   for each_tab in [tab, one, other] { each_tab.set_frame_rate(4) }
   tab.click("Slabs")
   one.click("Lay Hopper template")
-  lay_a_hint(other, 76)
+  lay_by_hint(other)
   expect entries(tab) == [begun_76, begun_112]
   other.click("Lift all templates")
   expect entries(tab) == [begun_112]
@@ -174,13 +171,13 @@ test "opening the shelf doesn't cost the moves that couldn't be saved" {
 test "keys that are pressed on the shelf don't reach the template in hand" {
   tab = open_tab("/?slab=112")
   tab.click("Lay Hopper template")
-  saved = tab.stored(:local, "riverbed")
+  saved = save_of(tab)
   tab.click("Slabs")
   for key in ["down", "up", "x", "delete", "h", "h", "ctrl+z", "enter"] {
     tab.press_in(entry(112), key)
   }
 
-  expect tab.count(css("dialog")) == 0 and tab.stored(:local, "riverbed") == saved
+  expect tab.count(css("dialog")) == 0 and save_of(tab) == saved
 }
 
 const solved_work = `{"was_solved":true}`
@@ -194,20 +191,14 @@ fn all_downriver(work: Str) -> Text {
   "\{\"slabs\":[{slabs.join(",")}]}"
 }
 
-fn is_in_sight(tab: BrowserTab, target: Str, height: Int) -> Bool {
-  box = tab.bounding_box(target)
-  0.0 <= box.y and box.y + box.height <= F64(height)
-}
-
 test "with all 991 listed, a phone reaches the last entry and both buttons" {
   set_time_limit(120s)
-  (work, width, height) =
-    each((solved_work, 390, 800), (begun_work, 320, 568), (begun_work, 844, 390))
-  tab = open_page(size: (width, height), has_touch: true, saved: all_downriver(work))
+  (work, size) = each((solved_work, (390, 800)), (begun_work, (320, 568)), (begun_work, (844, 390)))
+  tab = open_page(size: size, has_touch: true, saved: all_downriver(work))
   tab.click("Slabs")
-  expect is_in_sight(tab, "Close", height)
+  expect_in_sight(tab, ["Close"], ".shelf", size)
   tab.scroll_by(css(".shelf h2"), 0.0, 1500.0)
-  expect is_in_sight(tab, "Somewhere downriver", height)
+  expect_in_sight(tab, ["Somewhere downriver"], ".shelf", size)
   expect tab.texts(css(".entry strong"))[..2] == ["Slab 9", "Slab 10"]
 
   // The shelf opens promptly because it makes so few of the slabs.
@@ -215,7 +206,8 @@ test "with all 991 listed, a phone reaches the last entry and both buttons" {
 
   tab.scroll_by(css(".entries"), 0.0, 100_000.0)
   expect tab.texts(css(".entry strong")).last() == "Slab 999"
-  expect is_in_sight(tab, entry(999), height) and tab.count(css(".entry")) < 50
+  expect_in_sight(tab, [entry(999)], ".shelf", size)
+  expect tab.count(css(".entry")) < 50
   expect not tab.overflows_horizontally(css("html, .shelf, .entries, .shelf a"))
   tab.tap(entry(999))
   expect tab.address() == "/?slab=999" and tab.count(css("dialog")) == 0
