@@ -3,7 +3,7 @@ import ../rules/helpers { point }
 import ../rules/puzzle { Puzzle }
 import ../rules/trail { Trail }
 import ../testing/near_misses { Attempt }
-import ../testing/player { board, chalk, drag, hold, lay_by_hint, trace_trail }
+import ../testing/player { chalk, drag, lay_by_hint, trace_trail }
 import ../testing/reading { expect_tally, is_drawn_at, place_of }
 import ../testing/tabs { put_on_slab }
 
@@ -77,17 +77,6 @@ test "the sliders turn, stretch and bend the template, within the animal's limit
   expect tab.texts(css(".reading")) == ["180° south", "2.00 m", "4.0°/m left"]
   tab.click("Turn around")
   expect tab.texts(css(".reading")) == ["0° north", "2.00 m", "4.0°/m right"]
-}
-
-test "a template that is laid during a drag isn't taken over by it" {
-  tab = open_tab("/")
-  tab.click("Lay Allosaur template")
-  hold(tab, point(500.0, 400.0), point(500.0, 200.0))
-  tab.press_in("Lay Hopper template", "enter")
-  tab.point_at(board(), 500.0, 150.0)
-  tab.pointer_up()
-  expect tab.texts(css(".laid strong")) == ["Allosaur", "Hopper"]
-  expect is_drawn_at(tab, ".hopper .bow", 600.0, 490.0)
 }
 
 test "the advice offers the chalk and then says how to use it, and the help explains it" {

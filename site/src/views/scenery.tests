@@ -2,6 +2,7 @@ import test_tabs { BrowserTab, css, open_tab }
 import ../rules/geometry { Point }
 import ../rules/puzzle { Puzzle }
 import ../rules/recipes { named_slabs }
+import ../testing/reading { is_drawn_at }
 
 with test_tabs
 
@@ -78,5 +79,20 @@ test "each card on the shelf is a picture of its own slab" {
     expect is_drawn_through(tab, "{card} .dots", slab.prints.map(print => print.at))
     expect tab.count(css("{card} .water")) == slab.rock.pools.size
     expect tab.count(css("{card} .gap")) == slab.rock.breaks.size
+  }
+}
+
+test "every print is drawn in its place, and shows its maker and its way unless it's a hollow" {
+  tab = open_tab("/?slab=6")
+  prints = Puzzle(6).slab.prints
+  expect tab.count(css(".print")) == prints.size
+  for i, print in prints {
+    drawn = ".print.{print.wear.name}:nth-child({i + 1})"
+    expect is_drawn_at(tab, drawn, print.at.x, print.at.y)
+    if print.wear == :hollow { continue }
+    expect tab.attribute(css(drawn), "d") == sole(print.maker, print.limb)
+    transform = tab.attribute(css(drawn), "transform") else ""
+    expect transform.contains("rotate({print.heading.to_fixed(1)})")
+    expect transform.contains("scale(-") == (print.side == :left)
   }
 }

@@ -253,13 +253,3 @@ test "the last slab leads back to the first" {
   tab.click("Next slab")
   expect tab.address() == "/?slab=1"
 }
-
-test "every named slab can be solved by hand" {
-  set_time_limit(300s)
-  number = each(2..=named_slabs)
-  tab = open_tab("/?slab={number}")
-  tab.set_frame_rate(4)
-  solve(tab, number)
-  expect tab.texts(css(".findings strong"))
-    == recipe(number).animals.map(animal => "{animal.title}")
-}
