@@ -1,6 +1,6 @@
 import test_tabs { BoundingBox, BrowserTab, css, wait }
 import ./rules/puzzle { Puzzle }
-import ./testing/player { press_times, window }
+import ./testing/player { chalk, press_times, window }
 import ./testing/reading { expect_tally, save_of }
 import ./testing/tabs { open_page, put_on_slab }
 
@@ -195,4 +195,18 @@ test "a slider works a second after it's brought up, and quick presses on it all
     press_once(tab, at, pointer)
     expect tab.texts(css(".reading")) != before
   }
+}
+
+test "a double click on a card lays twice, so with chalk it leaves a spare template" {
+  tab = open_page(size: (1280, 720))
+  press_times(tab, "h", 2)
+  tab.click("Chalk")
+  chalk(tab, [(275, 632), (482, 533), (762, 455), (969, 357)])
+  tab.double_click("Lay Iguanodon template")
+  expect_tally(tab, "31 of 31")
+  expect tab.count(css(".ghost-animal")) == 0
+  expect tab.texts(css(".laid small"))
+    == ["Fits 12 prints", "Fits 19 prints", "On 0 prints, 18 missing"]
+  tab.click("Undo")
+  expect tab.count(css(".ghost-animal")) == 2
 }

@@ -133,3 +133,34 @@ test "a drag that the animals interrupt doesn't block the next one" {
   drag(tab, point(500.0, 400.0), point(500.0, 150.0))
   expect is_drawn_at(tab, ".bow", 600.0, 150.0)
 }
+
+test "a drag that the animals interrupt is over, though the mouse is let go off the slab" {
+  tab = open_page(size: (1280, 720))
+  lay_by_hint(tab)
+  tab.click("Lay Iguanodon template")
+  tab.click("Hint")
+  hold(tab, point(500.0, 400.0), point(500.0, 300.0))
+  tab.press_in("Lay it for me", "enter")
+  expect tab.count(css(".ghost-animal")) == 2
+  tab.point_at(window(), 1100.0, 200.0)
+  tab.pointer_up()
+
+  // This key would wait for the end of a drag.
+  tab.press("n")
+  expect tab.count(css(".chosen")) == 1
+}
+
+test "a drag that's let go on the notebook ends at the scene's edge, and is saved" {
+  tab = open_page(size: (1280, 720))
+  tab.click("Lay Allosaur template")
+  tab.point_at(board(), 500.0, 400.0)
+  tab.pointer_down()
+  tab.point_at(window(), 1100.0, 200.0)
+  tab.pointer_up()
+  expect is_drawn_at(tab, ".bow", 1200.0, 222.0)
+  tab.point_at(board(), 500.0, 600.0)
+  expect is_drawn_at(tab, ".bow", 1200.0, 222.0)
+  tab.reload()
+  tab.press("n")
+  expect is_drawn_at(tab, ".bow", 1200.0, 222.0)
+}

@@ -28,6 +28,20 @@ test "the keys slide, turn, stretch and bend the template in hand" {
   expect is_drawn_at(tab, ".bow", 588.0, 340.0)
 }
 
+test "the keys turn, stretch and bend it the other way too, and Backspace lifts it" {
+  tab = open_page(size: (1280, 720))
+  tab.click("Lay Allosaur template")
+  press_times(tab, "e", 2)
+  press_times(tab, "s", 3)
+  press_times(tab, "a", 2)
+  expect tab.texts(css(".reading")) == ["93° east", "1.74 m", "1.0°/m left"]
+  tab.press("backspace")
+  expect tab.count(css(".template")) == 0
+  tab.click("Undo")
+  tab.press("n")
+  expect tab.texts(css(".reading")) == ["93° east", "1.74 m", "1.0°/m left"]
+}
+
 test "the keys turn a template around, undo that and redo it" {
   tab = open_tab("/")
   tab.click("Lay Allosaur template")

@@ -3,8 +3,8 @@ import test_tabs { BrowserTab, css, open_tab, wait }
 import ./rules/helpers { point }
 import ./rules/puzzle { Puzzle }
 import ./rules/trail { Trail }
-import ./testing/player { board, drag, lay_by_hint, press_at, window }
-import ./testing/reading { expect_tally, is_drawn_at, save_of }
+import ./testing/player { board, drag, lay_by_hint, press_at, press_times, window }
+import ./testing/reading { expect_tally, holds_chalk, is_drawn_at, save_of }
 import ./testing/tabs { open_page, put_on_slab }
 
 with test_tabs
@@ -81,14 +81,42 @@ test "a late second finger puts the template back, and the finger that's left do
   expect_tally(tab, "12 of 31")
 }
 
-test "one finger alone drags a found trail off its prints" {
-  tab = open_page(size: (390, 800), has_touch: true)
-  lay_by_hint(tab)
+fn expect_one_finger_drags(tab: BrowserTab) {
   tab.finger_down(window(), 171.0, 333.0)
   tab.finger_move(window(), 123.0, 381.0)
   tab.finger_up()
   expect_tally(tab, "0 of 31")
+}
+
+test "one finger alone drags a found trail off its prints" {
+  tab = open_page(size: (390, 800), has_touch: true)
+  lay_by_hint(tab)
+  expect_one_finger_drags(tab)
   expect tab.is_disabled("Zoom out")
+}
+
+test "a pinch that a third finger joins, or that's canceled, leaves the trail for one to drag" {
+  tab = open_page(size: (390, 800), has_touch: true)
+  press_times(tab, "h", 2)
+  expect_tally(tab, "12 of 31")
+  before = save_of(tab)
+  tab.finger_down(window(), 171.0, 333.0)
+  tab.finger_down(window(), 221.0, 283.0, finger: 2)
+  is_canceled = each(false, true)
+  if is_canceled {
+    tab.cancel_touch()
+  } else {
+    tab.finger_down(window(), 200.0, 450.0, finger: 3)
+    tab.finger_up(finger: 2)
+    tab.finger_up(finger: 3)
+    tab.finger_move(window(), 123.0, 381.0)
+    tab.finger_up()
+  }
+
+  expect_tally(tab, "12 of 31")
+  expect save_of(tab) == before and tab.count(css(".chosen")) == 0 and not holds_chalk(tab)
+  wait(1s)
+  expect_one_finger_drags(tab)
 }
 
 // The hopper has its ring and its diamond only while it's in hand. The margin is beside the scene.
