@@ -5,7 +5,7 @@ import ./rules/animals { Animal }
 import ./rules/geometry { Point }
 import ./rules/layout { enough_chalk }
 import ./rules/picking { nearest_print, print_near, print_toward }
-import ./views/stage
+import ./views/frame
 
 // The print that the keys are on. It's none until they're used.
 pub var cursor: Point? = none
@@ -14,6 +14,12 @@ task hide_cursor {
   run while not game.holds_chalk
 
   @cursor = none
+}
+
+task follow_cursor {
+  restart on @cursor
+
+  if @cursor is some(place) { frame.bring_into_view(place) }
 }
 
 pub live can_lay = game.holds_chalk and game.layout.chalk.size >= enough_chalk
@@ -34,7 +40,7 @@ pub fn lay(animal: Animal) {
 pub fn take_or_put_down() {
   dragging.cancel()
   game.hold_chalk(not game.holds_chalk)
-  if game.holds_chalk { stage.focus() }
+  if game.holds_chalk { focus_slab() }
 }
 
 pub fn tap(at: Point) {
@@ -49,10 +55,13 @@ pub fn move_cursor(bearing: F64) {
 pub fn tap_at_cursor() { tap(@cursor else return show_cursor()) }
 
 fn show_cursor() {
-  put_cursor_on(nearest_print(stage.middle_of_view(), game.puzzle.slab))
+  put_cursor_on(nearest_print(frame.middle_of_view(), game.puzzle.slab))
 }
 
 fn put_cursor_on(found: Int?) {
   if found is some(print) { @cursor = game.puzzle.slab.prints[print].at }
-  stage.focus()
+  focus_slab()
 }
+
+// With the focus there, the arrows and Space are the chalk's.
+fn focus_slab() { Window.focus("templates") }

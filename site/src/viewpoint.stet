@@ -1,4 +1,4 @@
-// How the slab is being looked at: how far it's zoomed, and which way up it is.
+// Turns places and directions on the screen into the scene's, however it's zoomed or turned.
 import page
 import extra/zoomable { Zoom }
 import ./rules/geometry { Point, scene_height, scene_width }

@@ -33,12 +33,6 @@
 .chalking, .chalking :global(*) { cursor: crosshair; }
 .dragging, .dragging :global(*) { cursor: grabbing; }
 
-.marks { pointer-events: none; }
-.clue { fill: #fff; fill-opacity: 0.22; stroke: #fff; stroke-width: 3.5; animation: beckon 0.6s 6 alternate; }
-@keyframes beckon { to { stroke-width: 10; stroke-opacity: 0.5; } }
-.cursor { fill: none; stroke: #1a1208; stroke-width: 4; stroke-linecap: round; filter: drop-shadow(0 0 1.5px #fff); }
-.contested { fill: none; stroke: #1a1208; stroke-width: 3; stroke-dasharray: 5 4; }
-
 /* viewpoint.stet has to agree with this query, and with the turn. */
 @media (max-aspect-ratio: 4/5) {
   .stage { height: min(150vw + 2.5rem, 100svh - var(--outside-stage, 13.25rem)); }

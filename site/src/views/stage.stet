@@ -1,56 +1,34 @@
 // The slab with everything that lies on it, in a frame that can be zoomed.
-import page
 import extra/gestures { Pointers }
-import extra/zoomable { Zoom, Zoomable }
 import ../chalking
 import ../double_presses { is_second_press }
 import ../dragging { Grip }
 import ../game
-import ../hints
 import ../keys
-import ../rules/geometry { Point, scene_height, scene_width }
-import ../viewpoint { centered_on, middle_of, point_in_window, point_under }
+import ../rules/geometry { scene_height, scene_width }
+import ../viewpoint { point_in_window, point_under }
 import ./chalk_marks { ChalkMarks }
+import ./frame { Frame }
+import ./marks { Marks }
 import ./parade { Parade }
-import ./paths { placement }
 import ./scenery { Scenery }
 import ./template { Template }
-
-var zoom = Zoom.new()
-
-task zoom_out {
-  restart on game.number, game.is_parading
-
-  @zoom = Zoom.new()
-}
-
-task follow_cursor {
-  restart on chalking.cursor
-
-  if chalking.cursor is some(place) and @zoom.scale > 1.0 { @zoom = centered_on(place, @zoom) }
-}
-
-pub fn middle_of_view() -> Point { middle_of(@zoom) }
-pub fn focus() { Window.focus("templates") }
 
 pub view Stage() {
   // A press becomes a drag, a pan, a pinch or a tap. A tap on the rock chalks a print or lets go of
   // the template. The frame takes the pointer, so the rest of the press is heard out here.
   var in_frame = Pointers.new()
   var is_on_rock = false
-  var zoom_at_press = Zoom.new()
 
   fn press(event: PointerEvent) {
-    if event.button != 0 or not is_in_frame(event) { return }
     @in_frame.press(in_window(event))
-    @zoom_at_press = @zoom
     if @in_frame.count() > 1 { dragging.take_back() }
   }
 
   // The frame has to follow a finger that's dragging, in case another joins it. But the slab stays
   // still until then.
   fn hold_still(event: PointerEvent) {
-    if event.touch and dragging.is_dragging { @zoom = @zoom_at_press }
+    if event.touch and dragging.is_dragging { frame.hold_still() }
   }
 
   fn move(event: PointerEvent) {
@@ -69,7 +47,7 @@ pub view Stage() {
     chalking.tap(point_in_window(event) else return)
 
     // The frame takes two quick taps as a call to zoom, which would move the next print away.
-    @zoom = @zoom_at_press
+    frame.hold_still()
   }
 
   fn cancel(event: PointerEvent) {
@@ -87,13 +65,7 @@ pub view Stage() {
     // Quick taps on the slab all count.
     on.click={event.stop_propagation()}
   >
-    <Zoomable
-      label="The slab"
-      zoom={edit @zoom}
-      most={4.0}
-      fills={true}
-      on.pointerdown={press(event)}
-    >
+    <Frame on.press={press(value)}>
       <div class="picture">
         <div class="layers" class.dusk={game.is_parading}>
           <Scenery slab={game.puzzle.slab} seed={game.number}/>
@@ -107,19 +79,13 @@ pub view Stage() {
           }
         </div>
       </div>
-    </Zoomable>
+    </Frame>
   </div>
 }
 
 // A press and its end are heard by different elements, so both are measured from the window.
 fn in_window(event: PointerEvent) -> PointerEvent {
   PointerEvent { ..event, x: event.client_x, y: event.client_y }
-}
-
-// That leaves out the zoom buttons, and takes in any water beside the scene.
-fn is_in_frame(event: PointerEvent) -> Bool {
-  frame = page.rect(".zoomable-frame") else return false
-  0.0 <= event.client_x - frame.x < frame.width and 0.0 <= event.client_y - frame.y < frame.height
 }
 
 view Templates(on.press_rock) {
@@ -167,24 +133,4 @@ view Templates(on.press_rock) {
     }
     <Marks/>
   </svg>
-}
-
-const cursor_corners = "M-30-16V-30H-16M16-30H30V-16M30 16V30H16M-16 30H-30V16"
-
-// These circle the prints that two templates claim, and those that a hint is about. The chalk's
-// cursor is drawn with them.
-view Marks() {
-  <g class="marks">
-    for i, place in (hints.clue?.prints else []) key i {
-      <circle class="clue" r="25" transform={placement(place, 0.0)}/>
-    }
-    for i, print in game.puzzle.slab.prints key i {
-      if game.surveyed.claimants[i] > 1 {
-        <circle class="contested" cx={print.at.x} cy={print.at.y} r="21"/>
-      }
-    }
-    if chalking.cursor is some(place) {
-      <path class="cursor" d={cursor_corners} transform={placement(place, 0.0)}/>
-    }
-  </g>
 }

@@ -9,8 +9,8 @@ import ../rules/trail { Foot, Trail }
 import ../rules/unfound { share_of }
 import ../viewpoint { point_in_window }
 import ../words
+import ./frame
 import ./soles { sole, sole_placement }
-import ./stage
 
 type Carry = idle | pressed | on_slab | dropped
 
@@ -41,7 +41,7 @@ view Card(animal: Animal) {
   // The browser sends a click at the end of a drag too. One from the keyboard has a count of 0.
   fn click(event: PointerEvent) {
     if @carry != :dropped or event.click_count == 0 {
-      if chalking.can_lay { chalking.lay(animal) } else { game.lay(animal, stage.middle_of_view()) }
+      if chalking.can_lay { chalking.lay(animal) } else { game.lay(animal, frame.middle_of_view()) }
     }
 
     @carry = :idle
