@@ -27,7 +27,8 @@ var drag: Drag? = none
 
 pub live is_dragging = @drag is not none
 
-// The templates leave the page when the animals walk, so the end of a drag would never be heard.
+// The templates leave the page when the animals walk, and lose their hold on the mouse. If it were
+// then let go off the stage, the drag would never end, and the keys would go on waiting for it.
 task drop_for_parade {
   run while game.is_parading
 
@@ -75,8 +76,8 @@ pub fn cancel() {
   game.put_back()
 }
 
-// The press was half of a pinch, so it's as if the template had never been touched.
-pub fn take_back() {
+// Afterward, it's as if the template had never been touched.
+pub fn cancel_and_restore_hand() {
   held = @drag else return
   cancel()
   if held.has_template() { game.choose(held.chosen_before) }

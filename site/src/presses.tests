@@ -1,4 +1,3 @@
-// What a press on the slab becomes: a drag, a pan, a pinch or a tap.
 import test_tabs { BrowserTab, css, open_tab, wait }
 import ./rules/helpers { point }
 import ./rules/puzzle { Puzzle }

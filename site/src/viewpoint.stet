@@ -12,12 +12,8 @@ fn scene_point(across: F64, down: F64) -> Point {
   Point { x: x * scene_width, y: y * scene_height }
 }
 
-pub fn point_under(event: PointerEvent) -> Point {
-  scene_point(event.x / event.width, event.y / event.height)
-}
-
-// This is for an event of some element other than the slab.
-pub fn point_in_window(event: PointerEvent) -> Point? {
+// The event may be any element's, and the point may be outside the scene.
+pub fn point_under(event: PointerEvent) -> Point? {
   box = try page.rect(".scenery")
   scene_point((event.client_x - box.x) / box.width, (event.client_y - box.y) / box.height)
 }

@@ -1,12 +1,9 @@
 // The slab with everything that lies on it, in a frame that can be zoomed.
-import extra/gestures { Pointers }
-import ../chalking
-import ../double_presses { is_second_press }
-import ../dragging { Grip }
+import ../dragging
 import ../game
 import ../keys
+import ../presses { Handhold }
 import ../rules/geometry { scene_height, scene_width }
-import ../viewpoint { point_in_window, point_under }
 import ./chalk_marks { ChalkMarks }
 import ./frame { Frame }
 import ./marks { Marks }
@@ -15,57 +12,17 @@ import ./scenery { Scenery }
 import ./template { Template }
 
 pub view Stage() {
-  // A press becomes a drag, a pan, a pinch or a tap. A tap on the rock chalks a print or lets go of
-  // the template. The frame takes the pointer, so the rest of the press is heard out here.
-  var in_frame = Pointers.new()
-  var is_on_rock = false
-
-  fn press(event: PointerEvent) {
-    @in_frame.press(in_window(event))
-    if @in_frame.count() > 1 { dragging.take_back() }
-  }
-
-  // The frame has to follow a finger that's dragging, in case another joins it. But the slab stays
-  // still until then.
-  fn hold_still(event: PointerEvent) {
-    if event.touch and dragging.is_dragging { frame.hold_still() }
-  }
-
-  fn move(event: PointerEvent) {
-    _ = @in_frame.move(in_window(event))
-    hold_still(event)
-    if dragging.is_dragging { dragging.move(event.id, point_in_window(event) else return) }
-  }
-
-  fn release(event: PointerEvent) {
-    hold_still(event)
-    dragging.release(event.id)
-    is_rock_tapped = @in_frame.lift(in_window(event)) and @is_on_rock
-    @is_on_rock = false
-    if not is_rock_tapped { return }
-    if not game.holds_chalk { return game.choose(none) }
-    chalking.tap(point_in_window(event) else return)
-
-    // The frame takes two quick taps as a call to zoom, which would move the next print away.
-    frame.hold_still()
-  }
-
-  fn cancel(event: PointerEvent) {
-    dragging.cancel()
-    @in_frame.cancel(event)
-    @is_on_rock = false
-  }
-
   <div
     class="stage"
     role="presentation"
-    on.pointermove={move(event)}
-    on.pointerup={release(event)}
-    on.pointercancel={cancel(event)}
+    // The frame takes the pointer, so the rest of a press is heard out here.
+    on.pointermove={presses.move(event)}
+    on.pointerup={presses.end(event)}
+    on.pointercancel={presses.cancel(event)}
     // Quick taps on the slab all count.
     on.click={event.stop_propagation()}
   >
-    <Frame on.press={press(value)}>
+    <Frame on.press={presses.begin_pan_or_pinch(value)}>
       <div class="picture">
         <div class="layers" class.dusk={game.is_parading}>
           <Scenery slab={game.puzzle.slab} seed={game.number}/>
@@ -75,7 +32,7 @@ pub view Stage() {
           if game.parade is some(solution) {
             <Parade key={game.number} solution={solution}/>
           } else {
-            <Templates on.press_rock={@is_on_rock = true}/>
+            <Templates/>
           }
         </div>
       </div>
@@ -83,27 +40,9 @@ pub view Stage() {
   </div>
 }
 
-// A press and its end are heard by different elements, so both are measured from the window.
-fn in_window(event: PointerEvent) -> PointerEvent {
-  PointerEvent { ..event, x: event.client_x, y: event.client_y }
-}
-
-view Templates(on.press_rock) {
+view Templates() {
   // A template says which part of it was pressed, and the press then bubbles up to the <svg>.
-  var pressed: (Int, Grip)? = none
-
-  fn press(event: PointerEvent) {
-    part = @pressed.take()
-    if event.button != 0 or is_second_press(event) { return }
-    if part is some((index, grip)) and not game.holds_chalk {
-      dragging.grab(index, grip, event.id, point_under(event))
-    }
-
-    if not dragging.is_dragging { return on.press_rock() }
-
-    // The frame would pan. But it has to hear of a finger, which may be half of a pinch.
-    if not event.touch { event.stop_propagation() }
-  }
+  var pressed: Handhold? = none
 
   <svg
     id="templates"
@@ -115,20 +54,20 @@ view Templates(on.press_rock) {
     role="img"
     aria-label="A slab with {game.puzzle.slab.prints.size} footprints"
     on.keydown={keys.press_on_slab(event)}
-    on.pointerdown={press(event)}
+    on.pointerdown={presses.begin_drag_or_tap(event, @pressed.take())}
     // With this, a drag is followed outside the slab too.
     on.pointermove={}
   >
     for index, fit in game.surveyed.fits key index {
       if game.chosen != index {
-        <Template fit={fit} is_chosen={false} on.grab={@pressed = (index, value)}/>
+        <Template fit={fit} is_chosen={false} on.grab={@pressed = Handhold { index, grip: value }}/>
       }
     }
     if game.chosen is some(index) {
       <Template
         fit={game.surveyed.fits[index]}
         is_chosen={true}
-        on.grab={@pressed = (index, value)}
+        on.grab={@pressed = Handhold { index, grip: value }}
       />
     }
     <Marks/>

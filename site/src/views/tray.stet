@@ -7,7 +7,7 @@ import ../rules/animals { Animal }
 import ../rules/geometry { Point }
 import ../rules/trail { Foot, Trail }
 import ../rules/unfound { share_of }
-import ../viewpoint { point_in_window }
+import ../viewpoint { point_under }
 import ../words
 import ./frame
 import ./soles { sole, sole_placement }
@@ -27,7 +27,7 @@ view Card(animal: Animal) {
 
   fn move(event: PointerEvent) {
     if @carry is :idle | :dropped { return }
-    place = point_in_window(event) else return
+    place = point_under(event) else return
 
     // A slab that is zoomed runs on under the tray, so the pointer also has to be above the card.
     if @carry == :pressed and place.is_in_scene() and event.y < 0.0 {
