@@ -6,8 +6,8 @@ import ./rules/geometry { Point }
 // A slider and the slab keep their own clicks from being noted.
 var last_click: PointerEvent? = none
 
-// Each dialog has to call this too, since the page doesn't hear its clicks. A click from the
-// keyboard has a count of 0.
+// `Panel` calls this too, since the page doesn't hear a dialog's clicks. A click from the keyboard
+// has a count of 0.
 pub fn note(click: PointerEvent) {
   @last_click = if click.click_count > 0 { click } else { none }
 }

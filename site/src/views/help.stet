@@ -1,24 +1,11 @@
 // The dialog that says how to play.
-import icons { Icon }
-import widgets/dialog { Dialog }
 import widgets/shortcuts
-import ../double_presses
 import ../keys
 import ./legend { Legend }
+import ./panel { Panel }
 
 pub view Help(on.close) {
-  <Dialog
-    class="help"
-    aria-label="How to play"
-    on.close={on.close()}
-    on.click={double_presses.note(event)}
-  >
-    <div class="heading">
-      <h2>"How to play"</h2>
-      <button class="ghost icon" aria-label="Close" on.click={on.close()}>
-        <Icon name={icons.x}/>
-      </button>
-    </div>
+  <Panel class="help" aria-label="How to play" heading="How to play" on.close={on.close()}>
     <p>
       "Each animal crossed from water to water, in its own rhythm. Lay templates until every print belongs to exactly one trail. Any set of trails that explains the slab will do."
     </p>
@@ -49,5 +36,5 @@ pub view Help(on.close) {
       <summary>"Keys"</summary>
       <shortcuts.Sheet class="keys" commands={keys.commands}/>
     </details>
-  </Dialog>
+  </Panel>
 }

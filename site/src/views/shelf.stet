@@ -1,14 +1,13 @@
 // The dialog in which a slab is chosen.
 import icons { Icon }
 import router
-import widgets/dialog { Dialog }
-import ../double_presses
 import ../game
 import ../progress
 import ../rules/geometry { scene_height, scene_width }
 import ../rules/puzzle { Puzzle }
 import ../rules/recipes { SlabNumber, last_slab, named_slabs, recipe }
 import ../rules/survey { survey }
+import ./panel { Panel }
 import ./paths { coordinates, loop_through }
 
 pub view Shelf(on.close) {
@@ -17,18 +16,7 @@ pub view Shelf(on.close) {
     on.close()
   }
 
-  <Dialog
-    class="shelf"
-    aria-label="Slabs"
-    on.close={on.close()}
-    on.click={double_presses.note(event)}
-  >
-    <div class="heading">
-      <h2>"Choose a slab"</h2>
-      <button class="ghost icon" aria-label="Close" on.click={on.close()}>
-        <Icon name={icons.x}/>
-      </button>
-    </div>
+  <Panel class="shelf" aria-label="Slabs" heading="Choose a slab" on.close={on.close()}>
     <ul class="cards">
       for number in 1..=named_slabs { <li><Card number={number} on.open={on.close()}/></li> }
     </ul>
@@ -39,7 +27,7 @@ pub view Shelf(on.close) {
       <button on.click={go_downriver()}><Icon name={icons.shuffle}/>"Somewhere downriver"</button>
     </div>
     if not progress.downriver.is_empty() { <Downriver on.open={on.close()}/> }
-  </Dialog>
+  </Panel>
 }
 
 // This comes last and scrolls by itself, so that its length never puts a button out of reach. A
