@@ -197,6 +197,23 @@ test "a slider works a second after it's brought up, and quick presses on it all
   }
 }
 
+test "a slider that dropped a second press still takes keys, and goes back if a touch is canceled" {
+  tab = open_page(size: (1280, 720))
+  tab.set_frame_rate(4)
+  press_times(tab, "h", 4)
+  press_twice(tab, middle_of(tab, "Show templates"), :mouse)
+  tab.press_in("Bend", "right")
+  bent = tab.texts(css(".reading"))
+  expect bent[2] == "0.2°/m right"
+
+  wait(1s)
+  tab.finger_down("Bend", 140.0, 8.0)
+  tab.finger_move("Bend", 240.0, 8.0)
+  expect tab.texts(css(".reading")) != bent
+  tab.cancel_touch()
+  expect tab.texts(css(".reading")) == bent
+}
+
 test "a double click on a card lays twice, so with chalk it leaves a spare template" {
   tab = open_page(size: (1280, 720))
   press_times(tab, "h", 2)

@@ -3,7 +3,7 @@
 
 .slider { grid-template-columns: auto 1fr; gap: 0; font-size: 0.85rem; }
 .reading { justify-self: end; color: var(--muted-foreground); font-weight: 400; font-variant-numeric: tabular-nums; }
-input { grid-column: 1 / -1; width: 100%; accent-color: var(--tint); }
+.range { grid-column: 1 / -1; width: 100%; accent-color: var(--tint); }
 
 /* On a laptop, the notebook's list needs the room. */
 @media (max-height: 50rem) and (aspect-ratio > 4/5) {

@@ -1,6 +1,6 @@
 // Sliders for the chosen template. The stride's slider runs between the animal's limits.
 import icons { Icon }
-import ../double_presses { is_second_press }
+import ../double_presses { Range }
 import ../game
 import ../rules/handling { Change, changed }
 import ../rules/trail { Trail, sharpest_bend }
@@ -43,35 +43,23 @@ pub view Controls(trail: Trail) {
 
 // `on.slide` is given the amount by which the value has changed.
 view Slider(label: Str, reading: Str, low: F64, high: F64, step: F64, now: F64, on.slide: F64) {
-  // The browser moves the thumb at any press, and can't always be stopped. It goes back to `now`.
-  var is_unwanted = false
-
   <label class="slider">
     <span>{label}</span>
     <span class="reading">{reading}</span>
-    <input
-      type="range"
+    <Range
+      class="range"
       aria-label={label}
       aria-valuetext={reading}
-      min={low}
-      max={high}
+      low={low}
+      high={high}
       step={step}
-      value={now}
-      on.pointerdown={@is_unwanted = is_second_press(event)}
-      // Quick presses on a slider all count.
-      on.click={event.stop_propagation()}
-      on.input={if not @is_unwanted { on.slide(value - now) }}
+      now={now}
+      on.slide={on.slide(value)}
       on.change={game.end_adjustment()}
       // A slider that's let go where it began sends no change.
-      on.pointerup={
-        @is_unwanted = false
-        game.end_adjustment()
-      }
+      on.pointerup={game.end_adjustment()}
+      on.pointercancel={game.put_back()}
       on.keydown={if event.key.starts_with("Arrow") { event.stop_propagation() }}
-      on.pointercancel={
-        @is_unwanted = false
-        game.put_back()
-      }
     />
   </label>
 }

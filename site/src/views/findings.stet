@@ -1,6 +1,6 @@
 // Who crossed, according to the player's own trails.
 import icons { Icon }
-import ../double_presses { is_second_click }
+import ../double_presses { OnceButton }
 import ../game
 import ../rules/recipes { last_slab }
 import ../rules/solution { Solution }
@@ -22,13 +22,13 @@ pub view Findings(solution: Solution) {
       }
     </ul>
     <div class="buttons">
-      <button class="small" on.click={if not is_second_click(event) { parade.toggle_pause() }}>
+      <OnceButton class="small" on.press={parade.toggle_pause()}>
         if parade.is_paused {
           <Icon name={icons.play}/>"Walk on"
         } else {
           <Icon name={icons.pause}/>"Pause"
         }
-      </button>
+      </OnceButton>
       <button class="small" on.click={game.choose(0)}>
         <Icon name={icons.layers}/>"Show templates"
       </button>

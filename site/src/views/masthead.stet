@@ -1,6 +1,6 @@
 // The title, and the buttons that concern the whole slab.
 import icons { Icon }
-import ../double_presses { is_second_click }
+import ../double_presses { OnceButton }
 import ../game
 import ../hints
 import ../progress
@@ -45,13 +45,13 @@ pub view Masthead() {
     >
       <Icon name={icons.eraser}/>
     </button>
-    // A double click would go on to "Lay it for me".
-    <button disabled={not hints.can_help} on.click={if not is_second_click(event) { hints.help() }}>
+    // A double click would go on to "Lay it for me". The class brings masthead.css to the button.
+    <OnceButton class="hint" disabled={not hints.can_help} on.press={hints.help()}>
       <Icon name={icons.lightbulb}/>
       <span class="word">
         if hints.clue is none { "Hint" } else { "Lay it for me" }
       </span>
-    </button>
+    </OnceButton>
     <button on.click={open_shelf()}>
       <Icon name={icons.map}/><span class="word">"Slabs"</span>
     </button>

@@ -1,7 +1,7 @@
 // The column beside the slab: how far along it is, and how each template lies.
 import icons { Icon }
 import ../asking
-import ../double_presses { is_second_click }
+import ../double_presses { OnceButton }
 import ../game
 import ../hints
 import ../rules/recipes { recipe }
@@ -83,14 +83,14 @@ view Entry(index: Int, fit: Fit) {
       <strong>{fit.trail.animal.title}</strong>
       <small>{words.standing(fit, game.surveyed)}</small>
     </button>
-    <button
+    <OnceButton
       class="ghost icon small"
       aria-label="Lift template {index + 1}"
       data-tip="Lift it off"
       // After one click, this is the next row's.
-      on.click={if not is_second_click(event) { game.lift(index) }}
+      on.press={game.lift(index)}
     >
       <Icon name={icons.x}/>
-    </button>
+    </OnceButton>
   </li>
 }

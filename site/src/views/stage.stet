@@ -1,4 +1,5 @@
 // The slab with everything that lies on it, in a frame that can be zoomed.
+import ../double_presses
 import ../dragging
 import ../game
 import ../keys
@@ -19,8 +20,7 @@ pub view Stage() {
     on.pointermove={presses.move(event)}
     on.pointerup={presses.end(event)}
     on.pointercancel={presses.cancel(event)}
-    // Quick taps on the slab all count.
-    on.click={event.stop_propagation()}
+    on.click={double_presses.let_repeat(event)}
   >
     <Frame on.press={presses.begin_pan_or_pinch(value)}>
       <div class="picture">
