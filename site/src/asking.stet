@@ -8,7 +8,7 @@ var has_asked = false
 
 // The animal of each trail that's still to find. It's none until that has been asked, and while the
 // animals walk.
-pub live left: List<Animal>? = if @has_asked and not game.is_parading {
+pub live to_find: List<Animal>? = if @has_asked and not game.is_parading {
   unfound(game.puzzle, game.surveyed)
 } else {
   none

@@ -35,7 +35,7 @@ test "a template that is brought near a trail settles on all of its prints" {
   tab = open_tab("/")
   trace_trail(tab, Puzzle(1).answer[0])
   expect tab.count(css(".foot.on_print"))
-    == Puzzle(1).slab.prints.count(print => print.maker == :allosaur)
+    == Puzzle(1).slab.prints.count(print => print.animal == :allosaur)
   expect tab.count(css(".foot.missing")) == 0 and tab.count(css(".template.fits")) == 1
 }
 

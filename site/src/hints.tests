@@ -17,7 +17,7 @@ test "a hint marks four of an animal's prints, and goes once they're explained" 
   for n in 1..=4 {
     mark = place_of(tab, ".clue:nth-child({n})")
     expect Puzzle(1).slab.prints
-      .any(print => print.maker == :allosaur and print.at.distance_to(mark) < 0.2)
+      .any(print => print.animal == :allosaur and print.at.distance_to(mark) < 0.2)
   }
 
   trace_trail(tab, Puzzle(1).answer[0])

@@ -29,8 +29,8 @@ pub fn standing(fit: Fit, survey: Survey) -> Text {
 }
 
 pub fn clue(trail: Trail) -> Text {
-  maker = trail.animal.title.lower_ascii()
-  "The marked prints are one {maker}'s. It was heading {compass(trail.heading)}. Ask again to have its trail laid."
+  animal = trail.animal.title.lower_ascii()
+  "The marked prints are one {animal}'s. It was heading {compass(trail.heading)}. Ask again to have its trail laid."
 }
 
 pub fn still_to_find(count: Int) -> Text {

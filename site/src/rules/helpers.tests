@@ -32,7 +32,7 @@ pub fn hollow(x: F64, y: F64) -> Print {
   Print {
     at: point(x, y),
     heading: 90.0,
-    maker: :allosaur,
+    animal: :allosaur,
     side: :left,
     limb: :hind,
     wear: :hollow,

@@ -9,7 +9,8 @@ import ./survey { explains, reach, survey }
 import ./terrain { make_rock, spread }
 import ./trail { Foot, Trail }
 
-const fewest_prints = 7
+// Each animal leaves at least this many prints that can be seen.
+const fewest_prints_per_trail = 7
 
 // No foot falls this near a waterline or a break, so a trail that's a little off still agrees about
 // which feet are hidden.
@@ -88,12 +89,12 @@ fn has_room(trail: Trail, slab: Slab) -> Bool {
   feet = trail.feet()
   not feet.any(foot => slab.prints.any(print => crowds(trail.animal, foot, print)))
     and not feet.any(foot => slab.rock.has_edge_near(foot.at, edge_margin))
-    and feet.count(foot => slab.rock.is_bare(foot.at)) >= fewest_prints
+    and feet.count(foot => slab.rock.is_bare(foot.at)) >= fewest_prints_per_trail
 }
 
 // Prints may touch, but each can be seen, and no foot can reach two of them.
 fn crowds(animal: Animal, foot: Foot, print: Print) -> Bool {
-  sizes = foot_size(animal, foot.footfall.limb) + foot_size(print.maker, print.limb)
+  sizes = foot_size(animal, foot.footfall.limb) + foot_size(print.animal, print.limb)
   foot.at.distance_to(print.at) <= max(2.0 * reach + stumble, 0.85 * sizes)
 }
 
@@ -101,7 +102,7 @@ fn tread(edit rng: Rng, animal: Animal, foot: Foot, wear: F64) -> Print {
   Print {
     at: foot.at + toward(rng.float() * 360.0) * (rng.float() * stumble),
     heading: foot.heading + spread(edit rng, 7.0),
-    maker: animal,
+    animal,
     side: foot.footfall.side,
     limb: foot.footfall.limb,
     wear: weather(edit rng, wear),

@@ -34,8 +34,8 @@ fn description(puzzle: Puzzle) -> Text {
   var lines: List<Text> = ["shore {corners(rock.shore)}"]
   for pool in rock.pools { lines.push("pool {corners(pool)}") }
   for gap in rock.breaks { lines.push("break {corners(gap)}") }
-  for Print { at, heading, maker, side, limb, wear } in puzzle.slab.prints {
-    lines.push("{place(at)} {rounded(heading)} {maker.name} {side.name} {limb.name} {wear.name}")
+  for Print { at, heading, animal, side, limb, wear } in puzzle.slab.prints {
+    lines.push("{place(at)} {rounded(heading)} {animal.name} {side.name} {limb.name} {wear.name}")
   }
 
   for trail in puzzle.answer {

@@ -10,7 +10,7 @@ import ./trail { Foot, Trail }
 const farthest_slip = 40.0
 
 // Fewer prints than this will fit almost anything.
-const fewest_prints = 4
+const fewest_prints_to_trust = 4
 
 // Each round pairs the feet that are within some distance of the middle with the prints that are
 // within some distance of them. The ends are furthest out of place, so they join in last.
@@ -121,7 +121,7 @@ pub fn is_good(trail: Trail, slab: Slab, free: [Point]) -> Bool {
     if found.covers[i] and not free.has(print.at) { return false }
   }
 
-  found.missing() == 0 and found.claimed() >= fewest_prints
+  found.missing() == 0 and found.claimed() >= fewest_prints_to_trust
 }
 
 fn has_stayed_near(before: Trail, after: Trail) -> Bool {

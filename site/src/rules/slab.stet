@@ -6,7 +6,7 @@ import ./geometry { Outline, Point }
 pub type Wear = clear | worn | hollow
 
 // Only `at` counts toward an answer. The rest is how the print looks, which is a clue.
-pub data Print { at: Point, heading: F64, maker: Animal, side: Side, limb: Limb, wear: Wear }
+pub data Print { at: Point, heading: F64, animal: Animal, side: Side, limb: Limb, wear: Wear }
 
 // The river hides everything outside `shore`.
 pub data Rock { shore: Outline, pools: List<Outline> = [], breaks: List<Outline> = [] }

@@ -138,7 +138,7 @@ test "it can't tell who made a print, or which foot" {
   puzzle = Puzzle(7)
   trail = puzzle.answer[each(0..6)]
   disguised =
-    puzzle.slab.prints.map(print => Print { ..print, maker: :hopper, side: :left, limb: :fore })
+    puzzle.slab.prints.map(print => Print { ..print, animal: :hopper, side: :left, limb: :fore })
   [plain, blind] = [puzzle.slab, Slab { ..puzzle.slab, prints: disguised }].map(
     slab => threaded(trail.animal, prints_of(trail, slab)[..4], slab, places_of(slab.prints))
   ) else panic("there are two slabs")

@@ -8,10 +8,11 @@ import ./geometry { Point, scene_height, scene_width, toward }
 pub const sharpest_bend = 8.0
 
 // This is half of the tightest circle, after which an arc would come round again.
-const farthest = 2250.0
+const farthest_walk = 2250.0
 
-// A stride whose middle is this far outside the scene has no foot in it.
-const widest_stride = 160.0
+// No foot is this far from the middle of its stride, so a stride whose middle is further outside
+// the scene has no foot in it.
+const farthest_foot = 160.0
 
 // `heading` is the bearing at `middle`, and a positive `bend` turns to the right.
 pub type Trail {
@@ -79,10 +80,10 @@ pub fn Trail.foot(self, cycle: Int, footfall: Footfall) -> Foot {
 
 // The strides that are in or near the scene, in the order in which they're walked.
 fn Trail.cycles(self) -> List<Int> {
-  most = (farthest / @stride).to_int_clamped(0, 100)
+  most = (farthest_walk / @stride).to_int_clamped(0, 100)
   var cycles = List<Int>()
   for cycle in -most..=most {
-    if @point_at(F64(cycle) * @stride).is_in_scene(margin: widest_stride) { cycles.push(cycle) }
+    if @point_at(F64(cycle) * @stride).is_in_scene(margin: farthest_foot) { cycles.push(cycle) }
   }
 
   cycles

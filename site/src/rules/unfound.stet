@@ -17,12 +17,14 @@ pub fn unfound(puzzle: Puzzle, found: Survey) -> List<Animal> {
 }
 
 // The number on an animal's card.
-pub fn share_of(animal: Animal, left: [Animal]) -> Int { left.count(other => other == animal) }
+pub fn share_of(animal: Animal, to_find: [Animal]) -> Int {
+  to_find.count(other => other == animal)
+}
 
-pub proof fn cards_add_up(left: [Animal]) {
-  claim Animal.all.sum(animal => share_of(animal, left)) == left.size
+pub proof fn cards_add_up(to_find: [Animal]) {
+  claim Animal.all.sum(animal => share_of(animal, to_find)) == to_find.size
 
-  if left.size > 0 { cards_add_up(left[..left.size - 1]) }
+  if to_find.size > 0 { cards_add_up(to_find[..to_find.size - 1]) }
 }
 
 spec fn is_found(trail: Trail, laid: [Trail], slab: Slab) -> Bool {
@@ -49,10 +51,10 @@ pub proof fn unfound_is_true(puzzle: Puzzle, laid: [Trail]) {
 // Nobody is told that every trail is found while a print has no maker, or is sent looking for more
 // on a slab that they've solved, even if their answer isn't the slab's own.
 pub proof fn nobody_is_misled(puzzle: Puzzle, laid: [Trail]) {
-  spec left = unfound(puzzle, survey(laid, puzzle.slab))
-  claim left.is_empty()
+  spec to_find = unfound(puzzle, survey(laid, puzzle.slab))
+  claim to_find.is_empty()
     == (every print in puzzle.slab.prints { makers_of(print, laid, puzzle.slab) > 0 })
-  claim if explains(laid, puzzle.slab) { left.is_empty() }
+  claim if explains(laid, puzzle.slab) { to_find.is_empty() }
 
   unfound_is_true(puzzle, laid)
 }

@@ -35,8 +35,8 @@ view Dip(print: Print) {
   } else {
     <path
       class="dip"
-      d={sole(print.maker, print.limb)}
-      transform={sole_placement(print.maker, print.limb, print.side, print.at, print.heading)}
+      d={sole(print.animal, print.limb)}
+      transform={sole_placement(print.animal, print.limb, print.side, print.at, print.heading)}
     />
   }
 }
@@ -44,7 +44,7 @@ view Dip(print: Print) {
 view Scribble(print: Print) {
   // A hollow's chalk mustn't give away the size of the foot that made it.
   live size = 7.0
-    + if print.wear == :hollow { hollow_size } else { foot_size(print.maker, print.limb) }
+    + if print.wear == :hollow { hollow_size } else { foot_size(print.animal, print.limb) }
 
   <g class="chalked" transform={placement(print.at, 0.0)} filter="url(#grain)">
     <path d={scribble} transform="scale({@size / 10.0})" stroke-width={50.0 / @size}/>

@@ -35,8 +35,8 @@ pub view Notebook() {
 // The line takes the focus when the button goes, so a screen reader reads it and keeps its place.
 view WhoIsLeft() {
   <div id="who-is-left" role="status" tabindex="-1">
-    if asking.left is some(left) {
-      {words.still_to_find(left.size)}
+    if asking.to_find is some(animals) {
+      {words.still_to_find(animals.size)}
     } else {
       <button class="small" on.click={asking.ask()}>"Who's left?"</button>
     }

@@ -49,7 +49,7 @@ test "two templates on one trail share its prints, and neither explains them" {
   expect_tally(tab, "0 of 31")
   expect tab.count(css(".sound")) == 0
   expect tab.count(css(".contested")) == 12 and tab.has_text(css(".advice"), "circled prints")
-  for i, print in Puzzle(1).slab.prints.filter(print => print.maker == :allosaur) {
+  for i, print in Puzzle(1).slab.prints.filter(print => print.animal == :allosaur) {
     circle = css(".contested:nth-child({i + 1})")
     expect tab.attribute(circle, "cx")?.to_float()?.is_near(print.at.x, 0.1) == true
     expect tab.attribute(circle, "cy")?.to_float()?.is_near(print.at.y, 0.1) == true

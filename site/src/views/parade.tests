@@ -79,7 +79,7 @@ test "all six animals walk, each on its own prints" {
   wait(4s)
   tab.click("Pause")
   for i, group in groups {
-    prints = puzzle.slab.prints.filter(print => print.maker == puzzle.answer[i].animal)
+    prints = puzzle.slab.prints.filter(print => print.animal == puzzle.answer[i].animal)
     expect tab.count(css("{group} .lit")) > lit_at_first[i]
     expect tab.count(css("{group} .glow")) == prints.size
     for n, print in prints {

@@ -41,13 +41,13 @@ pub view Scenery(slab: Slab, seed: Int) {
 }
 
 view Footprint(print: Print) {
-  live transform = sole_placement(print.maker, print.limb, print.side, print.at, print.heading)
+  live transform = sole_placement(print.animal, print.limb, print.side, print.at, print.heading)
 
   match print.wear {
-    :clear => <path class="print clear" d={sole(print.maker, print.limb)} transform={@transform}/>
+    :clear => <path class="print clear" d={sole(print.animal, print.limb)} transform={@transform}/>
     :worn => <path
       class="print worn"
-      d={sole(print.maker, print.limb)}
+      d={sole(print.animal, print.limb)}
       transform={@transform}
       filter="url(#rubbed)"
     />

@@ -82,7 +82,7 @@ test "each card on the shelf is a picture of its own slab" {
   }
 }
 
-test "every print is drawn in its place, and shows its maker and its way unless it's a hollow" {
+test "every print is drawn in its place, and shows its animal and its way unless it's a hollow" {
   tab = open_tab("/?slab=6")
   prints = Puzzle(6).slab.prints
   expect tab.count(css(".print")) == prints.size
@@ -90,7 +90,7 @@ test "every print is drawn in its place, and shows its maker and its way unless 
     drawn = ".print.{print.wear.name}:nth-child({i + 1})"
     expect is_drawn_at(tab, drawn, print.at.x, print.at.y)
     if print.wear == :hollow { continue }
-    expect tab.attribute(css(drawn), "d") == sole(print.maker, print.limb)
+    expect tab.attribute(css(drawn), "d") == sole(print.animal, print.limb)
     transform = tab.attribute(css(drawn), "transform") else ""
     expect transform.contains("rotate({print.heading.to_fixed(1)})")
     expect transform.contains("scale(-") == (print.side == :left)

@@ -23,7 +23,7 @@ pub view Tray() {
 // A card is clicked, or dragged onto the slab with a mouse. A finger on it scrolls the page.
 view Card(animal: Animal) {
   var carry = Carry.idle
-  live to_find = asking.left.map(left => share_of(animal, left))
+  live to_find = asking.to_find.map(animals => share_of(animal, animals))
 
   fn move(event: PointerEvent) {
     if @carry is :idle | :dropped { return }
