@@ -61,7 +61,7 @@ pub fn move(pointer: Int, to: Point) {
   game.move_to(match held.grip {
     :sheet => changed(held.start, Change { shift })
     :bow => bowed(held.start, shift)
-    :ring(ring) => pulled_by(held.start, ring, shift, game.free_prints)
+    :ring(ring) => pulled_by(held.start, ring, shift, game.free_places)
   })
 }
 

@@ -48,8 +48,8 @@ pub live surveyed = survey(replaced(@trails, @chosen, @draft), @puzzle.slab)
 pub live resting_trail: Trail? = if @chosen is some(index) { @trails.get(index) } else { none }
 pub live chosen_trail = @chosen.map(index => @surveyed.fits[index].trail)
 
-// The prints that the chosen template may settle on.
-pub live free_prints = survey(without(@trails, @chosen), @puzzle.slab).unexplained(@puzzle.slab)
+// The places that the chosen template may settle on.
+pub live free_places = survey(without(@trails, @chosen), @puzzle.slab).free_places(@puzzle.slab)
 
 pub live parade = parade_of(@trails, @puzzle.slab, @chosen)
 pub live is_parading = @parade is not none
@@ -149,14 +149,14 @@ pub fn put_back() { @draft = none }
 
 pub fn put_down() {
   trail = @draft else return
-  place(settled(trail, @puzzle.slab, @free_prints) else trail)
+  place(settled(trail, @puzzle.slab, @free_places) else trail)
 }
 
 // A small step only settles if it went toward the fit. Otherwise no step could ever leave one.
 pub fn end_adjustment() {
   trail = @draft else return
   before = @resting_trail else return
-  found = settled(trail, @puzzle.slab, @free_prints) else trail
+  found = settled(trail, @puzzle.slab, @free_places) else trail
   place(if gap_between(trail, found) < gap_between(before, found) { found } else { trail })
 }
 

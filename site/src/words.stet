@@ -22,7 +22,7 @@ pub fn pace(trail: Trail) -> Text { "{(speed(trail) * 0.036).to_fixed(0)} km/h" 
 
 pub fn standing(fit: Fit, survey: Survey) -> Text {
   prints = fit.claimed().with_noun("print", "prints")
-  if fit.missing() > 0 { return "On {prints}, {fit.missing()} missing" }
+  if fit.is_loose() { return "On {prints}, {fit.missing()} missing" }
   if fit.claimed() == 0 { return "Not on the rock" }
   shared = survey.shared(fit)
   if shared > 0 { "On {prints}, {shared} shared" } else { "Fits {prints}" }
@@ -49,9 +49,8 @@ pub fn refusal(animal: Animal, chalked: Int) -> Text {
 
 // Says what to do next. `chalked` is the count of chalked prints, if the chalk is in hand.
 pub fn advice(survey: Survey, chosen: Int?, chalked: Int?) -> Text {
-  makers = List.filled_by(survey.claimants.size, print => survey.makers(print))
-  left = makers.count(found => found == 0)
-  if chalked is some(count) and left >= enough_chalk {
+  free = survey.free()
+  if chalked is some(count) and free >= enough_chalk {
     if count >= enough_chalk { return "Pick an animal's card, to lay it through the chalk." }
     return "Tap four prints that one animal may have left, or use the arrows and Space."
   }
@@ -72,10 +71,10 @@ pub fn advice(survey: Survey, chosen: Int?, chalked: Int?) -> Text {
     "The circled prints are under two templates, but each print has only one maker."
   } else if survey.explained() == survey.claimants.size {
     "Every print is explained, but a spare template has feet on bare rock. Lift it off."
-  } else if survey.fits.any(fit => fit.missing() > 0) {
+  } else if survey.fits.any(fit => fit.is_loose()) {
     "A template still has feet on bare rock. Press it to pick it up again."
-  } else if left < enough_chalk {
-    "Only {left.with_noun("print is", "prints are")} left, so a laid template may have to move. A hint can mend it."
+  } else if free < enough_chalk {
+    "Only {free.with_noun("print is", "prints are")} left, so a laid template may have to move. A hint can mend it."
   } else {
     "Who left the rest? Pick another template, or chalk four prints of one trail."
   }

@@ -8,26 +8,26 @@ import ./trail { Trail }
 
 const prints_in_a_clue = 4
 
-// `prints` are a few of the trail's that nobody has found a maker for.
+// `prints` are a few of the trail's free prints.
 pub data Clue { trail: Trail, prints: List<Point> }
 
-// This is none once all of the trail's prints have a maker.
-pub fn clue_to(trail: Trail, puzzle: Puzzle, survey: Survey) -> Clue? {
-  require survey.claimants.size == puzzle.slab.prints.size
+// This is none once the trail has no free print.
+pub fn clue_to(trail: Trail, puzzle: Puzzle, found: Survey) -> Clue? {
+  require found.claimants.size == puzzle.slab.prints.size
   claim (result is none)
-    == (every i, print in puzzle.slab.prints { not claims(trail, print) or survey.makers(i) > 0 })
+    == (every i, print in puzzle.slab.prints { not claims(trail, print) or not found.is_free(i) })
   claim if result is some(clue) { identical(clue.trail, trail) and 1 <= clue.prints.size <= 4 }
   claim if result is some(clue) {
     every mark in clue.prints {
       any i, print in puzzle.slab.prints {
-        identical(print.at, mark) and claims(trail, print) and survey.makers(i) == 0
+        identical(print.at, mark) and claims(trail, print) and found.is_free(i)
       }
     }
   }
 
   var prints = List<Point>()
   for i, is_covered in fit(trail, puzzle.slab).covers {
-    if is_covered and survey.makers(i) == 0 { prints.push(puzzle.slab.prints[i].at) }
+    if is_covered and found.is_free(i) { prints.push(puzzle.slab.prints[i].at) }
   }
 
   if prints.is_empty() { return none }
@@ -37,16 +37,16 @@ pub fn clue_to(trail: Trail, puzzle: Puzzle, survey: Survey) -> Clue? {
 }
 
 // Someone who is struggling with one animal's template is helped with that animal, if it was here.
-pub fn next_clue(puzzle: Puzzle, survey: Survey, in_hand: Animal?) -> Clue? {
-  require survey.claimants.size == puzzle.slab.prints.size
+pub fn next_clue(puzzle: Puzzle, found: Survey, in_hand: Animal?) -> Clue? {
+  require found.claimants.size == puzzle.slab.prints.size
 
-  // Nobody is left without help while a print has no maker, and a hint is never a wrong trail.
-  claim (result is none) == (every i in 0..puzzle.slab.prints.size { survey.makers(i) > 0 })
+  // Nobody is left without help while a print is free, and a hint is never a wrong trail.
+  claim (result is none) == (every i in 0..puzzle.slab.prints.size { not found.is_free(i) })
   claim if result is some(clue) {
     any trail in puzzle.answer { identical(trail, clue.trail) }
   }
 
-  clues = puzzle.answer.filter_map(trail => clue_to(trail, puzzle, survey))
+  clues = puzzle.answer.filter_map(trail => clue_to(trail, puzzle, found))
   clues.first_where(clue => clue.trail.animal == in_hand) else try clues.first()
 }
 

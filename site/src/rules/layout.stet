@@ -1,7 +1,7 @@
 // What the player has put on a slab: templates, and chalk on the prints that may belong together.
 import ./animals { Animal }
 import ./slab { Slab }
-import ./survey { claims, fit, makers_of, survey }
+import ./survey { claims, fit, is_free, makers_are_counted, survey }
 import ./threading { count_claimed, threaded }
 import ./trail { Trail }
 
@@ -30,20 +30,24 @@ pub fn Layout.tidied(self, slab: Slab) -> Layout {
   claim every print in result.chalk {
     0 <= print < slab.prints.size
       and @chalk.has(print)
-      and makers_of(slab.prints[print], @trails, slab) == 0
+      and is_free(slab.prints[print], @trails, slab)
   }
 
   // No other chalk is lost, and no print is counted twice.
   claim every i, print in slab.prints {
-    if @chalk.has(i) and makers_of(print, @trails, slab) == 0 { result.chalk.has(i) }
+    if @chalk.has(i) and is_free(print, @trails, slab) { result.chalk.has(i) }
   }
 
   claim every i in 1..result.chalk.size { result.chalk[i - 1] < result.chalk[i] }
 
   found = survey(@trails, slab)
+  prove every i, print in slab.prints { found.is_free(i) == is_free(print, @trails, slab) } by {
+    makers_are_counted(@trails, slab, i)
+  }
+
   var chalk = List<Int>()
   for print in 0..slab.prints.size {
-    if @chalk.has(print) and found.makers(print) == 0 { chalk.push(print) }
+    if @chalk.has(print) and found.is_free(print) { chalk.push(print) }
   }
 
   Layout { trails: @trails, chalk }
@@ -65,15 +69,22 @@ pub fn Layout.laid_through_chalk(self, animal: Animal, slab: Slab) -> Layout? {
   }
 
   // A trail that has been found is never lifted for a try.
-  claim if result is some(next)
-      and (every print in marked { makers_of(print, @trails, slab) == 0 }) {
+  claim if result is some(next) and (every print in marked { is_free(print, @trails, slab) }) {
     every trail in @trails {
-      fit(trail, slab).missing() > 0 or (any kept in next.trails { identical(kept, trail) })
+      fit(trail, slab).is_loose() or (any kept in next.trails { identical(kept, trail) })
     }
   }
 
   chalked = @chalk.map(print => slab.prints[print])
-  laid = try threaded(animal, chalked, slab, survey(@trails, slab).unexplained(slab))
+
+  // A template that claims a free print would be its maker, unless it's loose.
+  prove every trail in @trails {
+    every print in chalked {
+      if claims(trail, print) and is_free(print, @trails, slab) { fit(trail, slab).is_loose() }
+    }
+  }
+
+  laid = try threaded(animal, chalked, slab, survey(@trails, slab).free_places(slab))
   trails = @trails.filter(trail => count_claimed(trail, chalked) < enough_chalk)
   Layout { trails: trails + [laid], chalk: @chalk }
 }

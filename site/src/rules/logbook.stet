@@ -4,7 +4,7 @@ import json { Json, RawJson }
 import ./layout { Layout }
 import ./puzzle { Puzzle }
 import ./recipes { SlabNumber, last_slab, named_slabs }
-import ./survey { explains, makers_of, survey }
+import ./survey { explains, is_free, survey }
 import ./trail { Trail }
 
 // `was_solved` stays true if the templates are taken off again. With `print_count`, the shelf can
@@ -127,7 +127,7 @@ pub fn Progress.record(edit self, puzzle: Puzzle, seen: Layout, layout: Layout) 
   // Whatever it's given, it saves no chalk on a print that has a maker.
   claim if has_seen_all {
     every print in @chalk_on(puzzle.number) {
-      makers_of(puzzle.slab.prints[print], @trails_on(puzzle.number), puzzle.slab) == 0
+      is_free(puzzle.slab.prints[print], @trails_on(puzzle.number), puzzle.slab)
     }
   }
 

@@ -42,27 +42,28 @@ spec fn claims_only(free: [Point], trail: Trail, slab: Slab) -> Bool {
   every print in slab.prints { not claims(trail, print) or free.has(print.at) }
 }
 
-// `free` has the prints that no other trail has explained. This is none if there's no fit nearby.
+// `free` has the places of the prints that are free without this template. This is none if there's
+// no fit nearby.
 pub fn settled(trail: Trail, slab: Slab, free: [Point]) -> Trail? {
   claim if result is some(found) {
-    found.animal == trail.animal and fit(found, slab).missing() == 0
+    found.animal == trail.animal and not fit(found, slab).is_loose()
   }
 
   // It isn't drawn into the river, or onto so few prints that anything would fit them.
   claim if result is some(found) { fit(found, slab).claimed() >= 4 }
 
-  // Settling never spoils an answer: a trail that lacks no print keeps just the prints that it has.
-  claim if result is some(found) and fit(trail, slab).missing() == 0 {
+  // Settling never spoils an answer: a template that isn't loose keeps just the prints that it has.
+  claim if result is some(found) and not fit(trail, slab).is_loose() {
     fit(found, slab).covers == fit(trail, slab).covers
   }
 
-  // It never ends up walking against the toes, or on a print that another trail has explained.
+  // It never ends up walking against the toes, or on a print that isn't free.
   claim if result is some(found) { pull_of_toes(found, slab.prints) >= 0.0 }
   claim if result is some(found) { claims_only(free, found, slab) }
 
   found = try fit_either_way(trail, slab, free)
   before = fit(trail, slab)
-  if before.missing() == 0 and fit(found, slab).covers != before.covers { none } else { found }
+  if not before.is_loose() and fit(found, slab).covers != before.covers { none } else { found }
 }
 
 fn fit_either_way(trail: Trail, slab: Slab, free: [Point]) -> Trail? {
@@ -102,7 +103,7 @@ pub fn follows_toes(trail: Trail, slab: Slab) -> Bool {
 fn fit_nearby(trail: Trail, slab: Slab, free: [Point]) -> Trail? {
   claim if result is some(found) {
     found.animal == trail.animal
-      and fit(found, slab).missing() == 0
+      and not fit(found, slab).is_loose()
       and claims_only(free, found, slab)
   }
 
@@ -121,7 +122,7 @@ pub fn is_good(trail: Trail, slab: Slab, free: [Point]) -> Bool {
     if found.covers[i] and not free.has(print.at) { return false }
   }
 
-  found.missing() == 0 and found.claimed() >= fewest_prints_to_trust
+  not found.is_loose() and found.claimed() >= fewest_prints_to_trust
 }
 
 fn has_stayed_near(before: Trail, after: Trail) -> Bool {

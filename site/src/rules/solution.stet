@@ -46,7 +46,7 @@ pub fn parade_of(trails: [Trail], slab: Slab, in_hand: Int?) -> Solution? {
 // A trail that claims a print isn't one of those in the river, so leaving those out loses no claim.
 proof fn river_takes_no_claim(fits: [Fit], at: Int, print: Print) {
   require every fit in fits {
-    0 <= at < fit.covers.size and fit.covers[at] == claims(fit.trail, print) and fit.missing() == 0
+    0 <= at < fit.covers.size and fit.covers[at] == claims(fit.trail, print) and not fit.is_loose()
   }
 
   claim fits.filter(fit => fit.fits()).count(fit => claims(fit.trail, print))

@@ -45,6 +45,7 @@ pub fn fit(trail: Trail, slab: Slab) -> Fit {
   claim result.covers.size == slab.prints.size
   claim every i, print in slab.prints { result.covers[i] == claims(trail, print) }
   claim (result.missing() == 0) == lacks_no_print(trail, slab)
+  claim result.is_loose() == not lacks_no_print(trail, slab)
 
   feet = trail.feet()
   Fit {
@@ -57,8 +58,11 @@ pub fn fit(trail: Trail, slab: Slab) -> Fit {
 pub fn Fit.missing(self) -> Int { @steps.count(step => step.landing == :missing) }
 pub fn Fit.claimed(self) -> Int { @covers.count(is_covered => is_covered) }
 
-// A trail fits if it lacks no print, and isn't just lying in the river.
-pub fn Fit.fits(self) -> Bool { @missing() == 0 and @claimed() > 0 }
+// A template is loose if it has a foot on bare rock, with no print under it.
+pub fn Fit.is_loose(self) -> Bool { @missing() > 0 }
+
+// It fits if it isn't loose, and isn't just lying in the river.
+pub fn Fit.fits(self) -> Bool { not @is_loose() and @claimed() > 0 }
 
 // `claimants` has the number of trails that claim each print.
 pub type Survey { pub readonly fits: List<Fit>, pub readonly claimants: List<Int> }
@@ -78,30 +82,39 @@ pub fn survey(trails: [Trail], slab: Slab) -> Survey {
 }
 
 pub fn Survey.is_solved(self) -> Bool {
-  @claimants.all(count => count == 1) and @fits.all(each_fit => each_fit.missing() == 0)
+  @claimants.all(count => count == 1) and @fits.all(each_fit => not each_fit.is_loose())
 }
 
-// The number of trails that claim a print, and lack none. A template that's only passing over the
-// print doesn't count, so it doesn't undo the work that lies under it.
+// A print's makers are the templates that claim it and aren't loose. So one that's only passing
+// over a print doesn't undo the work that lies under it.
 pub fn Survey.makers(self, print: Int) -> Int {
   require 0 <= print < @claimants.size
   claim never panics
 
-  @fits.count(each_fit => each_fit.covers[print] and each_fit.missing() == 0)
+  @fits.count(each_fit => each_fit.covers[print] and not each_fit.is_loose())
 }
 
-pub fn Survey.is_explained(self, print: Int) -> Bool { @makers(print) == 1 }
+// Each print is free, explained or shared.
+pub fn Survey.is_free(self, print: Int) -> Bool {
+  require 0 <= print < @claimants.size
+  claim never panics
 
+  @makers(print) == 0
+}
+
+fn Survey.is_explained(self, print: Int) -> Bool { @makers(print) == 1 }
+fn Survey.is_shared(self, print: Int) -> Bool { @makers(print) > 1 }
+
+pub fn Survey.free(self) -> Int { @prints().count(print => @is_free(print)) }
 pub fn Survey.explained(self) -> Int { @prints().count(print => @is_explained(print)) }
 
-// Where the prints are that have no maker.
-pub fn Survey.unexplained(self, slab: Slab) -> List<Point> {
-  @prints().filter(print => @makers(print) == 0).map(print => slab.prints[print].at)
+pub fn Survey.free_places(self, slab: Slab) -> List<Point> {
+  @prints().filter(print => @is_free(print)).map(print => slab.prints[print].at)
 }
 
-// The number of a fitting trail's prints that another fitting trail claims too.
+// The number of one template's prints that are shared.
 pub fn Survey.shared(self, one: Fit) -> Int {
-  @prints().count(print => one.covers[print] and @makers(print) > 1)
+  @prints().count(print => one.covers[print] and @is_shared(print))
 }
 
 fn Survey.prints(self) -> List<Int> { List.filled_by(@claimants.size, print => print) }
@@ -117,14 +130,19 @@ pub proof fn nothing_is_left_or_shared(trails: [Trail], slab: Slab, at: Int, a: 
   prove trails.count(trail => claims(trail, print)) == 1
 }
 
-// A print's makers are the trails that claim it and lack no print.
+// Claims say who made a print by these two, which don't rest on a survey.
 pub spec fn makers_of(print: Print, trails: [Trail], slab: Slab) -> Int {
   trails.count(trail => claims(trail, print) and lacks_no_print(trail, slab))
+}
+
+pub spec fn is_free(print: Print, trails: [Trail], slab: Slab) -> Bool {
+  makers_of(print, trails, slab) == 0
 }
 
 pub proof fn makers_are_counted(trails: [Trail], slab: Slab, at: Int) {
   require 0 <= at < slab.prints.size
   claim survey(trails, slab).makers(at) == makers_of(slab.prints[at], trails, slab)
+  claim survey(trails, slab).is_free(at) == is_free(slab.prints[at], trails, slab)
 }
 
 // The tally counts the prints that have just one maker, so it's full on a slab that is solved.
@@ -140,12 +158,10 @@ pub proof fn tally_is_true(trails: [Trail], slab: Slab) {
   }
 }
 
-// A place is offered for settling on only if a print is there that has no maker.
-pub proof fn only_loose_prints_are_free(trails: [Trail], slab: Slab) {
-  claim every place in survey(trails, slab).unexplained(slab) {
-    any print in slab.prints {
-      identical(print.at, place) and makers_of(print, trails, slab) == 0
-    }
+// A place is offered for settling on only if a free print is there.
+pub proof fn free_places_are_true(trails: [Trail], slab: Slab) {
+  claim every place in survey(trails, slab).free_places(slab) {
+    any print in slab.prints { identical(print.at, place) and is_free(print, trails, slab) }
   }
 
   prove every i, print in slab.prints {

@@ -20,8 +20,8 @@ test "two trails can't share a print" {
 }
 
 test "a print that two trails share isn't free for a third to settle on" {
-  expect survey([allosaur(), allosaur(y: 402.0)], small_slab()).unexplained(small_slab()).is_empty()
-  expect survey([allosaur(stride: 180.0)], small_slab()).unexplained(small_slab()).size == 6
+  expect survey([allosaur(), allosaur(y: 402.0)], small_slab()).free_places(small_slab()).is_empty()
+  expect survey([allosaur(stride: 180.0)], small_slab()).free_places(small_slab()).size == 6
 }
 
 test "a template that is passing over a trail spoils the answer, but not the tally" {

@@ -26,7 +26,7 @@ data Lead { guess: Pinned, lacking: Int = 0 }
 const most_leads = 5
 const most_lacking = 2
 
-// `free` has the prints that have no maker. This is none if no trail is found that claims all of
+// `free` has the places of the free prints. This is none if no trail is found that claims all of
 // those that are chalked.
 pub fn threaded(animal: Animal, chalked: [Print], slab: Slab, free: [Point]) -> Trail? {
   require chalked.size >= 2

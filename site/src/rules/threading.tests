@@ -103,7 +103,7 @@ test "four prints of a slab's own trail give that whole trail, at least 99 times
 
     // The slab fills up as it would in play.
     for i, trail in puzzle.answer {
-      free = survey(puzzle.answer[..i], slab).unexplained(slab)
+      free = survey(puzzle.answer[..i], slab).free_places(slab)
       chalked = some_of(edit rng, 4, prints_of(trail, slab))
       found = fit(threaded(trail.animal, chalked, slab, free) else panic("it was refused"), slab)
       tries += 1
@@ -119,7 +119,7 @@ test "four prints of a slab's own trail give that whole trail, at least 99 times
   expect tries > 900 and successes * 100 >= tries * 99
 }
 
-test "of two trails that lack no print, it takes the one whose prints have no maker" {
+test "of two trails that aren't loose, it takes the one whose prints are free" {
   // After four steps, the allosaur could have veered to either side.
   chalked = [hollow(350.0, 389.0), hollow(450.0, 411.0), hollow(550.0, 389.0), hollow(650.0, 411.0)]
   (left, right) = (hollow(750.0, 377.0), hollow(750.0, 401.0))

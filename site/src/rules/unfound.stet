@@ -4,7 +4,7 @@ import ./animals { Animal }
 import ./clues { clue_to }
 import ./puzzle { Puzzle }
 import ./slab { Slab }
-import ./survey { Survey, claims, explains, fit, makers_of, survey }
+import ./survey { Survey, claims, explains, fit, is_free, makers_of, survey }
 import ./trail { Trail }
 
 // Gives the animal of each trail that a hint could still be about.
@@ -28,10 +28,10 @@ pub proof fn cards_add_up(to_find: [Animal]) {
 }
 
 spec fn is_found(trail: Trail, laid: [Trail], slab: Slab) -> Bool {
-  every print in slab.prints { not claims(trail, print) or makers_of(print, laid, slab) > 0 }
+  every print in slab.prints { not claims(trail, print) or not is_free(print, laid, slab) }
 }
 
-// A trail is still to find until each of its prints has a maker.
+// A trail is still to find while any of its prints is free.
 pub proof fn unfound_is_true(puzzle: Puzzle, laid: [Trail]) {
   claim unfound(puzzle, survey(laid, puzzle.slab))
     == puzzle.answer
@@ -48,29 +48,29 @@ pub proof fn unfound_is_true(puzzle: Puzzle, laid: [Trail]) {
   }
 }
 
-// Nobody is told that every trail is found while a print has no maker, or is sent looking for more
-// on a slab that they've solved, even if their answer isn't the slab's own.
+// Nobody is told that every trail is found while a print is free, or is sent looking for more on
+// a slab that they've solved, even if their answer isn't the slab's own.
 pub proof fn nobody_is_misled(puzzle: Puzzle, laid: [Trail]) {
   spec to_find = unfound(puzzle, survey(laid, puzzle.slab))
   claim to_find.is_empty()
-    == (every print in puzzle.slab.prints { makers_of(print, laid, puzzle.slab) > 0 })
+    == (every print in puzzle.slab.prints { not is_free(print, laid, puzzle.slab) })
   claim if explains(laid, puzzle.slab) { to_find.is_empty() }
 
   unfound_is_true(puzzle, laid)
 }
 
-// A template that lacks a print changes no number. Nor does one whose prints all had a maker.
+// A loose template changes no number. Nor does one that claims no free print.
 pub proof fn spare_finds_nothing(puzzle: Puzzle, laid: [Trail], spare: Trail, with_spare: [Trail]) {
   require identical(with_spare, laid + [spare])
-  require fit(spare, puzzle.slab).missing() > 0 or is_found(spare, laid, puzzle.slab)
+  require fit(spare, puzzle.slab).is_loose() or is_found(spare, laid, puzzle.slab)
   claim unfound(puzzle, survey(with_spare, puzzle.slab))
     == unfound(puzzle, survey(laid, puzzle.slab))
 
-  // Both lists go only by which prints have a maker, and the spare doesn't change that.
+  // Both lists go only by which prints are free, and the spare doesn't change that.
   unfound_is_true(puzzle, laid)
   unfound_is_true(puzzle, with_spare)
   prove every print in puzzle.slab.prints {
-    (makers_of(print, with_spare, puzzle.slab) > 0) == (makers_of(print, laid, puzzle.slab) > 0)
+    is_free(print, with_spare, puzzle.slab) == is_free(print, laid, puzzle.slab)
   }
 
   prove every trail in puzzle.answer {

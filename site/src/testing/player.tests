@@ -62,13 +62,13 @@ pub fn trace_trail(tab: BrowserTab, trail: Trail, slip: Point = Point { x: 3.0, 
   // A ring at the edge isn't on its foot, so one pull brings it in and another places it.
   is_at_edge = not place_of(tab, ".ring.front").is_in_scene(margin: -30.5)
   for _ in 0..if is_at_edge { 2 } else { 1 } {
-    if is_loose(tab) { drag(tab, place_of(tab, ".ring.front"), east - slip) }
+    if has_yet_to_fit(tab) { drag(tab, place_of(tab, ".ring.front"), east - slip) }
   }
 
-  if is_loose(tab) { drag(tab, place_of(tab, ".bow"), trail.middle) }
+  if has_yet_to_fit(tab) { drag(tab, place_of(tab, ".bow"), trail.middle) }
 }
 
-fn is_loose(tab: BrowserTab) -> Bool { tab.count(css(".template.chosen:not(.fits)")) > 0 }
+fn has_yet_to_fit(tab: BrowserTab) -> Bool { tab.count(css(".template.chosen:not(.fits)")) > 0 }
 
 pub fn solve(tab: BrowserTab, number: Int) {
   for trail in Puzzle(number).answer { trace_trail(tab, trail) }
