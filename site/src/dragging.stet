@@ -3,8 +3,7 @@
 import ./game
 import ./rules/animals { Animal }
 import ./rules/geometry { Point }
-import ./rules/handling { Change, Ring, bowed, changed }
-import ./rules/settling { pulled_by }
+import ./rules/handling { Change, Ring, bowed, changed, pulled_by }
 import ./rules/trail { Trail }
 
 pub type Grip = sheet | ring(Ring) | bow

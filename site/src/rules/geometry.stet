@@ -29,6 +29,10 @@ pub fn dot(a: [Point], b: [Point]) -> F64 {
   total
 }
 
+pub fn nearest_within(points: [Point], to: Point, distance: F64) -> Point? {
+  points.filter(point => point.distance_to(to) <= distance).min_by(point => point.distance_to(to))
+}
+
 // A negative margin leaves out a border of the scene.
 pub fn Point.is_in_scene(self, margin: F64 = 0.0) -> Bool {
   -margin <= @x <= scene_width + margin and -margin <= @y <= scene_height + margin

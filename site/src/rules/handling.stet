@@ -1,5 +1,6 @@
 // The ways to move a template. Each goes through `Trail.new`, so each stops at the limits.
-import ./geometry { Point, scene_height, scene_width, toward, turn_between }
+import ./geometry { Point, nearest_within, scene_height, scene_width, toward, turn_between }
+import ./survey { reach }
 import ./trail { Foot, Trail }
 
 // A template has a ring on two of its feet. Pulling one swings and stretches it about the other.
@@ -69,6 +70,13 @@ pub fn turned_hind_for_fore(trail: Trail) -> Trail? {
 pub fn pulled(trail: Trail, ring: Ring, to: Point) -> Trail {
   pin = if ring == :back { Ring.front } else { :back }
   strung(trail, pin, ring_foot(trail, pin).at, ring, to)
+}
+
+// Pulls a ring's foot from where it lies, even if the ring is waiting at the scene's edge. A free
+// print draws it in, but by no more than it has been pulled, so a slight pull is never a jump.
+pub fn pulled_by(trail: Trail, ring: Ring, shift: Point, free: [Point]) -> Trail {
+  place = ring_foot(trail, ring).at + shift
+  pulled(trail, ring, nearest_within(free, place, min(reach, shift.length())) else place)
 }
 
 // Pushes the middle sideways, as far as `by` goes in that direction, while both rings stay put.

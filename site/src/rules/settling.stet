@@ -1,16 +1,14 @@
 // Eases a template that is nearly right onto its prints, so that the puzzle is in seeing a trail
 // and not in having a steady hand. This only proposes a place, and the survey decides.
-import ./geometry { Point, dot, toward }
-import ./handling { Change, Ring, changed, pulled, ring_foot, turned_around, turned_hind_for_fore }
-import ./slab { Print, Slab }
-import ./survey { claims, fit, reach }
+import ./geometry { Point, dot, nearest_within }
+import ./handling { Change, Ring, changed, ring_foot, turned_around, turned_hind_for_fore }
+import ./slab { Slab }
+import ./survey { fit }
 import ./trail { Foot, Trail }
+import ./plausibility { claims_only, fits_free_prints, follows_toes, pull_of_toes }
 
 // A template never slips further than this by itself, as measured at its rings.
 const farthest_slip = 40.0
-
-// Fewer prints than this will fit almost anything.
-const fewest_prints_to_trust = 4
 
 // Each round pairs the feet that are within some distance of the middle with the prints that are
 // within some distance of them. The ends are furthest out of place, so they join in last.
@@ -30,17 +28,6 @@ const knobs = [
 ]
 
 data Pairing { foot: Foot, print: Point }
-
-// Each print of the trail's that has toes counts for as much as they point the trail's way.
-spec fn pull_of_toes(trail: Trail, prints: [Print]) -> F64 {
-  prints
-    .filter(print => claims(trail, print) and print.wear != :hollow)
-    .sum(print => toward(print.heading).dot(toward(trail.heading)))
-}
-
-spec fn claims_only(free: [Point], trail: Trail, slab: Slab) -> Bool {
-  every print in slab.prints { not claims(trail, print) or free.has(print.at) }
-}
 
 // `free` has the places of the prints that are free without this template. This is none if there's
 // no fit nearby.
@@ -84,22 +71,6 @@ fn ways_to_face(trail: Trail) -> List<Trail> {
   ways
 }
 
-pub fn follows_toes(trail: Trail, slab: Slab) -> Bool {
-  claim result == (pull_of_toes(trail, slab.prints) >= 0.0)
-
-  covers = fit(trail, slab).covers
-  var agreement = 0.0
-  for i, print in slab.prints {
-    invariant identical(agreement, pull_of_toes(trail, slab.prints[..i]))
-
-    if covers[i] and print.wear != :hollow {
-      agreement += toward(print.heading).dot(toward(trail.heading))
-    }
-  }
-
-  agreement >= 0.0
-}
-
 fn fit_nearby(trail: Trail, slab: Slab, free: [Point]) -> Trail? {
   claim if result is some(found) {
     found.animal == trail.animal
@@ -109,20 +80,11 @@ fn fit_nearby(trail: Trail, slab: Slab, free: [Point]) -> Trail? {
 
   for bend in trial_bends {
     found = drawn_to(changed(trail, Change { bend }), free)
-    if is_good(found, slab, free) and has_stayed_near(trail, found) { return found }
+    if fits_free_prints(found, slab, free) and has_stayed_near(trail, found) { return found }
   }
 
   // A foot that's under water can be drawn to a stranger's print, and spoil a fit that was good.
-  if is_good(trail, slab, free) { trail } else { none }
-}
-
-pub fn is_good(trail: Trail, slab: Slab, free: [Point]) -> Bool {
-  found = fit(trail, slab)
-  for i, print in slab.prints {
-    if found.covers[i] and not free.has(print.at) { return false }
-  }
-
-  not found.is_loose() and found.claimed() >= fewest_prints_to_trust
+  if fits_free_prints(trail, slab, free) { trail } else { none }
 }
 
 fn has_stayed_near(before: Trail, after: Trail) -> Bool {
@@ -136,22 +98,12 @@ fn drawn_to(start: Trail, prints: [Point]) -> Trail {
   var trail = start
   for (extent, pull) in rounds {
     feet = trail.feet().filter(foot => foot.at.distance_to(trail.middle) <= extent)
-    pairings = feet.filter_map(foot => Pairing { foot, print: try nearest(prints, foot.at, pull) })
+    pairings =
+      feet.filter_map(foot => Pairing { foot, print: try nearest_within(prints, foot.at, pull) })
     trail = changed(trail, best_change(trail, pairings))
   }
 
   trail
-}
-
-// Pulls a ring's foot from where it lies, even if the ring is waiting at the scene's edge. A free
-// print draws it in, but by no more than it has been pulled, so a slight pull is never a jump.
-pub fn pulled_by(trail: Trail, ring: Ring, shift: Point, free: [Point]) -> Trail {
-  place = ring_foot(trail, ring).at + shift
-  pulled(trail, ring, nearest(free, place, min(reach, shift.length())) else place)
-}
-
-fn nearest(points: [Point], to: Point, within: F64) -> Point? {
-  points.filter(point => point.distance_to(to) <= within).min_by(point => point.distance_to(to))
 }
 
 // Finds the change that brings the feet closest to their prints, by least squares. Each knob in

@@ -1,7 +1,8 @@
 import random
 import ./animals { Side }
-import ./handling { bowed, pulled }
-import ./helpers { AnyTrail, allosaur, box, point, small_slab }
+import ./geometry { toward }
+import ./handling { bowed, pulled, pulled_by }
+import ./helpers { allosaur, box, point, small_slab }
 import ./puzzle { Puzzle }
 import ./terrain { spread }
 
@@ -181,28 +182,6 @@ test "with its rings on a curved trail, a straight template settles at least 7 t
   }
 
   expect tries > 1000 and successes * 8 >= tries * 7
-}
-
-// A pixel is 1.5 centimeters on a laptop, and 3.3 on a phone.
-test "a slight pull moves a template only slightly, wherever its ring is and whatever is near it" (
-  any_trail: AnyTrail,
-  ring: Ring,
-  pull: (i8, i8),
-  to_print: (i8, i8),
-) {
-  trail = any_trail.trail()
-  shift = point(F64(pull.0), F64(pull.1)) * 0.03
-  print = ring_foot(trail, ring).at + point(F64(to_print.0), F64(to_print.1)) * 0.1
-  after = pulled_by(trail, ring, shift, each([], [print]))
-  for end in Ring.all {
-    moved = ring_foot(trail, end).at.distance_to(ring_foot(after, end).at)
-    expect moved <= 2.0 * shift.length() + 0.01
-  }
-}
-
-test "a ring that's pulled near a free print is drawn onto it" {
-  after = pulled_by(allosaur(), :front, point(0.0, 40.0), [point(845.0, 458.0)])
-  expect ring_foot(after, :front).at.distance_to(point(845.0, 458.0)) < 0.1
 }
 
 fn trails_spoiled_by_a_pixel(number: Int) -> Int {

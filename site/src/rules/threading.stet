@@ -3,10 +3,10 @@
 import ./animals { Animal, Footfall }
 import ./geometry { Point }
 import ./pinning { Pin, Pinned }
-import ./settling { follows_toes, is_good }
 import ./slab { Print, Rock, Slab }
 import ./survey { claims, reach, sits_on }
 import ./trail { Trail }
+import ./plausibility { fits_free_prints, follows_toes }
 
 // Two prints say nothing of a trail's bend, so the search begins from each of these. At a stride
 // limit, only those on one side of the true bend will do, and that one has to be within `leeway`.
@@ -41,7 +41,7 @@ pub fn threaded(animal: Animal, chalked: [Print], slab: Slab, free: [Point]) -> 
     .filter(trail => trail.animal == animal and claims_all(trail, chalked))
 
   // Of those that tie, this takes the first.
-  trails.min_by(trail => (not is_good(trail, slab, free), not follows_toes(trail, slab)))
+  trails.min_by(trail => (not fits_free_prints(trail, slab, free), not follows_toes(trail, slab)))
 }
 
 pub fn count_claimed(trail: Trail, prints: [Print]) -> Int {
