@@ -63,7 +63,7 @@ pub fn Pinned.widest_gap(self) -> F64 {
 pub fn Pinned.with_pin(self, pin: Pin) -> Pinned {
   var pinned = Pinned(@shape.animal, @shape.stride, @shape.bend, copy @pins + [pin])
   for _ in 0..6 {
-    (stretch, bend) = pinned.best_change()
+    (stretch, bend) = pinned.best_stretch_and_bend()
     if stretch.abs() < 0.05 and bend.abs() < 0.01 { break }
     pinned = pinned.changed(stretch, bend)
   }
@@ -76,7 +76,9 @@ fn Pinned.changed(self, stretch: F64, bend: F64) -> Pinned {
 }
 
 // One step of least squares in the stride and the bend, which keeps within the limits of both.
-fn Pinned.best_change(self) -> (F64, F64) {
+// `Pinned.new` works out the place and the heading exactly, so they're not searched for, as they
+// are by `easing_change` in settling.stet.
+fn Pinned.best_stretch_and_bend(self) -> (F64, F64) {
   Trail { animal, stride, bend, .. } = @shape
 
   // Each is tried away from its nearer limit, where it would have no effect.

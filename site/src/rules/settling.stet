@@ -100,7 +100,7 @@ fn drawn_to(start: Trail, prints: [Point]) -> Trail {
     feet = trail.feet().filter(foot => foot.at.distance_to(trail.middle) <= extent)
     pairings =
       feet.filter_map(foot => Pairing { foot, print: try nearest_within(prints, foot.at, pull) })
-    trail = changed(trail, best_change(trail, pairings))
+    trail = changed(trail, easing_change(trail, pairings))
   }
 
   trail
@@ -108,7 +108,11 @@ fn drawn_to(start: Trail, prints: [Point]) -> Trail {
 
 // Finds the change that brings the feet closest to their prints, by least squares. Each knob in
 // turn takes up as much as it can of the gaps that are left.
-fn best_change(trail: Trail, pairings: [Pairing]) -> Change {
+//
+// pinning.stet fits feet to prints too, but the two can't be swapped. This starts from where the
+// player put the template, and leaves it there in any way that the prints don't decide. That one
+// has no place to start from, and goes straight to the closest fit.
+fn easing_change(trail: Trail, pairings: [Pairing]) -> Change {
   effects = knobs.map(knob => effect_of(knob, trail, pairings))
   var gaps = pairings.map(pairing => pairing.print - pairing.foot.at)
   var change = Change {}

@@ -18,6 +18,22 @@ const leeway = 90.0
 // A guess is given up once a foot is this far from its print.
 const hopeless_gap = 1.5 * reach
 
+// A trail that bends is longer than the straight line between two of its prints. Right across the
+// rock, at the sharpest bend, it's about 1.15 times as long. This leaves room to spare.
+const longest_detour = 1.3
+
+// The further a foot is from the pinned prints, the less sure its place is. Its print is looked for
+// this much further out for each centimeter, which allows for a heading that's 8 degrees off.
+const doubt_per_centimeter = 0.15
+
+// A print counts for a lead if it's within this many centimeters of its foot, and against it if it
+// isn't. So a lead gains nothing by straining for a stranger's print.
+const break_even_gap = 6.0
+
+// A foot on bare rock cancels this many well-placed prints. A wrong lead can come on a few
+// strangers' prints by chance, but the right one lacks none.
+const cost_of_lacking = 4.0
+
 // A guess that's being followed away from the chalk. `lacking` counts its feet that found no print.
 data Lead { guess: Pinned, lacking: Int = 0 }
 
@@ -75,7 +91,7 @@ fn through(animal: Animal, places: [Point]) -> List<Pinned> {
 // Any two feet could have made these, some whole number of strides apart and in either order.
 fn between(animal: Animal, first: Point, last: Point) -> List<Pinned> {
   span = first.distance_to(last)
-  most = (span / animal.shortest * 1.3).to_int_clamped(0, 100) + 1
+  most = (span / animal.shortest * longest_detour).to_int_clamped(0, 100) + 1
   var guesses = List<Pinned>()
   for one in animal.rhythm() {
     for other in animal.rhythm() {
@@ -164,7 +180,7 @@ fn distance_from_pins(guess: Pinned, place: Point) -> F64 {
 fn Lead.stepped(self, cycle: Int, footfall: Footfall, rock: Rock, free: [Point]) -> List<Lead> {
   foot = @guess.foot_at(cycle, footfall)
   if not foot.is_in_scene() { return [self] }
-  doubt = 2.0 * reach + 0.15 * distance_from_pins(@guess, foot)
+  doubt = 2.0 * reach + doubt_per_centimeter * distance_from_pins(@guess, foot)
   var leads = free
     .filter(
       print => print.distance_to(foot) <= doubt and not @guess.pins.any(pin => pin.print == print)
@@ -179,8 +195,7 @@ fn Lead.stepped(self, cycle: Int, footfall: Footfall, rock: Rock, free: [Point])
   leads
 }
 
-// A print counts for a trail if it's within 6 centimeters of its foot, and against it if it isn't.
-// So a trail gains nothing by straining for a stranger's print.
 fn Lead.merit(self) -> F64 {
-  F64(@guess.pins.size) - @guess.strain() / 36.0 - 4.0 * F64(@lacking)
+  misfit = @guess.strain() / (break_even_gap * break_even_gap)
+  F64(@guess.pins.size) - misfit - cost_of_lacking * F64(@lacking)
 }
