@@ -1,5 +1,6 @@
 // "Who's left?" is a gentler help than a hint. It says whose trails are still to find, and not
 // where.
+import ./address
 import ./game
 import ./rules/animals { Animal }
 import ./rules/unfound { unfound }
@@ -15,7 +16,7 @@ pub live to_find: List<Animal>? = if @has_asked and not game.is_parading {
 }
 
 task leave_answer_with_its_slab {
-  restart on game.number
+  restart on address.number
 
   @has_asked = false
 }

@@ -1,6 +1,6 @@
 // The slab that is being played, and the templates and chalk that lie on it.
-import router
 import extra/undo { History }
+import ./address
 import ./progress
 import ./rules/animals { Animal }
 import ./rules/clues { displaced_by }
@@ -8,26 +8,14 @@ import ./rules/geometry { Point }
 import ./rules/handling { turned_around }
 import ./rules/layout { Layout }
 import ./rules/puzzle { Puzzle }
-import ./rules/recipes { SlabNumber }
 import ./rules/settling { gap_between, settled }
 import ./rules/solution { parade_of }
 import ./rules/survey { fit, survey }
 import ./rules/trail { Trail }
 
-// An address that names no slab goes on with the one that was last worked on.
-var resumed = progress.latest
-live named = SlabNumber.of(router.query("slab")?.to_int() else 0)
-pub live number: SlabNumber = @named else @resumed
-pub live puzzle = Puzzle(@number)
+pub live puzzle = Puzzle(address.number)
 
-// The address is what someone would send to a friend, so it has to say which slab this is.
-task name_resumed_slab {
-  run while @named is none
-
-  router.replace("?slab={@resumed}")
-}
-
-live saved = progress.layout_on(@number)
+live saved = progress.layout_on(address.number)
 pub live layout = @saved.tidied(@puzzle.slab)
 live trails = @saved.trails
 pub var history = History<Layout>.new()
@@ -57,7 +45,7 @@ pub live is_parading = @parade is not none
 pub live is_solved = survey(@trails, @puzzle.slab).is_solved()
 
 task put_chalk_down {
-  restart on @number, @is_solved
+  restart on address.number, @is_solved
 
   @holds_chalk = false
 }
@@ -67,11 +55,11 @@ var after_steps: (Int, Layout)? = none
 
 // Undo mustn't bring back another slab's templates, or erase what another tab has done on this one.
 task forget_steps {
-  run while @after_steps != (@number, @layout)
+  run while @after_steps != (address.number, @layout)
 
   choose(none)
   @history.clear()
-  @after_steps = (@number, @layout)
+  @after_steps = (address.number, @layout)
 }
 
 fn replaced(laid: [Trail], index: Int?, moved: Trail?) -> List<Trail> {
@@ -201,6 +189,6 @@ fn take_step(wanted: Layout) {
 fn keep(next: Layout) {
   is_last_move = survey(next.trails, @puzzle.slab).is_solved() and not @is_solved
   progress.save(@puzzle, next)
-  @after_steps = (@number, next)
+  @after_steps = (address.number, next)
   choose(if is_last_move { none } else { @chosen })
 }

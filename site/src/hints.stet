@@ -1,4 +1,5 @@
 // A hint comes in two steps. It marks a few prints of one trail, and then it lays that trail.
+import ./address
 import ./game
 import ./rules/clues { clue_to, next_clue }
 import ./rules/trail { Trail }
@@ -21,7 +22,7 @@ task forget_followed_hint {
 }
 
 task leave_hint_with_its_slab {
-  restart on game.number
+  restart on address.number
 
   @hinted = none
 }

@@ -1,5 +1,6 @@
 // Who crossed, according to the player's own trails.
 import icons { Icon }
+import ../address
 import ../double_presses { OnceButton }
 import ../game
 import ../rules/recipes { last_slab }
@@ -32,7 +33,7 @@ pub view Findings(solution: Solution) {
       <button class="small" on.click={game.choose(0)}>
         <Icon name={icons.layers}/>"Show templates"
       </button>
-      <a class="button primary" href="?slab={game.number % last_slab + 1}">
+      <a class="button primary" href="?slab={address.number % last_slab + 1}">
         "Next slab"<Icon name={icons.arrow_right}/>
       </a>
     </div>

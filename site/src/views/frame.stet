@@ -1,6 +1,7 @@
 // The frame that the slab is seen in. It pans and zooms by itself, at any press that it hears.
 import page
 import extra/zoomable { Zoom, Zoomable }
+import ../address
 import ../game
 import ../rules/geometry { Point }
 import ../viewpoint { centered_on, middle_of }
@@ -9,7 +10,7 @@ var zoom = Zoom.new()
 var zoom_at_press = Zoom.new()
 
 task zoom_out {
-  restart on game.number, game.is_parading
+  restart on address.number, game.is_parading
 
   @zoom = Zoom.new()
 }

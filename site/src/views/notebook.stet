@@ -1,5 +1,6 @@
 // The column beside the slab: how far along it is, and how each template lies.
 import icons { Icon }
+import ../address
 import ../asking
 import ../double_presses { OnceButton }
 import ../game
@@ -13,13 +14,13 @@ import ./findings { Findings }
 import ./legend { Legend }
 
 pub view Notebook() {
-  live about = recipe(game.number)
+  live about = recipe(address.number)
   live total = game.puzzle.slab.prints.size
   live explained = game.surveyed.explained()
 
   <aside class="notebook" aria-label="Notebook">
     <hgroup>
-      <p class="eyebrow">"Slab {game.number}"</p>
+      <p class="eyebrow">"Slab {address.number}"</p>
       <h2>{@about.title}</h2>
       <p>{@about.blurb}</p>
     </hgroup>

@@ -1,7 +1,7 @@
 // The dialog in which a slab is chosen.
 import icons { Icon }
 import router
-import ../game
+import ../address
 import ../progress
 import ../rules/geometry { scene_height, scene_width }
 import ../rules/puzzle { Puzzle }
@@ -42,7 +42,11 @@ view Downriver(on.open) {
 }
 
 view Entry(number: SlabNumber, on.open) {
-  <a href="?slab={number}" aria-current={if number == game.number { "page" }} on.click={on.open()}>
+  <a
+    href="?slab={number}"
+    aria-current={if number == address.number { "page" }}
+    on.click={on.open()}
+  >
     <strong>"Slab {number}"</strong>
     if progress.was_solved(number) { <Solved/> } else { <Tally puzzle={Puzzle(number)}/> }
   </a>
@@ -52,7 +56,11 @@ view Card(number: SlabNumber, on.open) {
   live puzzle = Puzzle(number)
   live slab = @puzzle.slab
 
-  <a href="?slab={number}" aria-current={if number == game.number { "page" }} on.click={on.open()}>
+  <a
+    href="?slab={number}"
+    aria-current={if number == address.number { "page" }}
+    on.click={on.open()}
+  >
     <svg viewBox="0 0 {scene_width} {scene_height}" aria-hidden="true">
       <path class="rock" d={loop_through(@slab.rock.shore.corners)}/>
       <path class="dots" d={@slab.prints.map(print => "M {coordinates(print.at)} h 0").join(" ")}/>

@@ -1,4 +1,5 @@
 // The slab with everything that lies on it, in a frame that can be zoomed.
+import ../address
 import ../double_presses
 import ../dragging
 import ../game
@@ -25,12 +26,12 @@ pub view Stage() {
     <Frame on.press={presses.begin_pan_or_pinch(value)}>
       <div class="picture">
         <div class="layers" class.dusk={game.is_parading}>
-          <Scenery slab={game.puzzle.slab} seed={game.number}/>
+          <Scenery slab={game.puzzle.slab} seed={address.number}/>
           if not game.layout.chalk.is_empty() {
             <ChalkMarks slab={game.puzzle.slab} chalk={game.layout.chalk}/>
           }
           if game.parade is some(solution) {
-            <Parade key={game.number} solution={solution}/>
+            <Parade key={address.number} solution={solution}/>
           } else {
             <Templates/>
           }
