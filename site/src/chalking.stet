@@ -1,17 +1,25 @@
 // What can be done with the chalk in hand.
+import ./address
 import ./dragging
 import ./game
+import ./hand
 import ./rules/animals { Animal }
 import ./rules/geometry { Point }
 import ./rules/layout { enough_chalk }
 import ./rules/picking { nearest_print, print_near, print_toward }
 import ./views/frame
 
+task put_chalk_down {
+  restart on address.number, game.is_solved
+
+  hand.put_chalk_down()
+}
+
 // The print that the keys are on. It's none until they're used.
 pub var cursor: Point? = none
 
 task hide_cursor {
-  run while not game.holds_chalk
+  run while not hand.holds_chalk
 
   @cursor = none
 }
@@ -22,13 +30,13 @@ task follow_cursor {
   if @cursor is some(place) { frame.bring_into_view(place) }
 }
 
-pub live can_lay = game.holds_chalk and game.layout.chalk.size >= enough_chalk
+pub live can_lay = hand.holds_chalk and game.layout.chalk.size >= enough_chalk
 
 // The animal that couldn't be laid through the chalk as it is now.
 pub var refused: Animal? = none
 
 task forget_refusal {
-  restart on game.layout, game.holds_chalk
+  restart on game.layout, hand.holds_chalk
 
   @refused = none
 }
@@ -39,8 +47,12 @@ pub fn lay(animal: Animal) {
 
 pub fn take_or_put_down() {
   dragging.cancel()
-  game.hold_chalk(not game.holds_chalk)
-  if game.holds_chalk { focus_slab() }
+  if hand.holds_chalk { return hand.put_chalk_down() }
+
+  // A solved slab has no print left to chalk.
+  if game.is_solved { return }
+  hand.take_chalk()
+  focus_slab()
 }
 
 pub fn tap(at: Point) {

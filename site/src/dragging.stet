@@ -1,14 +1,16 @@
 // A template in someone's hand. Each place is worked out from where the drag began, so a template
 // that has run into a limit comes back with the pointer.
 import ./game
+import ./hand
 import ./rules/animals { Animal }
 import ./rules/geometry { Point }
 import ./rules/handling { Change, Ring, bowed, changed, pulled_by }
+import ./rules/source { Source }
 import ./rules/trail { Trail }
 
 pub type Grip = sheet | ring(Ring) | bow
 
-// `resting` is where the template lay before, which is none for one from the tray. `chosen_before`
+// `resting` is where the template lay before, which is none for one from the tray. `held_before`
 // is the template that was in hand until this one was taken.
 data Drag {
   pointer: Int,
@@ -16,7 +18,7 @@ data Drag {
   start: Trail,
   resting: Trail?,
   from: Point,
-  chosen_before: Int?,
+  held_before: Source?,
 }
 
 // The template may have been lifted, or another chosen, while the pointer was down.
@@ -36,31 +38,31 @@ task drop_for_parade {
 
 pub fn grab(index: Int, grip: Grip, pointer: Int, at: Point) {
   if @is_dragging { return }
-  chosen_before = game.chosen
-  game.choose(index)
-  begin(grip, pointer, at, chosen_before)
+  held_before = game.held
+  hand.choose(index)
+  begin(grip, pointer, at, held_before)
 }
 
 pub fn grab_from_tray(animal: Animal, pointer: Int, at: Point) {
   if @is_dragging { return }
-  chosen_before = game.chosen
+  held_before = game.held
   game.take_from_tray(animal, at)
-  begin(:sheet, pointer, at, chosen_before)
+  begin(:sheet, pointer, at, held_before)
 }
 
-fn begin(grip: Grip, pointer: Int, from: Point, chosen_before: Int?) {
+fn begin(grip: Grip, pointer: Int, from: Point, held_before: Source?) {
   start = game.chosen_trail else return
-  @drag = Drag { pointer, grip, start, resting: game.resting_trail, from, chosen_before }
+  @drag = Drag { pointer, grip, start, resting: game.resting_trail, from, held_before }
 }
 
 pub fn move(pointer: Int, to: Point) {
-  held = @drag else return
-  if held.pointer != pointer or not held.has_template() { return }
-  shift = to - held.from
-  game.move_to(match held.grip {
-    :sheet => changed(held.start, Change { shift })
-    :bow => bowed(held.start, shift)
-    :ring(ring) => pulled_by(held.start, ring, shift, game.free_places)
+  current = @drag else return
+  if current.pointer != pointer or not current.has_template() { return }
+  shift = to - current.from
+  hand.move_to(match current.grip {
+    :sheet => changed(current.start, Change { shift })
+    :bow => bowed(current.start, shift)
+    :ring(ring) => pulled_by(current.start, ring, shift, game.free_places)
   })
 }
 
@@ -72,12 +74,12 @@ pub fn release(pointer: Int) {
 
 pub fn cancel() {
   @drag = none
-  game.put_back()
+  hand.put_back()
 }
 
 // Afterward, it's as if the template had never been touched.
 pub fn cancel_and_restore_hand() {
-  held = @drag else return
+  current = @drag else return
   cancel()
-  if held.has_template() { game.choose(held.chosen_before) }
+  if current.has_template() { hand.hold(current.held_before) }
 }

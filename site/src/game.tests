@@ -36,7 +36,7 @@ test "undoing a lift doesn't swap the template in hand for another" {
 
 test "through any Undo or Redo, a template stays in hand for as long as it's on the slab" {
   set_time_limit(120s)
-  (lifted, held) = (each(1..=3), each(1..=2))
+  (lifted, nth) = (each(1..=3), each(1..=2))
   tab = open_tab("/")
   for title in ["Allosaur", "Hopper", "Sauropod"] { tab.click("Lay {title} template") }
   tab.press("up")
@@ -44,7 +44,7 @@ test "through any Undo or Redo, a template stays in hand for as long as it's on 
   for (key, times) in [("ctrl+z", 4), ("ctrl+y", 4)] {
     for _ in 0..times {
       tab.press("escape")
-      for _ in 0..held { tab.press("n") }
+      for _ in 0..nth { tab.press("n") }
       in_hand = css(".laid [aria-pressed=true] strong")
       before = tab.texts(in_hand)
       tab.press(key)

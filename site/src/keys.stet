@@ -3,6 +3,7 @@ import widgets/shortcuts { Command, Listener }
 import ./chalking
 import ./dragging
 import ./game
+import ./hand
 import ./hints
 import ./rules/geometry { toward }
 import ./rules/handling { Change, changed }
@@ -59,7 +60,7 @@ pub fn press(event: KeyEvent) { answer(event, applies) }
 
 // Space and Enter chalk only while the slab has the focus, since they also press the cards.
 pub fn press_on_slab(event: KeyEvent) {
-  answer(event, action => action == :chalk_print and game.holds_chalk)
+  answer(event, action => action == :chalk_print and hand.holds_chalk)
 }
 
 fn answer(event: KeyEvent, is_wanted: fn(Action) -> Bool) {
@@ -75,7 +76,7 @@ fn applies(action: Action) -> Bool {
   if dragging.is_dragging { return action == :let_go }
   match action {
     :next | :undo | :redo | :hint | :chalk => true
-    :slide(_) | :let_go => game.chosen is not none or game.holds_chalk
+    :slide(_) | :let_go => game.chosen is not none or hand.holds_chalk
     :adjust(_) | :turn_around | :lift => game.chosen is not none
     :chalk_print => false
   }
@@ -83,14 +84,14 @@ fn applies(action: Action) -> Bool {
 
 fn run(action: Action) {
   match action {
-    :slide(direction) if game.holds_chalk => chalking.move_cursor(bearing_of(direction))
+    :slide(direction) if hand.holds_chalk => chalking.move_cursor(bearing_of(direction))
     :slide(direction) => adjust(Change { shift: toward(bearing_of(direction)) * slide_step })
     :adjust(change) => adjust(change)
     :turn_around => game.turn_around()
     :next => choose_next()
     :lift => game.lift(game.chosen else return)
-    :let_go if game.holds_chalk => game.hold_chalk(false)
-    :let_go => if dragging.is_dragging { dragging.cancel() } else { game.choose(none) }
+    :let_go if hand.holds_chalk => hand.put_chalk_down()
+    :let_go => if dragging.is_dragging { dragging.cancel() } else { hand.let_go() }
     :undo => game.undo()
     :redo => game.redo()
     :hint => hints.help()
@@ -100,11 +101,11 @@ fn run(action: Action) {
 }
 
 fn adjust(change: Change) {
-  game.move_to(changed(game.chosen_trail else return, change))
+  hand.move_to(changed(game.chosen_trail else return, change))
   game.end_adjustment()
 }
 
 fn choose_next() {
   count = game.surveyed.fits.size
-  if count > 0 { game.choose(((game.chosen else -1) + 1) % count) }
+  if count > 0 { hand.choose(((game.chosen else -1) + 1) % count) }
 }

@@ -10,7 +10,7 @@ import extra/gestures { Pointers }
 import ./chalking
 import ./double_presses { is_second_press }
 import ./dragging { Grip }
-import ./game
+import ./hand
 import ./viewpoint { point_under }
 import ./views/frame
 
@@ -23,7 +23,7 @@ var may_be_tap = false
 // The scene hears a press first. `handhold` is none if it's on the rock.
 pub fn begin_drag_or_tap(event: PointerEvent, handhold: Handhold?) {
   if event.button != 0 or is_second_press(event) { return }
-  if handhold is some(held) and not game.holds_chalk {
+  if handhold is some(held) and not hand.holds_chalk {
     dragging.grab(held.index, held.grip, event.id, point_under(event) else return)
   }
 
@@ -64,7 +64,7 @@ pub fn cancel(event: PointerEvent) {
 
 // A tap chalks a print, or else lets go of the template in hand.
 fn tap(event: PointerEvent) {
-  if not game.holds_chalk { return game.choose(none) }
+  if not hand.holds_chalk { return hand.let_go() }
   chalking.tap(point_under(event) else return)
 
   // The frame takes two quick taps as a call to zoom, which would move the next print away.

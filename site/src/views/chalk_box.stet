@@ -2,6 +2,7 @@
 import icons { Icon }
 import ../chalking
 import ../game
+import ../hand
 import ../words
 
 pub view ChalkBox() {
@@ -10,8 +11,8 @@ pub view ChalkBox() {
   <div class="chalk-box">
     <button
       class="small"
-      class.primary={game.holds_chalk}
-      aria-pressed={game.holds_chalk}
+      class.primary={hand.holds_chalk}
+      aria-pressed={hand.holds_chalk}
       disabled={game.is_solved}
       on.click={chalking.take_or_put_down()}
     >

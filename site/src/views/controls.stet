@@ -2,6 +2,7 @@
 import icons { Icon }
 import ../double_presses { Range }
 import ../game
+import ../hand
 import ../rules/handling { Change, changed }
 import ../rules/trail { Trail, sharpest_bend }
 import ../words
@@ -15,7 +16,7 @@ pub view Controls(trail: Trail) {
       high={359.5}
       step={0.5}
       now={trail.heading}
-      on.slide={game.move_to(changed(trail, Change { turn: value }))}
+      on.slide={hand.move_to(changed(trail, Change { turn: value }))}
     />
     <Slider
       label="Stride"
@@ -24,7 +25,7 @@ pub view Controls(trail: Trail) {
       high={trail.animal.longest}
       step={1.0}
       now={trail.stride}
-      on.slide={game.move_to(changed(trail, Change { stretch: value }))}
+      on.slide={hand.move_to(changed(trail, Change { stretch: value }))}
     />
     <Slider
       label="Bend"
@@ -33,7 +34,7 @@ pub view Controls(trail: Trail) {
       high={sharpest_bend}
       step={0.2}
       now={trail.bend}
-      on.slide={game.move_to(changed(trail, Change { bend: value }))}
+      on.slide={hand.move_to(changed(trail, Change { bend: value }))}
     />
     <button class="small" on.click={game.turn_around()}>
       <Icon name={icons.arrow_left_right}/>"Turn around"
@@ -58,7 +59,7 @@ view Slider(label: Str, reading: Str, low: F64, high: F64, step: F64, now: F64, 
       on.change={game.end_adjustment()}
       // A slider that's let go where it began sends no change.
       on.pointerup={game.end_adjustment()}
-      on.pointercancel={game.put_back()}
+      on.pointercancel={hand.put_back()}
       on.keydown={if event.key.starts_with("Arrow") { event.stop_propagation() }}
     />
   </label>

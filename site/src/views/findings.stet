@@ -2,7 +2,7 @@
 import icons { Icon }
 import ../address
 import ../double_presses { OnceButton }
-import ../game
+import ../hand
 import ../rules/recipes { last_slab }
 import ../rules/solution { Solution }
 import ../rules/trail { Trail }
@@ -30,7 +30,7 @@ pub view Findings(solution: Solution) {
           <Icon name={icons.pause}/>"Pause"
         }
       </OnceButton>
-      <button class="small" on.click={game.choose(0)}>
+      <button class="small" on.click={hand.choose(0)}>
         <Icon name={icons.layers}/>"Show templates"
       </button>
       <a class="button primary" href="?slab={address.number % last_slab + 1}">

@@ -4,6 +4,7 @@ import ../address
 import ../asking
 import ../double_presses { OnceButton }
 import ../game
+import ../hand
 import ../hints
 import ../rules/recipes { recipe }
 import ../rules/survey { Fit }
@@ -45,7 +46,7 @@ view WhoIsLeft() {
 }
 
 view Work() {
-  live chalked = if game.holds_chalk { some(game.layout.chalk.size) } else { none }
+  live chalked = if hand.holds_chalk { some(game.layout.chalk.size) } else { none }
 
   <ChalkBox/>
   <p class="advice" role="status">
@@ -76,7 +77,7 @@ view Entry(index: Int, fit: Fit) {
     <button
       class="plain"
       aria-pressed={@is_chosen}
-      on.click={game.choose(if @is_chosen { none } else { index })}
+      on.click={if @is_chosen { hand.let_go() } else { hand.choose(index) }}
     >
       <span class="mark">
         if @is_sound { <Icon name={icons.check}/> }

@@ -3,6 +3,7 @@ import ../address
 import ../double_presses
 import ../dragging
 import ../game
+import ../hand
 import ../keys
 import ../presses { Handhold }
 import ../rules/geometry { scene_height, scene_width }
@@ -48,8 +49,8 @@ view Templates() {
   <svg
     id="templates"
     // With the focus here, the frame leaves the arrow keys to the template or the chalk.
-    tabindex={if game.holds_chalk { 0 } else { -1 }}
-    class.chalking={game.holds_chalk}
+    tabindex={if hand.holds_chalk { 0 } else { -1 }}
+    class.chalking={hand.holds_chalk}
     class.dragging={dragging.is_dragging}
     viewBox="0 0 {scene_width} {scene_height}"
     role="img"
