@@ -3,6 +3,7 @@ import ./address
 import ./dragging
 import ./game
 import ./hand
+import ./moves
 import ./rules/animals { Animal }
 import ./rules/geometry { Point }
 import ./rules/layout { enough_chalk }
@@ -42,7 +43,7 @@ task forget_refusal {
 }
 
 pub fn lay(animal: Animal) {
-  @refused = if game.lay_through_chalk(animal) { none } else { animal }
+  @refused = if moves.lay_through_chalk(animal) { none } else { animal }
 }
 
 pub fn take_or_put_down() {
@@ -56,7 +57,7 @@ pub fn take_or_put_down() {
 }
 
 pub fn tap(at: Point) {
-  game.toggle_chalk(print_near(at, game.puzzle.slab) else return)
+  moves.toggle_chalk(print_near(at, game.puzzle.slab) else return)
 }
 
 pub fn move_cursor(bearing: F64) {

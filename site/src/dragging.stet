@@ -2,9 +2,10 @@
 // that has run into a limit comes back with the pointer.
 import ./game
 import ./hand
+import ./moves
 import ./rules/animals { Animal }
 import ./rules/geometry { Point }
-import ./rules/handling { Change, Ring, bowed, changed, pulled_by }
+import ./rules/handling { Change, Ring, bowed, changed, new_template, pulled_by }
 import ./rules/source { Source }
 import ./rules/trail { Trail }
 
@@ -46,7 +47,7 @@ pub fn grab(index: Int, grip: Grip, pointer: Int, at: Point) {
 pub fn grab_from_tray(animal: Animal, pointer: Int, at: Point) {
   if @is_dragging { return }
   held_before = game.held
-  game.take_from_tray(animal, at)
+  hand.take_from_tray(new_template(animal, at))
   begin(:sheet, pointer, at, held_before)
 }
 
@@ -69,7 +70,7 @@ pub fn move(pointer: Int, to: Point) {
 pub fn release(pointer: Int) {
   if @drag?.pointer != pointer { return }
   @drag = none
-  game.put_down()
+  moves.put_down()
 }
 
 pub fn cancel() {

@@ -27,6 +27,7 @@ pub fn hold(template: Source?) {
 }
 
 pub fn choose(index: Int) { hold(Source.slab(index)) }
+pub fn take_from_tray(trail: Trail) { @holding = :template(:tray, trail) }
 pub fn let_go() { hold(none) }
 
 pub fn move_to(trail: Trail) { @holding = :template(@source else return, trail) }

@@ -1,6 +1,7 @@
 // A hint comes in two steps. It marks a few prints of one trail, and then it lays that trail.
 import ./address
 import ./game
+import ./moves
 import ./rules/clues { clue_to, next_clue }
 import ./rules/trail { Trail }
 
@@ -28,6 +29,6 @@ task leave_hint_with_its_slab {
 }
 
 pub fn help() {
-  if @clue is some(clue) { return game.lay_answer(clue.trail) }
+  if @clue is some(clue) { return moves.lay_answer(clue.trail) }
   @hinted = next_clue(game.puzzle, game.surveyed, game.chosen_trail?.animal)?.trail
 }

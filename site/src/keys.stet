@@ -5,6 +5,8 @@ import ./dragging
 import ./game
 import ./hand
 import ./hints
+import ./history
+import ./moves
 import ./rules/geometry { toward }
 import ./rules/handling { Change, changed }
 import ./viewpoint { bearing_of }
@@ -87,13 +89,13 @@ fn run(action: Action) {
     :slide(direction) if hand.holds_chalk => chalking.move_cursor(bearing_of(direction))
     :slide(direction) => adjust(Change { shift: toward(bearing_of(direction)) * slide_step })
     :adjust(change) => adjust(change)
-    :turn_around => game.turn_around()
+    :turn_around => moves.turn_around()
     :next => choose_next()
-    :lift => game.lift(game.chosen else return)
+    :lift => moves.lift(game.chosen else return)
     :let_go if hand.holds_chalk => hand.put_chalk_down()
     :let_go => if dragging.is_dragging { dragging.cancel() } else { hand.let_go() }
-    :undo => game.undo()
-    :redo => game.redo()
+    :undo => history.undo()
+    :redo => history.redo()
     :hint => hints.help()
     :chalk => chalking.take_or_put_down()
     :chalk_print => chalking.tap_at_cursor()
@@ -102,7 +104,7 @@ fn run(action: Action) {
 
 fn adjust(change: Change) {
   hand.move_to(changed(game.chosen_trail else return, change))
-  game.end_adjustment()
+  moves.end_adjustment()
 }
 
 fn choose_next() {

@@ -1,7 +1,13 @@
 // The ways to move a template. Each goes through `Trail.new`, so each stops at the limits.
+import ./animals { Animal }
 import ./geometry { Point, nearest_within, scene_height, scene_width, toward, turn_between }
 import ./survey { reach }
 import ./trail { Foot, Trail }
+
+// A template comes from the tray straight, and heading east.
+pub fn new_template(animal: Animal, middle: Point) -> Trail {
+  Trail(animal, middle, 90.0, animal.usual_stride(), 0.0)
+}
 
 // A template has a ring on two of its feet. Pulling one swings and stretches it about the other.
 pub type Ring = back | front

@@ -138,8 +138,14 @@ fn effect_of(knob: Change, trail: Trail, pairings: [Pairing]) -> List<Point> {
   })
 }
 
+// A small step only settles if it went toward the fit. Otherwise no step could ever leave one.
+pub fn settled_after_step(before: Trail, after: Trail, slab: Slab, free: [Point]) -> Trail {
+  found = settled(after, slab, free) else after
+  if gap_between(after, found) < gap_between(before, found) { found } else { after }
+}
+
 // How far apart two places of a template are, going by its handles, whichever way it faces.
-pub fn gap_between(one: Trail, other: Trail) -> F64 {
+fn gap_between(one: Trail, other: Trail) -> F64 {
   ways_to_face(other).map(way => gap_at_handles(one, way)).min() else panic("it faces no way")
 }
 

@@ -3,6 +3,7 @@ import icons { Icon }
 import ../chalking
 import ../game
 import ../hand
+import ../moves
 import ../words
 
 pub view ChalkBox() {
@@ -19,7 +20,7 @@ pub view ChalkBox() {
       <Icon name={icons.pencil_line}/>"Chalk"
     </button>
     <p id="chalked" role="status">"{@count.with_noun("print", "prints")} chalked"</p>
-    <button class="ghost small" disabled={@count == 0} on.click={game.rub_out()}>"Rub out"</button>
+    <button class="ghost small" disabled={@count == 0} on.click={moves.rub_out()}>"Rub out"</button>
     if chalking.refused is some(animal) {
       <p class="refusal" role="alert">{words.refusal(animal, @count)}</p>
     }

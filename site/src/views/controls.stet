@@ -1,8 +1,8 @@
 // Sliders for the chosen template. The stride's slider runs between the animal's limits.
 import icons { Icon }
 import ../double_presses { Range }
-import ../game
 import ../hand
+import ../moves
 import ../rules/handling { Change, changed }
 import ../rules/trail { Trail, sharpest_bend }
 import ../words
@@ -36,7 +36,7 @@ pub view Controls(trail: Trail) {
       now={trail.bend}
       on.slide={hand.move_to(changed(trail, Change { bend: value }))}
     />
-    <button class="small" on.click={game.turn_around()}>
+    <button class="small" on.click={moves.turn_around()}>
       <Icon name={icons.arrow_left_right}/>"Turn around"
     </button>
   </div>
@@ -56,9 +56,9 @@ view Slider(label: Str, reading: Str, low: F64, high: F64, step: F64, now: F64, 
       step={step}
       now={now}
       on.slide={on.slide(value)}
-      on.change={game.end_adjustment()}
+      on.change={moves.end_adjustment()}
       // A slider that's let go where it began sends no change.
-      on.pointerup={game.end_adjustment()}
+      on.pointerup={moves.end_adjustment()}
       on.pointercancel={hand.put_back()}
       on.keydown={if event.key.starts_with("Arrow") { event.stop_propagation() }}
     />

@@ -3,6 +3,8 @@ import icons { Icon }
 import ../double_presses { OnceButton }
 import ../game
 import ../hints
+import ../history
+import ../moves
 import ../progress
 import ./help { Help }
 import ./shelf { Shelf }
@@ -22,8 +24,8 @@ pub view Masthead() {
       class="ghost icon"
       aria-label="Undo"
       data-tip="Undo"
-      disabled={not game.history.can_undo()}
-      on.click={game.undo()}
+      disabled={not history.can_undo}
+      on.click={history.undo()}
     >
       <Icon name={icons.undo_2}/>
     </button>
@@ -31,8 +33,8 @@ pub view Masthead() {
       class="ghost icon"
       aria-label="Redo"
       data-tip="Redo"
-      disabled={not game.history.can_redo()}
-      on.click={game.redo()}
+      disabled={not history.can_redo}
+      on.click={history.redo()}
     >
       <Icon name={icons.redo_2}/>
     </button>
@@ -41,7 +43,7 @@ pub view Masthead() {
       aria-label="Lift all templates"
       data-tip="Lift all templates"
       disabled={game.surveyed.fits.is_empty()}
-      on.click={game.lift_all()}
+      on.click={moves.lift_all()}
     >
       <Icon name={icons.eraser}/>
     </button>

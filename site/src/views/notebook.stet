@@ -6,6 +6,7 @@ import ../double_presses { OnceButton }
 import ../game
 import ../hand
 import ../hints
+import ../moves
 import ../rules/recipes { recipe }
 import ../rules/survey { Fit }
 import ../words
@@ -90,7 +91,7 @@ view Entry(index: Int, fit: Fit) {
       aria-label="Lift template {index + 1}"
       data-tip="Lift it off"
       // After one click, this is the next row's.
-      on.press={game.lift(index)}
+      on.press={moves.lift(index)}
     >
       <Icon name={icons.x}/>
     </OnceButton>

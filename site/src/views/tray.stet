@@ -2,10 +2,11 @@
 import ../asking
 import ../chalking
 import ../dragging
-import ../game
+import ../moves
 import ../rules/animals { Animal }
 import ../rules/geometry { Point }
-import ../rules/trail { Foot, Trail }
+import ../rules/handling { new_template }
+import ../rules/trail { Foot }
 import ../rules/unfound { share_of }
 import ../viewpoint { point_under }
 import ../words
@@ -41,7 +42,11 @@ view Card(animal: Animal) {
   // The browser sends a click at the end of a drag too. One from the keyboard has a count of 0.
   fn click(event: PointerEvent) {
     if @carry != :dropped or event.click_count == 0 {
-      if chalking.can_lay { chalking.lay(animal) } else { game.lay(animal, frame.middle_of_view()) }
+      if chalking.can_lay {
+        chalking.lay(animal)
+      } else {
+        moves.lay(animal, frame.middle_of_view())
+      }
     }
 
     @carry = :idle
@@ -73,7 +78,7 @@ view Card(animal: Animal) {
 }
 
 view Rhythm(animal: Animal) {
-  live trail = Trail(animal, Point { x: 150.0, y: 66.0 }, 90.0, animal.usual_stride(), 0.0)
+  live trail = new_template(animal, Point { x: 150.0, y: 66.0 })
 
   <svg viewBox="0 0 300 132" aria-hidden="true">
     for i, foot in @trail.feet().filter(foot => 10.0 < foot.at.x < 290.0) key i {
