@@ -132,8 +132,10 @@ highlight, and every row's words can be read.
 - A foot claims a print from 11 cm, but an animal that can't come within 6 cm of all the chalk may be
   refused. The search can also miss a way to lack no print that only just works.
 - A tab that's still running a version from before chalk drops all the chalk when it saves.
-- In a window that's nearly square and under about 370 pixels wide, the notebook leaves the slab very
-  little room, and "Zoom in" is cut off.
+- A nearly square window leaves the slab small. It's 156 pixels wide at 412x430, and 264 at 520x600.
+  Under about 370 pixels, "Zoom in" is cut off too.
+- A double click on a card lays twice, so with chalk it leaves a spare template.
+- With forced colors, the tally's bar doesn't show.
 
 ## What's proved
 
