@@ -3,7 +3,9 @@ import ./rules/handling { Change, changed }
 import ./rules/helpers { point }
 import ./rules/puzzle { Puzzle }
 import ./testing/player { board, carry_card, chalk, drag, hold, lay_by_hint }
-import ./testing/reading { expect_chalk, expect_tally, film_of, holds_chalk, is_drawn_at, place_of, save_of }
+import ./testing/reading {
+  expect_chalk, expect_tally, film_of, holds_chalk, is_drawn_at, place_of, save_of,
+}
 import ./testing/tabs { open_page, open_with_chalk, put_on_slab }
 
 with test_tabs

@@ -1,7 +1,9 @@
 import test_tabs { css, open_tab, wait }
 import ./rules/helpers { point }
 import ./rules/puzzle { Puzzle }
-import ./testing/player { board, carry_card, drag, hold, lay_by_hint, press_times, trace_trail, window }
+import ./testing/player {
+  board, carry_card, drag, hold, lay_by_hint, press_times, trace_trail, window,
+}
 import ./testing/reading { expect_tally, is_drawn_at, place_of, save_of }
 import ./testing/tabs { open_page }
 

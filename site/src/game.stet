@@ -23,14 +23,7 @@ pub live held: Source? = match hand.source {
   else => none
 }
 
-// The templates as they're drawn, with the one in hand wherever it has been moved to.
-live shown: List<Trail> = if @held is some(source) and hand.draft is some(draft) {
-  source.placed(draft, @trails)
-} else {
-  @trails
-}
-
-pub live surveyed = survey(@shown, @puzzle.slab)
+pub live surveyed = survey(shown_trails(), @puzzle.slab)
 
 // `chosen` is the place in `surveyed` of the template in hand. `resting_trail` is where it lay
 // before it was moved, which is none for one from the tray.
@@ -48,3 +41,9 @@ pub live is_solved = survey(@trails, @puzzle.slab).is_solved()
 
 // `laid` is this layout's templates, or those of another that has as many.
 pub fn without_held(laid: [Trail]) -> List<Trail> { @held?.lifted(laid) else laid }
+
+// The templates as they're drawn, with the one in hand wherever it has been moved to.
+fn shown_trails() -> List<Trail> {
+  if @held is some(source) and hand.draft is some(draft) { return source.placed(draft, @trails) }
+  @trails
+}

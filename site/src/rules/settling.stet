@@ -2,10 +2,10 @@
 // and not in having a steady hand. This only proposes a place, and the survey decides.
 import ./geometry { Point, dot, nearest_within }
 import ./handling { Change, Ring, changed, ring_foot, turned_around, turned_hind_for_fore }
+import ./plausibility { claims_only, fits_free_prints, follows_toes, pull_of_toes }
 import ./slab { Slab }
 import ./survey { fit }
 import ./trail { Foot, Trail }
-import ./plausibility { claims_only, fits_free_prints, follows_toes, pull_of_toes }
 
 // A template never slips further than this by itself, as measured at its rings.
 const farthest_slip = 40.0

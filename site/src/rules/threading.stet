@@ -3,10 +3,10 @@
 import ./animals { Animal, Footfall }
 import ./geometry { Point }
 import ./pinning { Pin, Pinned }
+import ./plausibility { fits_free_prints, follows_toes }
 import ./slab { Print, Rock, Slab }
 import ./survey { claims, reach, sits_on }
 import ./trail { Trail }
-import ./plausibility { fits_free_prints, follows_toes }
 
 // Two prints say nothing of a trail's bend, so the search begins from each of these. At a stride
 // limit, only those on one side of the true bend will do, and that one has to be within `leeway`.
