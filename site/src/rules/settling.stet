@@ -75,6 +75,7 @@ fn fit_nearby(trail: Trail, slab: Slab, free: [Point]) -> Trail? {
   claim if result is some(found) {
     found.animal == trail.animal
       and not fit(found, slab).is_loose()
+      and fit(found, slab).claimed() >= 4
       and claims_only(free, found, slab)
   }
 
